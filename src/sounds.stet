@@ -1,0 +1,60 @@
+// The Major system, in which each consonant sound stands for a digit.
+
+pub type Digit = u8 where it <= 9
+
+// A number is a list of digits and never an integer, so it keeps its leading zeros.
+pub type Digits = List<Digit> where it.size > 0
+
+// The names are ARPAbet's. `dh` is the "th" of "feather", and `zh` is the "s" of "treasure".
+pub table Sound | digit: Digit | label: Str {
+  s             | 0            | "s"
+  z             | 0            | "z"
+  t             | 1            | "t"
+  d             | 1            | "d"
+  th            | 1            | "th"
+  dh            | 1            | "th"
+  n             | 2            | "n"
+  ng            | 2            | "ng"
+  m             | 3            | "m"
+  r             | 4            | "r"
+  l             | 5            | "l"
+  jh            | 6            | "j"
+  ch            | 6            | "ch"
+  sh            | 6            | "sh"
+  zh            | 6            | "zh"
+  k             | 7            | "k"
+  g             | 7            | "g"
+  f             | 8            | "f"
+  v             | 8            | "v"
+  p             | 9            | "p"
+  b             | 9            | "b"
+}
+
+pub type Sounds = List<Sound> where it.size > 0
+
+pub data Word { spelling: Text, sounds: Sounds }
+
+pub fn Word.digits(self) -> Digits { @sounds.map(sound => sound.digit) }
+
+pub type NumberError = no_digits | not_a_digit(Char)
+
+// Reads a number as people write one, such as "3.14 159" or "(020) 7946-0018".
+pub fn parse_number(text: Str) -> Digits {
+  var digits = List<Digit>()
+  for char in text.chars {
+    if char is '0'..='9' {
+      digits.push(u8(Int(char) - Int('0')))
+    } else if not is_separator(char) {
+      fail NumberError.not_a_digit(char)
+    }
+  }
+
+  if digits.is_empty() { fail NumberError.no_digits }
+  digits
+}
+
+fn is_separator(char: Char) -> Bool {
+  char.is_space() or char is '.' | ',' | '-' | '+' | '/' | ':' | '(' | ')'
+}
+
+pub fn digits_text(digits: [Digit]) -> Text { digits.map(digit => "{digit}").join("") }

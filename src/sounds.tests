@@ -1,0 +1,28 @@
+test "each digit has the sounds of the Major system" {
+  names = ["s z", "t d th dh", "n ng", "m", "r", "l", "jh ch sh zh", "k g", "f v", "p b"]
+  for digit, expected in names {
+    sounds = Sound.all.filter(sound => sound.digit == digit)
+    expect sounds.map(sound => sound.name).join(" ") == expected
+  }
+}
+
+test "a word's digits come from its sounds, and not from its letters" {
+  expect Word { spelling: "knight", sounds: [:n, :t] }.digits() == [2, 1]
+}
+
+test "a number keeps its leading zeros, and loses its punctuation" {
+  expect parse_number("007") == [0, 0, 7]
+  expect parse_number("0.00") == [0, 0, 0]
+  expect digits_text(parse_number("+44 (020) 7946-0018")) == "4402079460018"
+}
+
+test "anything else is refused" {
+  expect parse_number("") fails NumberError.no_digits
+  expect parse_number(" - ") fails NumberError.no_digits
+  expect parse_number("1O1") fails NumberError.not_a_digit('O')
+  expect parse_number("1٣") fails NumberError.not_a_digit('٣')
+}
+
+test "any number reads back as it's written" (digits: Digits) {
+  expect parse_number(digits_text(digits)) == digits
+}
