@@ -1,0 +1,158 @@
+// A number, and the words that cover it so far.
+import ./sounds { Digit, Digits, Word }
+
+// What a recall round asks for.
+pub type Question = word | digits
+
+pub data Answer { question: Question, is_right: Bool }
+
+// `history` has every answer given for this link, the oldest first.
+pub data Link { word: Word, history: List<Answer> = [] }
+
+// A stretch of the number, which either has a word or still needs one.
+pub type Piece = link(Link) | gap(Digits)
+
+pub fn Piece.digits(self) -> List<Digit> {
+  match self {
+    :link(link) => link.word.digits()
+    :gap(digits) => digits
+  }
+}
+
+pub type Chain { pub readonly number: Digits, pub readonly pieces: List<Piece> }
+  // The words' sounds and the gaps spell the number, with nothing added, lost or moved.
+  claim spelled(@pieces) == @number
+  // Gaps never touch, so any word that fits the free digits can be placed.
+  claim every at in 1..@pieces.size { @pieces[at - 1] is :link(_) or @pieces[at] is :link(_) }
+
+pub type DoesNotFit {}
+
+pub fn Chain.new(number: Digits) -> Chain {
+  claim result.number == number
+
+  Chain { number, pieces: [:gap(number)] }
+}
+
+pub fn Chain.is_complete(self) -> Bool { @pieces.all(piece => piece is :link(_)) }
+
+pub fn Chain.link(self, at: Size) -> read Link? {
+  if @pieces.get(at) is some(:link(link)) { link } else { none }
+}
+
+fn Chain.is_gap(self, at: Int) -> Bool { @pieces.get(at) is some(:gap(_)) }
+
+// The room for a word at a piece is that piece, and the gap after it if there is one. This returns
+// the position of the first piece beyond that room.
+pub fn Chain.room_end(self, at: Size) -> Size {
+  require at < @pieces.size
+
+  if @is_gap(at + 1) { at + 2 } else { at + 1 }
+}
+
+// Returns the digits that a word placed at this piece may cover.
+pub fn Chain.room(self, at: Size) -> List<Digit> {
+  require at < @pieces.size
+
+  digits_of(@pieces[at..@room_end(at)])
+}
+
+fn digits_of(pieces: [Piece]) -> List<Digit> {
+  claim result == spelled(pieces)
+
+  pieces.flat_map(piece => piece.digits())
+}
+
+// Puts a word at the start of a gap, or in place of another word. What it doesn't cover becomes a
+// gap. Putting a word in its own place changes nothing, so it keeps its history.
+pub fn Chain.place(edit self, at: Size, word: Word) {
+  require at < @pieces.size
+  claim @number == old @number
+  claim succeeds == (old self).room(at).starts_with(word.digits())
+  claim if fails { @pieces == old @pieces }
+  claim if succeeds { @link(at) is some(link) and link.word == word }
+
+  // Every other link is still there, in its order and with its history.
+  claim if succeeds {
+    links_of(@pieces[..at]) == links_of((old @pieces)[..at])
+      and links_of(@pieces[at + 1..]) == links_of((old @pieces)[at + 1..])
+  }
+
+  room = @room(at)
+  if not room.starts_with(word.digits()) { fail DoesNotFit {} }
+  if @link(at) is some(link) and link.word == word { return }
+
+  var placed: List<Piece> = [:link(Link { word })]
+  if word.sounds.size < room.size { placed.push(:gap(copy room[word.sounds.size..])) }
+  prove spelled(placed) == room
+  prove links_of(@pieces[at + 1..]) == links_of(@pieces[@room_end(at)..])
+  prove links_of(placed[1..]).size == 0
+  @pieces = spliced(@pieces, at, @room_end(at), placed)
+  prove @pieces[at + 1..] == placed[1..] + (old @pieces)[(old self).room_end(at)..]
+}
+
+// Turns a link back into a gap, which joins the gaps beside it. Returns that gap's position.
+pub fn Chain.remove(edit self, at: Size) -> Size {
+  require @link(at) is not none
+  claim @number == old @number
+  claim result < @pieces.size and @pieces[result] is :gap(_)
+  claim links_of(@pieces) == links_of((old @pieces)[..at]) + links_of((old @pieces)[at + 1..])
+
+  start = if @is_gap(at - 1) { at - 1 } else { at }
+  end = @room_end(at)
+  gap: List<Piece> = [:gap(digits_of(@pieces[start..end]))]
+  prove spelled(gap) == spelled(@pieces[start..end])
+  prove links_of(@pieces[..start]) == links_of(@pieces[..at])
+  prove links_of(@pieces[end..]) == links_of(@pieces[at + 1..])
+  @pieces = spliced(@pieces, start, end, gap)
+  start
+}
+
+pub fn Chain.record(edit self, at: Size, answer: Answer) {
+  require @link(at) is not none
+  claim @number == old @number and @pieces.size == (old @pieces).size
+  claim (old self).link(at) is some(before)
+    and @link(at) is some(after)
+    and after.word == before.word
+    and after.history == before.history + [answer]
+  claim every other in 0..@pieces.size { other == at or @pieces[other] == (old @pieces)[other] }
+
+  if edit @pieces[at] is :link(link) { link.history.push(answer) }
+}
+
+// Swaps a run of pieces for others that stand for the same digits.
+fn spliced(pieces: [Piece], start: Size, end: Size, others: [Piece]) -> List<Piece> {
+  require start <= end <= pieces.size
+  proved require spelled(others) == spelled(pieces[start..end])
+  claim result == pieces[..start] + others + pieces[end..]
+  claim spelled(result) == spelled(pieces)
+
+  prove pieces == pieces[..start] + pieces[start..end] + pieces[end..]
+  proof spelled_join(pieces[..start], pieces[start..end])
+  proof spelled_join(pieces[..start] + pieces[start..end], pieces[end..])
+  proof spelled_join(pieces[..start], others)
+  proof spelled_join(pieces[..start] + others, pieces[end..])
+  pieces[..start] + others + pieces[end..]
+}
+
+spec fn spelled(pieces: [Piece]) -> [Digit] { pieces.flat_map(piece => piece.digits()) }
+
+proof fn spelled_join(left: [Piece], right: [Piece]) {
+  claim spelled(left + right) == spelled(left) + spelled(right)
+
+  flat_map_join(left, right, piece => piece.digits())
+}
+
+spec fn links_of(pieces: [Piece]) -> [Piece] { pieces.filter(piece => piece is :link(_)) }
+
+// The digits that someone gets by saying the chain's words aloud.
+spec fn decoded(pieces: [Piece]) -> [Digit] {
+  pieces.flat_map(piece => match piece {
+    :link(link) => link.word.sounds.map(sound => sound.digit)
+    :gap(_) => []
+  })
+}
+
+pub proof fn a_complete_chain_decodes_to_its_number(chain: Chain) {
+  require chain.is_complete()
+  claim decoded(chain.pieces) == chain.number
+}

@@ -1,0 +1,28 @@
+// Words and chains that several modules' tests use.
+import ./chain { Chain }
+import ./sounds { Word, digits_text, parse_number }
+
+pub const sauce = Word { spelling: "sauce", sounds: [:s, :s] }
+pub const key = Word { spelling: "key", sounds: [:k] }
+pub const mat = Word { spelling: "mat", sounds: [:m, :t] }
+pub const meter = Word { spelling: "meter", sounds: [:m, :t, :r] }
+pub const motor = Word { spelling: "motor", sounds: [:m, :t, :r] }
+pub const tulip = Word { spelling: "tulip", sounds: [:t, :l, :p] }
+pub const notch = Word { spelling: "notch", sounds: [:n, :ch] }
+
+// Returns a chain that begins with these words.
+pub fn chain_of(number: Str, words: [Word]) -> Chain {
+  var made = Chain.new(parse_number(number))
+  for at, word in words { made.place(at, word) }
+  made
+}
+
+// Shows a chain as in "meter 159 notch".
+pub fn outline(shown: Chain) -> Text {
+  parts = shown.pieces.map(piece => match piece {
+    :link(link) => link.word.spelling
+    :gap(digits) => digits_text(digits)
+  })
+
+  parts.join(" ")
+}
