@@ -1,4 +1,5 @@
 // The Major system, in which each consonant sound stands for a digit.
+import unicode
 
 pub type Digit = u8 where it <= 9
 
@@ -35,6 +36,9 @@ pub type Sounds = List<Sound> where it.size > 0
 pub data Word { spelling: Text, sounds: Sounds }
 
 pub fn Word.digits(self) -> Digits { @sounds.map(sound => sound.digit) }
+
+// The form in which spellings are kept and compared, so that capitals don't matter.
+pub fn normal_spelling(text: Str) -> Text { unicode.nfc(unicode.lower(unicode.trim(text))) }
 
 pub type NumberError = no_digits | not_a_digit(Char)
 

@@ -1,0 +1,77 @@
+// Reads a word list from its file. Each line has a word and then its sounds in ARPAbet, as in
+// "tomato T AH0 M EY1 T OW2". The vowels can be left out, as in "tomato T M T".
+import ./sounds { Sound, Word }
+import ./word_list { WordList }
+
+pub type ListError =
+  | not_utf8(line: Int)
+  | no_sounds(line: Int)
+  | unknown_sound(line: Int, name: Text)
+  | no_words
+
+pub ListError is Shown {
+  fn text(self) -> LogLine {
+    match self {
+      :not_utf8(line) => "line {line} isn't UTF-8"
+      :no_sounds(line) => "line {line} has a word but not its sounds"
+      :unknown_sound(line, name) => "line {line} has an unknown sound, {name}"
+      :no_words => "it has no word with a consonant sound"
+    }
+  }
+}
+
+// The sounds that stand for no digit: the vowels, and h, w and y.
+const free_sounds: List<Text> = [
+  "aa", "ae", "ah", "ao", "aw", "ax", "ay", "eh", "ey", "ih", "ix", "iy", "ow", "oy", "uh", "uw",
+  "hh", "h", "w", "y",
+]
+
+const stress_marks = ascii_set("012")
+
+pub fn parse(contents: [u8]) -> WordList {
+  var list = WordList.new()
+  for index, bytes in (contents.strip_prefix("\u{feff}") else contents).split('\n').list() {
+    line = bytes.utf8() else fail ListError.not_utf8(index + 1)
+    if parse_line(line, index + 1) is some(word) { list.add(word) }
+  }
+
+  if list.size() == 0 { fail ListError.no_words }
+  list
+}
+
+// Returns none for a comment, a blank line, or a word such as "eye" that covers no digits.
+fn parse_line(line: Str, line_number: Int) -> Word? {
+  if line.starts_with(";;;") { return none }
+  fields = line.cut('#').0.words().list()
+  heading = try fields.first()
+  if fields.size == 1 { fail ListError.no_sounds(line_number) }
+
+  var heard = List<Sound>()
+  for field in fields[1..] {
+    name = field.trim_chars(stress_marks).lower_ascii()
+    if consonant(name) is some(sound) {
+      heard.push(sound)
+    } else if not free_sounds.has(name) {
+      fail ListError.unknown_sound(line_number, field)
+    }
+  }
+
+  if heard.is_empty() { return none }
+  Word { spelling: sounds.normal_spelling(without_variant(heading)), sounds: heard }
+}
+
+// ARPAbet counts the "er" of "butter" as a vowel, but it has an r to the ear.
+fn consonant(name: Str) -> Sound? {
+  match name {
+    "er" => Sound.r
+    "j" => Sound.jh
+    else => Sound.from_name(name)
+  }
+}
+
+// A dictionary writes a word's second pronunciation as "often(2)".
+fn without_variant(heading: Str) -> Str {
+  (spelling, some(rest)) = heading.cut_last('(') else return heading
+  is_variant = rest.strip_suffix(")") is some(number) and number.to_u64() is not none
+  if is_variant and not spelling.is_empty() { spelling } else { heading }
+}

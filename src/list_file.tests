@@ -1,0 +1,47 @@
+import ./samples { meter, motor }
+import ./sounds { digits_text }
+
+fn digits_in(contents: Str, spelling: Str) -> List<Text> {
+  parse(contents).words_spelled(spelling).map(word => digits_text(word.digits()))
+}
+
+test "vowels, stress and capitals make no difference" {
+  list = parse("METER  M IY1 T ER0\nmotor m t r\nmeter M T R")
+  expect list.words_for([3, 1, 4]) == [meter, motor]
+  expect list.size() == 2 and list.longest == 3 and list.words_for([3, 1]).is_empty()
+}
+
+test "a word can have several pronunciations" {
+  expect digits_in("often AO1 F AH0 N\noften(2) AO1 F T AH0 N", "often") == ["82", "812"]
+  expect digits_in("(2) T\nme(h) M", "(2)") == ["1"] and digits_in("me(h) M", "me(h)") == ["3"]
+}
+
+test "comments, blank lines and words that cover no digits are skipped" {
+  list = parse("\u{feff};;; A list\r\n\r\n# More\r\neye AY1\r\njaw\tJ # a bone\r\n")
+  expect list.size() == 1 and list.words_for([6]) == [Word { spelling: "jaw", sounds: [:jh] }]
+}
+
+test "an accent matches however it's encoded" {
+  expect digits_in("CAFE\u{301} K F", "café") == ["78"]
+}
+
+test "a mistake is reported with its line" {
+  expect parse("cat K T\ndog") fails ListError.no_sounds(2)
+  expect parse("\n\ncat C T") fails ListError.unknown_sound(3, "C")
+  expect parse("cat 71") fails ListError.unknown_sound(1, "71")
+  expect parse([0xff]) fails ListError.not_utf8(1)
+  expect parse("") fails ListError.no_words
+  expect parse("eye AY1") fails ListError.no_words
+}
+
+test "any sounds read back as they're written" (heard: sounds.Sounds) {
+  list = parse("word {heard.map(sound => sound.name).join(" ")}")
+  expect list.words_spelled("word") == [Word { spelling: "word", sounds: heard }]
+}
+
+test "a damaged file is read or refused, and never causes a panic" (at: u8, byte: u8) {
+  var contents = copy ";;; x\noften(2) AO1 F T # y\ncafé K F\n".bytes
+  contents[Int(at) % contents.size] = byte
+  list = parse(contents) catch _ { return }
+  expect list.size() > 0
+}
