@@ -28,6 +28,12 @@ const free_sounds: List<Text> = [
 
 const stress_marks = ascii_set("012")
 
+const built_in_file: [u8] = embed "words.txt"
+
+pub fn built_in() -> WordList {
+  parse(built_in_file) catch e { panic("the built-in list is damaged: {e}") }
+}
+
 pub fn parse(contents: [u8]) -> WordList {
   var list = WordList.new()
   for index, bytes in (contents.strip_prefix("\u{feff}") else contents).split('\n').list() {

@@ -45,3 +45,21 @@ test "a damaged file is read or refused, and never causes a panic" (at: u8, byte
   list = parse(contents) catch _ { return }
   expect list.size() > 0
 }
+
+test "the built-in list has a word for every digit and every pair, so it can cover any number" {
+  list = built_in()
+  for first in 0..=9 {
+    expect not list.words_for([u8(first)]).is_empty()
+    for second in 0..=9 {
+      expect not list.words_for([u8(first), u8(second)]).is_empty()
+    }
+  }
+}
+
+test "the built-in list goes by sound" {
+  list = built_in()
+  cases = [("knight", "21"), ("lamb", "53"), ("taxi", "170"), ("ocean", "62"), ("island", "521")]
+  for (spelling, digits) in cases {
+    expect list.words_spelled(spelling).map(word => digits_text(word.digits())) == [digits]
+  }
+}
