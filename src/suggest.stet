@@ -1,0 +1,134 @@
+// Works out which words can go at a place in a chain, and whether the rest can then be finished.
+import ./chain { Chain, Piece }
+import ./sounds { Digit, Word }
+import ./word_list { WordList }
+
+// `words_left` is the fewest words that finish the whole chain after this one.
+pub data Suggestion { word: Word, words_left: Int }
+
+// Some of the list's words, one after another, stand for exactly the digits from `start` on.
+pub spec fn can_cover(list: WordList, digits: [Digit], start: Int) -> Bool {
+  decreases digits.size - start
+
+  if start < 0 or start >= digits.size { return start == digits.size }
+  any end in start + 1..=digits.size {
+    list.words_for(digits[start..end]).size > 0 and can_cover(list, digits, end)
+  }
+}
+
+// Returns, for each position up to and including the end, the fewest words that cover the digits
+// from there on, or none if the list can't.
+fn fewest_from(list: WordList, digits: [Digit]) -> List<Int?> {
+  claim result.size == digits.size + 1
+  claim every at in 0..=digits.size { (result[at] is not none) == can_cover(list, digits, at) }
+
+  var fewest = List<Int?>()
+  fewest.grow_by(digits.size, none)
+  fewest.push(0)
+  for start in reverse 0..digits.size {
+    invariant fewest.size == digits.size + 1
+    invariant every at in start..=digits.size {
+      (fewest[at] is not none) == can_cover(list, digits, at)
+    }
+
+    var best: Int? = none
+    for end in start + 1..min(start + list.longest, digits.size) + 1 {
+      invariant (best is not none) == any earlier in start + 1..end {
+        list.words_for(digits[start..earlier]).size > 0 and can_cover(list, digits, earlier)
+      }
+
+      if fewest[end] is some(rest) and not list.words_for(digits[start..end]).is_empty() {
+        best = if best is some(count) { min(count, rest + 1) } else { rest + 1 }
+      }
+    }
+
+    fewest[start] = best
+  }
+
+  fewest
+}
+
+// Returns the fewest words that finish a piece, or none if it's a gap that the list can't cover.
+pub fn words_needed(list: WordList, piece: Piece) -> Int? {
+  claim (result is not none) == can_finish(list, piece)
+
+  match piece {
+    :link(_) => 0
+    :gap(digits) => fewest_from(list, digits)[0]
+  }
+}
+
+spec fn can_finish(list: WordList, piece: Piece) -> Bool {
+  match piece {
+    :link(_) => true
+    :gap(digits) => can_cover(list, digits, 0)
+  }
+}
+
+fn total_needed(list: WordList, pieces: [Piece]) -> Int? {
+  claim (result is not none) == every piece in pieces { can_finish(list, piece) }
+
+  var total = 0
+  for piece in pieces { total += try words_needed(list, piece) }
+  total
+}
+
+// The word is in the list and fits the start of the room, and the list can cover the rest of it.
+spec fn opens(list: WordList, room: [Digit], word: Word) -> Bool {
+  list.holds(word) and room.starts_with(word.digits()) and can_cover(list, room, word.sounds.size)
+}
+
+spec fn offers(found: [Suggestion], word: Word) -> Bool {
+  found.any(offered => offered.word == word)
+}
+
+// Returns the words that can go at this piece and leave the chain possible to finish. Those that
+// finish it soonest come first, and then the longest.
+pub fn suggestions(list: WordList, chain: Chain, at: Size) -> List<Suggestion> {
+  require at < chain.pieces.size
+  claim every word: Word {
+    offers(result, word)
+      == (opens(list, chain.room(at), word)
+        and chain.pieces[..at].all(piece => can_finish(list, piece))
+        and chain.pieces[chain.room_end(at)..].all(piece => can_finish(list, piece)))
+  }
+
+  before = total_needed(list, chain.pieces[..at]) else return []
+  after = total_needed(list, chain.pieces[chain.room_end(at)..]) else return []
+  var found = openings(list, chain.room(at), before + after)
+  spec unsorted = found
+  found.sort_by(offered => (offered.words_left, -offered.word.sounds.size))
+  prove every word: Word { offers(found, word) == offers(unsorted, word) }
+  found
+}
+
+// Returns the words with which the list can begin to cover these digits.
+fn openings(list: WordList, room: [Digit], words_elsewhere: Int) -> List<Suggestion> {
+  claim every word: Word { offers(result, word) == opens(list, room, word) }
+
+  fewest = fewest_from(list, room)
+  var found = List<Suggestion>()
+  for size in 1..min(list.longest, room.size) + 1 {
+    invariant every word: Word {
+      offers(found, word) == (word.sounds.size < size and opens(list, room, word))
+    }
+
+    prove every word: Word {
+      list.words_for(room[..size]).has(word)
+        == (word.sounds.size == size and list.holds(word) and room.starts_with(word.digits()))
+    }
+
+    rest = fewest[size] else continue
+    spec earlier = found
+    words = list.words_for(room[..size])
+    for at, next in words {
+      invariant every word: Word {
+        offers(found, word) == (offers(earlier, word) or words[..at].has(word))
+      }
+
+      found.push(Suggestion { word: next, words_left: rest + words_elsewhere })
+    }
+  }
+
+  found
+}

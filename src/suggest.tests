@@ -1,0 +1,90 @@
+import ./list_file
+import ./samples { chain_of, meter, notch, tulip }
+import ./sounds { Sound }
+
+fn offered(list: WordList, chain: Chain, at: Size) -> Text {
+  suggestions(list, chain, at).map(each => "{each.word.spelling} {each.words_left}").join(", ")
+}
+
+test "the longest word isn't suggested if it leads to a dead end" {
+  list = list_file.parse("meter M T R\nmat M T\nrat R T")
+  expect offered(list, chain_of("3141", []), 0) == "mat 1"
+  expect offered(list, chain_of("314", []), 0) == "meter 0"
+  expect offered(list, chain_of("3145", []), 0) == ""
+}
+
+test "the words that finish soonest come first" {
+  list = list_file.parse("ham M\nmeter M T R\nmat M T\ntea T\nowl L\nrattle R T L")
+  expect offered(list, chain_of("31415", []), 0) == "mat 1, meter 2, ham 2"
+}
+
+test "a replacement has to leave a remainder that can be covered before the next word" {
+  list = list_file.parse("motor M T R\nmat M T\nham M\ntree T R\nrattle R T L")
+  expect offered(list, chain_of("314159", [meter, tulip]), 0) == "motor 0, ham 1"
+}
+
+test "nothing is suggested while another gap can't be covered" {
+  var pi = chain_of("31415926", [meter, tulip, notch])
+  _ = pi.remove(2)
+  expect offered(list_file.parse("motor M T R"), pi, 0) == ""
+  expect offered(list_file.parse("motor M T R\nhinge N JH"), pi, 0) == "motor 1"
+}
+
+// With only three sounds, random words often fit.
+table FewSounds | sound: Sound | digit: Digit {
+  zero          | :s           | 0
+  one           | :t           | 1
+  two           | :n           | 2
+}
+
+type ShortWord = List<FewSounds> where 1 <= it.size <= 3
+type ShortNumber = List<FewSounds> where 1 <= it.size <= 8
+
+// Tries every way to cover the number.
+fn fewest_by_search(words: [ShortWord], number: [FewSounds]) -> Int? {
+  if number.is_empty() { return 0 }
+  var best: Int? = none
+  for word in words {
+    if word.size <= number.size and number[..word.size] == word {
+      rest = fewest_by_search(words, number[word.size..]) else continue
+      if rest + 1 < (best else 99) { best = rest + 1 }
+    }
+  }
+
+  best
+}
+
+test "suggestions match a search of every way" (drawn: List<ShortWord>, number: ShortNumber) {
+  words = Set.of(drawn).keys()
+  var list = WordList.new(), expected = Set<(Text, Int)>()
+  for index, word in words {
+    list.add(Word { spelling: "{index}", sounds: word.map(each => each.sound) })
+    if word.size <= number.size and number[..word.size] == word {
+      if fewest_by_search(words, number[word.size..]) is some(left) {
+        expected.add(("{index}", left))
+      }
+    }
+  }
+
+  found = suggestions(list, Chain.new(number.map(each => each.digit)), 0)
+  expect Set.of(found.map(each => (each.word.spelling, each.words_left))) == expected
+  expect found.size == expected.size and found.map(each => each.words_left).is_sorted()
+}
+
+test "any suggestions that are followed finish the chain" (
+  drawn: List<ShortWord>,
+  picks: List<u8>,
+) {
+  if drawn.is_empty() { return }
+  var list = WordList.new()
+  for word in drawn {
+    list.add(Word { spelling: "word", sounds: word.map(each => each.sound) })
+  }
+
+  var made = Chain.new(drawn.flat_map(word => word.map(each => each.digit)))
+  while made.pieces.find_where(piece => piece is :gap(_)) is some(at) {
+    found = suggestions(list, made, at)
+    expect not found.is_empty()
+    made.place(at, found[Int(picks.get(at) else 0) % found.size].word)
+  }
+}
