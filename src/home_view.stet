@@ -1,0 +1,81 @@
+// The list of the user's numbers, and the dialogs that add and delete one.
+import extra/term_ui as ui
+import ./app { App, NumberForm }
+import ./notebook { Entry }
+import ./theme
+
+const columns = [
+  ui.TableColumn { title: "Number" },
+  ui.TableColumn { title: "Digits", width: :fixed(7), align: :right },
+  ui.TableColumn { title: "Progress", width: :fixed(32) },
+]
+
+pub fn show(edit app: App) {
+  ui.column(gap: 1, padding: (1, 0), () => {
+    ui.label("Chain a Number Together", style: theme.strong)
+    if app.notebook.entries.is_empty() {
+      ui.text(
+        "Each digit has a consonant sound, so 314 is m-t-r: a meter. Cover a number with words, link them into a story, and the story will give you the number back."
+      )
+      ui.spacer()
+    } else {
+      number_list(edit app)
+    }
+
+    ui.key_help()
+  })
+
+  if ui.is_pressed(:char('n'), help: "new") { app.screen = :new_number(NumberForm {}) }
+  if ui.is_pressed(:char('q'), help: "quit") { ui.quit() }
+  if app.screen is :new_number(_) { new_number_dialog(edit app) }
+  if app.screen is :confirm_delete { delete_dialog(edit app) }
+}
+
+fn number_list(edit app: App) {
+  entries = app.notebook.entries
+  app.selected = ui.table_list("numbers", columns, entries.size, app.selected, (row, column) => {
+    match column {
+      0 => ui.label(entries[row].title())
+      1 => ui.label(entries[row].chain.number.size.with_commas(), align: :right)
+      else => ui.label(progress(entries[row]))
+    }
+  })
+
+  if ui.is_pressed(:char('x'), help: "delete") { app.screen = :confirm_delete }
+}
+
+fn progress(entry: Entry) -> Text {
+  free = entry.chain.pieces.sum(piece => if piece is :gap(digits) { digits.size } else { 0 })
+  if free > 0 { "{free.with_noun("digit", "digits")} to cover" } else { "complete" }
+}
+
+fn new_number_dialog(edit app: App) {
+  ui.dialog("new", "New number", width: :fixed(60), () => {
+    if edit app.screen is :new_number(form) {
+      ui.label("Digits", style: theme.strong)
+      on_number = ui.text_input("number", edit form.number, placeholder: "3.14159 26535")
+      ui.label(form.problem, style: theme.bad)
+      ui.label("Name", style: theme.strong)
+      on_name = ui.text_input(
+        "name",
+        edit form.name,
+        placeholder: "optional, and keeps the digits off the list",
+      )
+      ui.label("")
+      ui.label("Enter start  Tab next field  Esc cancel", style: theme.muted)
+      if ui.has_changed("number", form.number) { form.problem.clear() }
+      if on_number or on_name { app.add_number() }
+    }
+
+    if ui.is_pressed(:escape) { app.screen = :home }
+  })
+}
+
+fn delete_dialog(edit app: App) {
+  ui.dialog("delete", "Delete {app.entry().title()}?", gap: 1, () => {
+    ui.text("Its words and its practice history will be lost.")
+    ui.key_help()
+    if ui.is_pressed(:char('y'), help: "delete") { app.delete_selected() }
+    if ui.is_pressed(:escape, help: "keep") { app.screen = :home }
+  })
+}

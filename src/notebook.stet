@@ -1,0 +1,16 @@
+// The user's numbers, each with its chain.
+import ./chain { Chain }
+import ./sounds { digits_text }
+
+// An unnamed number is known by this many of its first digits.
+const title_digits = 12
+
+pub data Entry { name: Text, chain: Chain }
+
+pub data Notebook { entries: List<Entry> = [] }
+
+pub fn Entry.title(self) -> Text {
+  if not @name.is_empty() { return @name }
+  start = digits_text(@chain.number.first_items(title_digits))
+  if @chain.number.size > title_digits { "{start}…" } else { start }
+}
