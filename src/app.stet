@@ -1,12 +1,14 @@
 // Which screen is open, and how the user gets from one to another. There are no ports here.
 import unicode
 import ./chain { Chain }
+import ./editor { Editor }
 import ./notebook { Entry, Notebook }
 import ./sounds
+import ./word_list { WordList }
 
 pub data NumberForm { number: Text = "", name: Text = "", problem: Text = "" }
 
-pub type Screen = home | new_number(NumberForm) | confirm_delete
+pub type Screen = home | new_number(NumberForm) | confirm_delete | editor(Editor)
 
 // `selected` is the entry that's highlighted on the home screen, and that the other screens are
 // about.
@@ -22,7 +24,7 @@ pub fn App.new(notebook: Notebook) -> App {
 
 pub fn App.entry(self) -> edit Entry { @notebook.entries[@selected] }
 
-pub fn App.add_number(edit self) {
+pub fn App.add_number(edit self, list: WordList) {
   if edit @screen is :new_number(form) {
     number = sounds.parse_number(form.number) catch e {
       form.problem = match e {
@@ -35,8 +37,12 @@ pub fn App.add_number(edit self) {
 
     @selected = @notebook.entries.size
     @notebook.entries.push(Entry { name: unicode.trim(form.name), chain: Chain.new(number) })
-    @screen = :home
+    @open_editor(list)
   }
+}
+
+pub fn App.open_editor(edit self, list: WordList) {
+  @screen = :editor(Editor.new(list, @entry().chain))
 }
 
 pub fn App.delete_selected(edit self) {

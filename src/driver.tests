@@ -2,21 +2,35 @@
 import extra/term_ui as ui
 import extra/tui { Frame }
 import ./app { App }
+import ./list_file
 import ./notebook { Notebook }
+import ./samples
 import ./view
+import ./word_list { WordList }
 
 pub const up = "\x1b[A"
 pub const down = "\x1b[B"
+pub const right = "\x1b[C"
+pub const left = "\x1b[D"
+pub const home = "\x1b[H"
+pub const delete = "\x1b[3~"
+pub const undo = "\x1a"
 pub const escape = "\x1b"
 
-pub data Driver { app: App, session: ui.Session }
+const words = "meter M T R\nmotor M T R\nmat M T\near R\nrat R T\ntulip T L P\nnotch N CH"
 
-pub fn Driver.new() -> Driver {
-  Driver { app: App.new(Notebook {}), session: ui.Session.new((80, 24)) }
+pub data Driver { list: WordList, app: App, session: ui.Session }
+
+pub fn Driver.new(list_text: Str = words) -> Driver {
+  Driver {
+    list: list_file.parse(list_text),
+    app: App.new(Notebook {}),
+    session: ui.Session.new((80, 24)),
+  }
 }
 
 pub fn Driver.frame(edit self) -> Frame {
-  @session.render((edit provider) => with ui.View = edit provider { view.show(edit @app) })
+  @session.render((edit provider) => with ui.View = edit provider { view.show(@list, edit @app) })
 }
 
 // Types the keys, and returns the text that's then on the screen.
@@ -24,3 +38,5 @@ pub fn Driver.press(edit self, keys: Str) -> Text {
   @session.send_keys(keys, uses_alt: false)
   @frame().text()
 }
+
+pub fn Driver.outline(self) -> Text { samples.outline(@app.entry().chain) }

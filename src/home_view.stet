@@ -1,8 +1,8 @@
 // The list of the user's numbers, and the dialogs that add and delete one.
 import extra/term_ui as ui
 import ./app { App, NumberForm }
-import ./notebook { Entry }
 import ./theme
+import ./word_list { WordList }
 
 const columns = [
   ui.TableColumn { title: "Number" },
@@ -10,7 +10,7 @@ const columns = [
   ui.TableColumn { title: "Progress", width: :fixed(32) },
 ]
 
-pub fn show(edit app: App) {
+pub fn show(list: WordList, edit app: App) {
   ui.column(gap: 1, padding: (1, 0), () => {
     ui.label("Chain a Number Together", style: theme.strong)
     if app.notebook.entries.is_empty() {
@@ -19,7 +19,7 @@ pub fn show(edit app: App) {
       )
       ui.spacer()
     } else {
-      number_list(edit app)
+      number_list(list, edit app)
     }
 
     ui.key_help()
@@ -27,29 +27,25 @@ pub fn show(edit app: App) {
 
   if ui.is_pressed(:char('n'), help: "new") { app.screen = :new_number(NumberForm {}) }
   if ui.is_pressed(:char('q'), help: "quit") { ui.quit() }
-  if app.screen is :new_number(_) { new_number_dialog(edit app) }
+  if app.screen is :new_number(_) { new_number_dialog(list, edit app) }
   if app.screen is :confirm_delete { delete_dialog(edit app) }
 }
 
-fn number_list(edit app: App) {
+fn number_list(list: WordList, edit app: App) {
   entries = app.notebook.entries
   app.selected = ui.table_list("numbers", columns, entries.size, app.selected, (row, column) => {
     match column {
       0 => ui.label(entries[row].title())
       1 => ui.label(entries[row].chain.number.size.with_commas(), align: :right)
-      else => ui.label(progress(entries[row]))
+      else => ui.label(entries[row].progress())
     }
   })
 
+  if ui.is_pressed(:enter, help: "open") { app.open_editor(list) }
   if ui.is_pressed(:char('x'), help: "delete") { app.screen = :confirm_delete }
 }
 
-fn progress(entry: Entry) -> Text {
-  free = entry.chain.pieces.sum(piece => if piece is :gap(digits) { digits.size } else { 0 })
-  if free > 0 { "{free.with_noun("digit", "digits")} to cover" } else { "complete" }
-}
-
-fn new_number_dialog(edit app: App) {
+fn new_number_dialog(list: WordList, edit app: App) {
   ui.dialog("new", "New number", width: :fixed(60), () => {
     if edit app.screen is :new_number(form) {
       ui.label("Digits", style: theme.strong)
@@ -64,7 +60,7 @@ fn new_number_dialog(edit app: App) {
       ui.label("")
       ui.label("Enter start  Tab next field  Esc cancel", style: theme.muted)
       if ui.has_changed("number", form.number) { form.problem.clear() }
-      if on_number or on_name { app.add_number() }
+      if on_number or on_name { app.add_number(list) }
     }
 
     if ui.is_pressed(:escape) { app.screen = :home }

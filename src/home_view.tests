@@ -20,13 +20,13 @@ test "a number that's refused stays in the form, to be corrected" {
 
 test "a name keeps the digits off the list" {
   var user = Driver.new()
-  screen = user.press("3.14159\tPi\r")
+  screen = user.press("3.14159\tPi\r{escape}")
   expect screen.contains("Pi") and not screen.contains("314")
 }
 
 test "a number is deleted only after y" {
   var user = Driver.new()
-  _ = user.press("1\rn2\rn3141592653589\r")
+  _ = user.press("1\r{escape}n2\r{escape}n3141592653589\r{escape}")
   expect user.press("{up}x").contains("Delete 2?")
   _ = user.press("{escape}y")
   expect titles(user) == ["1", "2", "314159265358…"]

@@ -7,8 +7,10 @@ import screen_io { ScreenIo }
 import terminal
 import extra/term_ui as ui
 import ./app { App }
+import ./list_file
 import ./notebook { Notebook }
 import ./view
+import ./word_list { WordList }
 
 // Helps you to remember a long number as a chain of words.
 data Options is cli.Cli {}
@@ -21,10 +23,10 @@ const time_to_stop = 5s
 const screen_options = ui.Options { uses_alt: false, uses_mouse: false }
 
 // Takes over the terminal, runs the view until it ends, and then puts the terminal back.
-fn run_on_screen(edit app: App) -> ui.Ending {
+fn run_on_screen(list: WordList, edit app: App) -> ui.Ending {
   (ending, received) = terminal.full_screen(time_to_stop, screen => with ScreenIo = screen.io() {
     ui.run(edit app, screen_options, (edit draft, edit provider) => with ui.View = edit provider {
-      view.show(edit draft)
+      view.show(list, edit draft)
     })
   })
 
@@ -36,7 +38,7 @@ fn run_on_screen(edit app: App) -> ui.Ending {
 fn main() -> u8 {
   _ = cli.read<Options>("chain") catch e { return cli.report(e) }
   var app = App.new(Notebook {})
-  ending = run_on_screen(edit app) catch e {
+  ending = run_on_screen(list_file.built_in(), edit app) catch e {
     return io.report(1, "chain: can't use the terminal: {e}")
   }
 

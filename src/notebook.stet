@@ -14,3 +14,8 @@ pub fn Entry.title(self) -> Text {
   start = digits_text(@chain.number.first_items(title_digits))
   if @chain.number.size > title_digits { "{start}…" } else { start }
 }
+
+pub fn Entry.progress(self) -> Text {
+  free = @chain.pieces.sum(piece => if piece is :gap(digits) { digits.size } else { 0 })
+  if free > 0 { "{free.with_noun("digit", "digits")} to cover" } else { "complete" }
+}

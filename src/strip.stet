@@ -4,7 +4,7 @@
 //   │ 3  1  4 │═│ 1  5  9 │═2 6 5 3 5
 //   ╰─m──t──r─╯ ╰─t──l──p─╯ · · · · ·
 import extra/tui { Frame, Style }
-import ./sounds { Sound }
+import ./sounds { Sound, Word, digits_text }
 
 const line_height = 3
 const columns_per_link_digit = 3
@@ -19,6 +19,16 @@ pub table Border | corners: [Str; 4]    | across: Str | side: Str {
 
 // `digits` has an ASCII character for each digit, and `sounds` is empty while they're hidden.
 pub data LinkTile { caption: Text, digits: Text, sounds: List<Sound>, border: Border, style: Style }
+
+pub fn LinkTile.of(word: Word, border: Border, style: Style) -> LinkTile {
+  LinkTile {
+    caption: word.spelling,
+    digits: digits_text(word.digits()),
+    sounds: word.sounds,
+    border,
+    style,
+  }
+}
 
 // A gap that's stuck has a different mark too, so that it shows without color.
 pub data GapTile { digits: Text, is_stuck: Bool, is_selected: Bool = false }

@@ -1,10 +1,6 @@
 import ./samples { meter, notch, tulip }
-import ./sounds { Word, digits_text }
 
-fn tile(word: Word, border: Border = :plain) -> Tile {
-  digits = digits_text(word.digits())
-  :link(LinkTile { caption: word.spelling, digits, sounds: word.sounds, border, style: Style {} })
-}
+fn tile(word: Word, border: Border = :plain) -> Tile { :link(LinkTile.of(word, border, Style {})) }
 
 fn drawn(tiles: [Tile], focus: Size, size: (Int, Int)) -> Text {
   var frame = Frame.new(size)

@@ -32,7 +32,7 @@ fn main() {
   wait_for(terminal, edit screen, "New number")
   terminal.add("007\r".bytes)
   wait_for(terminal, edit screen, "3 digits to cover")
-  terminal.add("q".bytes)
+  terminal.add("\x1bq".bytes)
 
   // Read to the end, since it can't end while the terminal's buffer is full.
   while tasks.limit_waits(10s, () => terminal.next()) is not none {}

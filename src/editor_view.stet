@@ -1,0 +1,170 @@
+// The screen on which a chain is built.
+import extra/term_ui as ui
+import extra/tui { Run, Style }
+import ./chain { Chain, Piece }
+import ./editor { Choice, Editor }
+import ./sounds { Sound, digits_text }
+import ./strip { GapTile, LinkTile, Tile }
+import ./suggest
+import ./theme
+import ./word_list { WordList }
+
+const choice_rows = 6
+
+pub fn show(list: WordList, edit chain: Chain, edit editor: Editor) {
+  ui.intercept_keys(event => handle_key(list, edit chain, edit editor, event))
+
+  choices = editor.choices(list, chain)
+  choice = choices.get(editor.highlighted)
+  ui.canvas(
+    (edit frame) => strip.draw(edit frame, tiles(list, chain, editor, choice), editor.cursor)
+  )
+  (message, style) = status(list, chain, editor, choice)
+  ui.text(message, style: style)
+  ui.separator()
+
+  var is_entered = false
+  ui.row(gap: 1, () => {
+    ui.label(
+      if chain.link(editor.cursor) is none { "Word:" } else { "Replace with:" },
+      style: theme.strong,
+    )
+    is_entered = ui.text_input("word", edit editor.typed, placeholder: "type, or choose with ↑↓")
+  })
+
+  editor.highlighted = ui.list(
+    "choices",
+    choices.size,
+    editor.highlighted,
+    takes_focus: false,
+    height: :fixed(choice_rows),
+    at => choice_row(choices[at]),
+  )
+
+  ui.separator()
+  sound_key()
+  if ui.has_changed("typed", editor.typed) { editor.highlighted = 0 }
+  if is_entered { editor.place(list, edit chain) }
+}
+
+// While a word is being typed, the input keeps the keys that edit it.
+fn handle_key(list: WordList, edit chain: Chain, edit editor: Editor, event: tui.Event) -> Bool {
+  is_typing = not editor.typed.is_empty()
+  match event {
+    :key(:char(' '), :plain) => if is_typing { editor.place(list, edit chain) }
+    :key(:char('z'), :ctrl) => editor.undo(list, edit chain)
+    :key(:tab, :plain) => editor.move_to_next_gap(list, chain)
+    :key(:escape, _) if is_typing => editor.typed.clear()
+    _ if is_typing => return false
+    :key(:left, _) => editor.move_to(list, chain, editor.cursor - 1)
+    :key(:right, _) => editor.move_to(list, chain, editor.cursor + 1)
+    :key(:home, _) => editor.move_to(list, chain, 0)
+    :key(:end, _) => editor.move_to(list, chain, chain.pieces.size - 1)
+    :key(:delete, _) | :key(:char('d'), :ctrl) => editor.remove(list, edit chain)
+    else => return false
+  }
+
+  true
+}
+
+// Shows the chain as it would be with the highlighted choice in it.
+fn tiles(list: WordList, chain: Chain, editor: Editor, choice: Choice?) -> List<Tile> {
+  var shown = List<Tile>()
+  for at, piece in chain.pieces {
+    shown.push(piece_tile(piece, at, at == editor.cursor, editor.is_stuck[at]))
+  }
+
+  proposal = choice else return shown
+  if proposal.outlook is :current { return shown }
+
+  style = if proposal.outlook is :dead_end { theme.bad } else { theme.good }
+  var proposed: List<Tile> = [:link(LinkTile.of(proposal.word, :proposed, style))]
+  room = chain.room(editor.cursor)
+  rest = room[proposal.word.sounds.size..]
+  if not rest.is_empty() {
+    is_stuck = proposal.outlook is :dead_end and suggest.words_needed(list, :gap(rest)) is none
+    proposed.push(:gap(GapTile { digits: digits_text(rest), is_stuck }))
+  }
+
+  shown[..editor.cursor] + proposed + shown[chain.room_end(editor.cursor)..]
+}
+
+fn piece_tile(piece: Piece, at: Size, is_selected: Bool, is_stuck: Bool) -> Tile {
+  match piece {
+    :link(link) => {
+      border: strip.Border = if is_selected { :selected } else { :plain }
+      :link(LinkTile.of(link.word, border, strip.link_style(at)))
+    }
+    :gap(digits) => :gap(GapTile { digits: digits_text(digits), is_stuck, is_selected })
+  }
+}
+
+fn status(list: WordList, chain: Chain, editor: Editor, choice: Choice?) -> (Text, Style) {
+  stuck = "This list can't cover the digits marked ×. Replace or remove a word beside them."
+  chosen = choice else {
+    if not editor.typed.is_blank() { return (why_unusable(list, chain, editor), theme.bad) }
+    return (
+      if chain.pieces.size == 1 { "This list can't cover this number." } else { stuck },
+      theme.bad,
+    )
+  }
+
+  covers = "{chosen.word.spelling} covers {digits_text(chosen.word.digits())}"
+  match chosen.outlook {
+    :suggested(0) => ("{covers}, and completes the chain.", theme.good)
+    :suggested(left) =>
+      ("{covers}. The rest can be finished in {left.with_noun("word", "words")}.", theme.good)
+    :dead_end => ("{covers}, but then the rest can't be finished with this list.", theme.bad)
+    :current if editor.is_stuck.has(true) => (stuck, theme.bad)
+    :current if chain.is_complete() =>
+      ("Complete. Picture each word doing something to the next.", theme.good)
+    :current => ("{covers}. The rest can be finished.", theme.good)
+  }
+}
+
+// Explains why what's typed leaves nothing to choose.
+fn why_unusable(list: WordList, chain: Chain, editor: Editor) -> Text {
+  spelling = sounds.normal_spelling(editor.typed)
+  spelled = list.words_spelled(spelling)
+  word = spelled.first()
+    else return "\"{spelling}\" isn't in the list, and no suggestion starts that way."
+
+  room = chain.room(editor.cursor)
+  said = "{spelling} is {digits_text(word.digits())}"
+  if not word.digits().starts_with(room) {
+    return "{said}, but the digits here are {digits_text(room.first_items(word.sounds.size))}."
+  }
+
+  next = chain.link(chain.room_end(editor.cursor))
+    else return "{said}, which runs past the end of the number."
+  "{said}, which runs into {next.word.spelling}. Remove that word first."
+}
+
+fn choice_row(choice: Choice) {
+  (note, style) = match choice.outlook {
+    :current => ("in the chain now", theme.strong)
+    :suggested(0) => ("completes the chain", theme.good)
+    :suggested(left) => ("then {left.with_commas()} more", theme.good)
+    :dead_end => ("dead end, not suggested", theme.bad)
+  }
+
+  ui.row(gap: 1, padding: (1, 0), () => {
+    ui.label(choice.word.spelling, width: :fixed(18))
+    ui.label(choice.word.sounds.map(sound => sound.label).join("-"), width: :fixed(16))
+    ui.label(digits_text(choice.word.digits()), width: :fixed(8))
+    ui.label("■".repeat(choice.word.sounds.size), style: style, width: :fixed(8))
+    ui.label(note, style: style)
+  })
+}
+
+fn sound_key() {
+  var runs = List<Run>()
+  for digit in 0..=9 {
+    var labels = Sound.all.filter(sound => sound.digit == digit).map(sound => sound.label)
+    labels.dedup()
+    runs.push(Run { text: "{digit} ", style: theme.strong })
+    runs.push(Run { text: "{labels.join(",")}  " })
+  }
+
+  ui.styled_text(runs)
+}

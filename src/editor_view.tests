@@ -1,0 +1,62 @@
+import ./driver { Driver, delete, down, escape, home, left, right, undo }
+
+// Returns the color in which some text is first drawn.
+fn color_of(edit user: Driver, text: Str) -> tui.Color? {
+  runs = user.frame().runs().flat_map(row => row)
+  runs.first_where(run => run.text.contains(text))?.style.color
+}
+
+test "words are typed one after another until the chain is complete" {
+  var user = Driver.new()
+  expect user.press("31415926\r").contains("meter covers 314. The rest can be finished in 2 words.")
+  expect user.press("Motor tul\r").contains("notch covers 26, and completes the chain.")
+  expect user.press("\r").contains("Complete.")
+  expect user.outline() == "motor tulip notch"
+}
+
+test "the arrows choose a suggestion, and typing goes back to the first" {
+  var user = Driver.new()
+  expect user.press("314\r{down}{down}").contains("mat covers 31.")
+  expect user.press("m").contains("meter covers 314")
+  _ = user.press("{down}\r")
+  expect user.outline() == "motor"
+}
+
+test "a word is green if the rest can be finished, and red if it can't" {
+  var user = Driver.new()
+  screen = user.press("3141\r")
+  expect not screen.contains("meter") and not screen.contains("×")
+  expect color_of(edit user, " mat ") == :green and color_of(edit user, "·") == :green
+
+  expect user.press("meter").contains("then the rest can't be finished")
+  expect color_of(edit user, " meter ") == :red and color_of(edit user, "×") == :red
+  expect user.press("\r").contains("can't cover the digits marked ×")
+  expect user.press("{left}{down}\r\r").contains("Complete.") and user.outline() == "mat rat"
+  expect color_of(edit user, " mat ") != color_of(edit user, " rat ")
+}
+
+test "a word that can't be placed says why, and changes nothing" {
+  var user = Driver.new()
+  expect user.press("31\rmeter\r").contains("meter is 314, which runs past the end")
+  expect user.press("{escape}notch ").contains("notch is 26, but the digits here are 31.")
+  expect user.press("{escape}zebra\r").contains("\"zebra\" isn't in the list")
+  expect user.outline() == "31"
+
+  screen = user.press("{escape}{escape}n314\rmat ear {home}meter\r")
+  expect screen.contains("runs into ear") and user.outline() == "mat ear"
+}
+
+test "it says so if the list can't cover the number at all" {
+  var user = Driver.new()
+  expect user.press("888\r\r").contains("This list can't cover this number.")
+}
+
+test "Delete removes a word only when nothing is typed, and Ctrl-Z puts it back" {
+  var user = Driver.new()
+  _ = user.press("31415926\r\r\r\r{home}{right}x{left}{delete}")
+  expect user.outline() == "meter tulip notch"
+  _ = user.press("{delete}{delete}")
+  expect user.outline() == "meter 159 notch"
+  _ = user.press(undo)
+  expect user.outline() == "meter tulip notch"
+}
