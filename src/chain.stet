@@ -1,4 +1,5 @@
 // A number, and the words that cover it so far.
+import bytes { Bytes }
 import ./sounds { Digit, Digits, Word }
 
 // What a recall round asks for.
@@ -24,6 +25,8 @@ pub type Chain { pub readonly number: Digits, pub readonly pieces: List<Piece> }
   claim spelled(@pieces) == @number
   // Gaps never touch, so any word that fits the free digits can be placed.
   claim every at in 1..@pieces.size { @pieces[at - 1] is :link(_) or @pieces[at] is :link(_) }
+
+pub Chain is Bytes
 
 pub type DoesNotFit {}
 

@@ -1,38 +1,111 @@
-// These tests run the real main on a fake terminal. Time is simulated, so waiting takes no time.
-import sockets { FakeSignals }
-import system { FakeEnv, FakeLog, FakeStdin, FakeStdout }
-import unix { FakeTerminal }
-
-with Env = FakeEnv.new(),
-  Log = FakeLog.new(),
-  Signals = FakeSignals.new(),
-  Stdin = FakeStdin { input: [], stays_open: true },
-  Stdout, Console = FakeStdout.new(),
-  Terminal = FakeTerminal.new()
-
-test "q quits, and the terminal is put back" {
-  // If the q were lost, the program would rightly keep running.
-  run_as_written()
-  Stdin.after(1s, "007\r")
-  Stdin.after(2s, "\x1bq")
-  expect main() == 0 and Terminal.mode is :normal
-  expect Stdout.out.contains("007")
+// These tests run the real main on a simulated machine, where waiting takes no time.
+import extra/tui
+import server/scenarios {
+  HostProcess, becomes_true, power_loss, read_file, run_command, set_disk_fault, start_command,
+  write_file,
 }
 
-test "Ctrl-C isn't a success" {
-  run_as_written()
-  Stdin.after(1s, "\x03")
-  expect main() == 130
+const notebook_file = "home/chain/notebook"
+
+fn on_machine(scene: fn()) {
+  scenarios.run(main, autostart: false, settings: ["XDG_DATA_HOME=home"], scene)
 }
 
-test "the terminal is put back after SIGTERM" {
-  run_as_written()  // If the signal were lost, the program would rightly keep running.
-  Signals.after(1s, :term)
-  _ = main()
-  expect Terminal.mode is :normal and Signals.exit_signal == :term
+fn start() -> HostProcess { start_command("", has_terminal: true) }
+
+fn screen(program: HostProcess) -> Text {
+  var pane = tui.Pane.new(80, 24, 0)
+  _ = pane.push(program.terminal_output().bytes)
+  pane.frame(0).text()
 }
 
-test "it says so if there's no terminal" {
-  Terminal.attached = false
-  expect main() == 1 and Log.lines.any(line => line.contains("can't use the terminal"))
+// Types the keys, and waits for the screen to show the text.
+fn press(program: HostProcess, keys: Str, expected: Str) {
+  program.type_text(keys)
+  expect becomes_true(2s, () => screen(program).contains(expected))
+}
+
+test "the last change is saved, however the program is ended" with scenarios {
+  on_machine(() => {
+    first = start()
+    press(first, "007\rsauce ", "1 digit to cover")
+    match each("q", "Ctrl-C", "SIGTERM", "hangup") {
+      "q" => {
+        first.type_text("\x1bq")
+        expect first.wait_for_exit(5s) == 0
+      }
+      "Ctrl-C" => {
+        first.type_text("\x03")
+        expect first.wait_for_exit(5s) == 130
+      }
+      name => {
+        first.signal(if name == "hangup" { :hup } else { :term })
+        expect first.wait_for_exit(5s) is not none
+      }
+    }
+
+    press(start(), "\r", "sauce")
+  })
+}
+
+test "a change survives a power loss a moment later" with scenarios {
+  on_machine(() => {
+    press(start(), "007\rsauce key ", "Complete.")
+    scenarios.wait(500ms)
+    power_loss()
+    press(start(), "\r", "Complete.")
+  })
+}
+
+test "a full disk is shown, and the work is saved once there's room" with scenarios {
+  on_machine(() => {
+    first = start()
+    press(first, "", "New number")
+    set_disk_fault(:full)
+    press(first, "007\rsauce ", "Not saved")
+    set_disk_fault(:ok)
+    expect becomes_true(2s, () => not screen(first).contains("Not saved"))
+    power_loss()
+    press(start(), "\r", "sauce")
+  })
+}
+
+test "quitting with work that can't be saved is a failure, and keeps the earlier work"
+    with scenarios {
+  on_machine(() => {
+    first = start()
+    press(first, "007\rsauce ", "1 digit to cover")
+    scenarios.wait(500ms)
+    set_disk_fault(:full)
+    first.type_text("key \x1bq")
+    expect first.wait_for_exit(5s) == 1 and first.stderr().contains("weren't saved")
+    set_disk_fault(:ok)
+    press(start(), "", "1 digit to cover")
+  })
+}
+
+test "of two copies that start together, only one runs" with scenarios {
+  on_machine(() => {
+    copies = [start(), start()]
+    scenarios.wait(2s)
+    expect copies.count(each => each.exit_code() is none) == 1
+    expect copies.any(each => each.exit_code() == 1 and each.stderr().contains("already running"))
+  })
+}
+
+test "a file that can't be read is left alone" with scenarios {
+  on_machine(() => {
+    contents = each("", "shopping list")
+    write_file(notebook_file, contents)
+    result = run_command("", has_terminal: true)
+    expect result.exit_code == 1 and result.stderr.contains("is damaged")
+    expect read_file(notebook_file) == contents
+  })
+}
+
+test "it says so if there's no terminal" with scenarios {
+  on_machine(() => {
+    result = run_command("")
+    expect result.exit_code == 1 and result.stderr.contains("can't use the terminal")
+  })
 }

@@ -1,4 +1,5 @@
 // The user's numbers, each with its chain.
+import bytes { Bytes }
 import ./chain { Chain }
 import ./sounds { digits_text }
 
@@ -8,6 +9,8 @@ const title_digits = 12
 pub data Entry { name: Text, chain: Chain }
 
 pub data Notebook { entries: List<Entry> = [] }
+
+pub Notebook is Bytes { is_saved = true }
 
 pub fn Entry.title(self) -> Text {
   if not @name.is_empty() { return @name }
