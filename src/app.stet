@@ -1,18 +1,19 @@
 // Which screen is open, and how the user gets from one to another. There are no ports here.
 import unicode
-import ./chain { Chain }
+import ./chain { Chain, Question }
 import ./editor { Editor }
 import ./notebook { Entry, Notebook }
+import ./round { Round }
 import ./sounds
 import ./word_list { WordList }
 
 pub data NumberForm { number: Text = "", name: Text = "", problem: Text = "" }
 
-pub type Screen = home | new_number(NumberForm) | confirm_delete | editor(Editor)
+pub type Screen = home | new_number(NumberForm) | confirm_delete | editor(Editor) | round(Round)
 
 // `selected` is the entry that's highlighted on the home screen, and that the other screens are
-// about.
-pub data App { notebook: Notebook, selected: Size = 0, screen: Screen = :home }
+// about. `notice` says why a round didn't start.
+pub data App { notebook: Notebook, selected: Size = 0, screen: Screen = :home, notice: Text = "" }
 
 // With no numbers yet, there's nothing to do but enter one.
 pub fn App.new(notebook: Notebook) -> App {
@@ -43,6 +44,19 @@ pub fn App.add_number(edit self, list: WordList) {
 
 pub fn App.open_editor(edit self, list: WordList) {
   @screen = :editor(Editor.new(list, @entry().chain))
+}
+
+pub fn App.start_round(edit self, question: Question) {
+  started = Round.new(@entry().chain, question) catch refusal {
+    @notice = match refusal {
+      :incomplete => "Cover every digit with a word first."
+      :words_first => "The digits come later, once you've recalled each word."
+    }
+
+    return
+  }
+
+  @screen = :round(started)
 }
 
 pub fn App.delete_selected(edit self) {

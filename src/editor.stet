@@ -1,5 +1,6 @@
 // The state of the screen on which a chain is built, and what the user can do there.
 import ./chain { Chain }
+import ./practice
 import ./sounds { Word }
 import ./suggest { Suggestion }
 import ./word_list { WordList }
@@ -27,9 +28,9 @@ pub type Editor {
   previous: Frozen<(Chain, Size)>? = none,
 }
 
-// Starts at the first gap.
+// Starts where there's work to do, which is the first gap or else the weakest link.
 pub fn Editor.new(list: WordList, chain: Chain) -> Editor {
-  Editor.at(list, chain, next_gap(chain, 0) else 0)
+  Editor.at(list, chain, next_gap(chain, 0) else practice.weakest(chain) else 0)
 }
 
 pub fn Editor.at(list: WordList, chain: Chain, cursor: Size) -> Editor {

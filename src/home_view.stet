@@ -22,6 +22,7 @@ pub fn show(list: WordList, edit app: App) {
       number_list(list, edit app)
     }
 
+    if not app.notice.is_empty() { ui.text(app.notice, style: theme.bad) }
     ui.key_help()
   })
 
@@ -42,6 +43,8 @@ fn number_list(list: WordList, edit app: App) {
   })
 
   if ui.is_pressed(:enter, help: "open") { app.open_editor(list) }
+  if ui.is_pressed(:char('w'), help: "recall words") { app.start_round(:word) }
+  if ui.is_pressed(:char('d'), help: "recall digits") { app.start_round(:digits) }
   if ui.is_pressed(:char('x'), help: "delete") { app.screen = :confirm_delete }
 }
 

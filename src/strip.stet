@@ -30,6 +30,11 @@ pub fn LinkTile.of(word: Word, border: Border, style: Style) -> LinkTile {
   }
 }
 
+pub fn LinkTile.mark_weakest(edit self) {
+  @caption = "weakest: {@caption}"
+  @style.color = :red
+}
+
 // A gap that's stuck has a different mark too, so that it shows without color.
 pub data GapTile { digits: Text, is_stuck: Bool, is_selected: Bool = false }
 

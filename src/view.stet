@@ -5,13 +5,26 @@ import extra/term_ui as ui
 import ./app { App }
 import ./editor_view
 import ./home_view
+import ./round { Round }
+import ./round_view
 import ./theme
 import ./word_list { WordList }
 
 pub fn show(list: WordList, edit app: App) {
+  // A notice lasts until the next key.
+  ui.intercept_keys(_ => {
+    app.notice.clear()
+    false
+  })
+
   match app.screen {
     :home | :new_number(_) | :confirm_delete => home_view.show(list, edit app)
     :editor(_) => editor_screen(list, edit app)
+    :round(round) => if round.is_over(app.entry().chain) {
+      summary_screen(list, edit app, round)
+    } else {
+      round_screen(edit app)
+    }
   }
 }
 
@@ -22,10 +35,50 @@ fn editor_screen(list: WordList, edit app: App) {
       editor_view.show(list, edit app.notebook.entries[app.selected].chain, edit editor)
     }
 
-    ui.text("enter place  ←→ move  del remove  ctrl-z undo  esc back", style: theme.muted)
+    footer(app, "enter place  ←→ move  del remove  ctrl-z undo  ctrl-r recall  esc back")
+  })
+
+  if ui.is_pressed(:char('r'), mods: :ctrl) { app.start_round(:word) }
+  if ui.is_pressed(:escape) { app.screen = :home }
+}
+
+fn round_screen(edit app: App) {
+  ui.column(padding: (1, 0), () => {
+    if edit app.screen is :round(round) {
+      edit entry = app.notebook.entries[app.selected]
+
+      // An unnamed number's title would give its digits away.
+      task = if round.question is :word { "Recall the words" } else { "Recall the digits" }
+      title = if entry.name.is_empty() { "{task}" } else { "{task}: {entry.name}" }
+      heading(title, "link {round.results.size + 1} of {entry.chain.pieces.size}")
+      round_view.ask(edit entry.chain, edit round)
+    }
+
+    footer(app, "enter answer  tab show me  esc stop")
   })
 
   if ui.is_pressed(:escape) { app.screen = :home }
+}
+
+fn summary_screen(list: WordList, edit app: App, round: Round) {
+  ui.column(padding: (1, 0), () => {
+    heading(app.entry().title(), app.entry().progress())
+    round_view.summary(app.entry().chain, round)
+    footer(app, "w recall words  d recall digits  e edit the chain  esc back")
+  })
+
+  if ui.is_pressed(:char('w')) { app.start_round(:word) }
+  if ui.is_pressed(:char('d')) { app.start_round(:digits) }
+  if ui.is_pressed(:char('e')) { app.open_editor(list) }
+  if ui.is_pressed(:escape) { app.screen = :home }
+}
+
+fn footer(app: App, keys: Str) {
+  if app.notice.is_empty() {
+    ui.text(keys, style: theme.muted)
+  } else {
+    ui.text(app.notice, style: theme.bad)
+  }
 }
 
 fn heading(title: Str, detail: Str) {

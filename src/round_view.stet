@@ -1,0 +1,97 @@
+// The screen of a recall round, and its summary.
+import extra/term_ui as ui
+import ./chain { Chain }
+import ./practice
+import ./round { Round, word_at }
+import ./sounds { Word, digits_text }
+import ./strip { LinkTile, Tile }
+import ./theme
+
+// Shows the story so far, and asks for the next link.
+pub fn ask(edit chain: Chain, edit round: Round) {
+  at = round.results.size
+  ui.canvas((edit frame) => {
+    var tiles = answered_tiles(chain, round)
+    tiles.push(hidden_tile(word_at(chain, at), round))
+    strip.draw(edit frame, tiles, at)
+  })
+
+  last_result(chain, round)
+  ui.separator()
+  var is_entered = false
+  ui.row(gap: 1, () => {
+    ui.label(
+      if round.question is :word { "Next word:" } else { "Next digits:" },
+      style: theme.strong,
+    )
+    is_entered = ui.text_input("answer", edit round.typed)
+  })
+
+  ui.separator()
+  ui.intercept_keys(event => {
+    match event {
+      :key(:char(' '), :plain) => round.submit(edit chain)
+      :key(:tab, :plain) => round.give_up(edit chain)
+      else => return false
+    }
+
+    true
+  })
+
+  if is_entered { round.submit(edit chain) }
+}
+
+pub fn summary(chain: Chain, round: Round) {
+  weakest = practice.weakest(chain)
+  ui.canvas((edit frame) => {
+    var tiles = answered_tiles(chain, round)
+    if weakest is some(at) and edit tiles[at] is :link(tile) { tile.mark_weakest() }
+    strip.draw(edit frame, tiles, weakest else tiles.size - 1)
+  })
+
+  last_result(chain, round)
+  ui.separator()
+  right = round.results.count(was_right => was_right)
+  ui.label("You recalled {right} of {round.results.size}.", style: theme.strong)
+  ui.text(if weakest is some(at) { about_weakest(chain, at) } else { "No link is weak." })
+  ui.separator()
+}
+
+fn about_weakest(chain: Chain, at: Size) -> Text {
+  place = if at == 0 { "at the start" } else { "after {word_at(chain, at - 1).spelling}" }
+  "The weakest link is {described(word_at(chain, at))}, {place}. Picture it anew, or replace it."
+}
+
+fn described(word: Word) -> Text { "{word.spelling} ({digits_text(word.digits())})" }
+
+fn last_result(chain: Chain, round: Round) {
+  was_right = round.results.last() else return ui.label("")
+  answer = described(word_at(chain, round.results.size - 1))
+  if was_right {
+    ui.label("✓ Right: {answer}", style: theme.good)
+  } else {
+    ui.label("✗ It was {answer}", style: theme.bad)
+  }
+}
+
+fn answered_tiles(chain: Chain, round: Round) -> List<Tile> {
+  var tiles = List<Tile>()
+  for at, was_right in round.results {
+    var tile =
+      LinkTile.of(word_at(chain, at), :plain, if was_right { theme.good } else { theme.bad })
+    if not was_right { tile.caption.add(" ✗") }
+    tiles.push(:link(tile))
+  }
+
+  tiles
+}
+
+// A word round gives the digits as a cue. A digit round gives only how many there are.
+fn hidden_tile(word: Word, round: Round) -> Tile {
+  digits = match round.question {
+    :word => digits_text(word.digits())
+    :digits => "_".repeat(word.sounds.size)
+  }
+
+  :link(LinkTile { caption: "?", digits, sounds: [], border: :selected, style: theme.strong })
+}

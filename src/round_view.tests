@@ -1,0 +1,51 @@
+import ./driver { Driver, escape }
+
+const recall = "\x12"  // Ctrl-R
+
+fn with_chain() -> Driver {
+  var user = Driver.new()
+  _ = user.press("31415926\rmeter tulip notch ")
+  user
+}
+
+test "a word round gives a link's digits, and hides its word and all that follows" {
+  var user = with_chain()
+  first = user.press(recall)
+  expect first.contains("3  1  4") and first.contains("link 1 of 3")
+  expect not ["meter", "tulip", "1  5  9"].any(secret => first.contains(secret))
+
+  second = user.press("meter ")
+  expect second.contains("Right: meter (314)") and not second.contains("tulip")
+  expect user.press("table\r").contains("It was tulip (159)")
+}
+
+test "a digit round hides the words, the digits and the title" {
+  var user = with_chain()
+  screen = user.press("{recall}meter tulip notch d")
+  expect screen.contains("Recall the digits") and screen.contains("_  _  _")
+  expect not ["meter", "314", "3  1  4"].any(secret => screen.contains(secret))
+  expect user.press("314 159 26 ").contains("No link is weak.")
+}
+
+test "the summary locates the weakest link, and the editor opens there" {
+  var user = with_chain()
+  summary = user.press("{recall}meter tulip notch d314 195 26\r\r")
+  expect summary.contains("You recalled 2 of 3.") and summary.contains("weakest: tulip")
+  expect summary.contains("The weakest link is tulip (159), after meter.")
+  _ = user.press("e")
+  expect user.app.screen is :editor(editor) and editor.cursor == 1
+}
+
+test "Tab shows the answer and counts as a miss, even if the round is left" {
+  var user = with_chain()
+  expect user.press("{recall}\t").contains("It was meter (314)")
+  expect user.press("{escape}wmeter tulip notch ").contains("meter (314), at the start")
+}
+
+test "a round that can't start says why, until the next key" {
+  var user = Driver.new()
+  expect user.press("314159\rmeter {recall}").contains("Cover every digit")
+  expect not user.press("t").contains("Cover every digit")
+  expect user.press("ulip {escape}d").contains("The digits come later")
+  expect user.press("wmeter \td").contains("The digits come later")
+}
