@@ -1,8 +1,9 @@
 // The screen on which a chain is built.
 import extra/term_ui as ui
 import extra/tui { Run, Style }
-import ./chain { Chain, Piece }
+import ./chain { Chain, Link, Piece }
 import ./editor { Choice, Editor }
+import ./practice
 import ./sounds { Sound, digits_text }
 import ./strip { GapTile, LinkTile, Tile }
 import ./suggest
@@ -21,6 +22,7 @@ pub fn show(list: WordList, edit chain: Chain, edit editor: Editor) {
   )
   (message, style) = status(list, chain, editor, choice)
   ui.text(message, style: style)
+  if chain.link(editor.cursor) is some(link) { history_line(link) } else { ui.label("") }
   ui.separator()
 
   var is_entered = false
@@ -73,6 +75,8 @@ fn tiles(list: WordList, chain: Chain, editor: Editor, choice: Choice?) -> List<
   for at, piece in chain.pieces {
     shown.push(piece_tile(piece, at, at == editor.cursor, editor.is_stuck[at]))
   }
+
+  if practice.weakest(chain) is some(at) and edit shown[at] is :link(tile) { tile.mark_weakest() }
 
   proposal = choice else return shown
   if proposal.outlook is :current { return shown }
@@ -138,6 +142,24 @@ fn why_unusable(list: WordList, chain: Chain, editor: Editor) -> Text {
   next = chain.link(chain.room_end(editor.cursor))
     else return "{said}, which runs past the end of the number."
   "{said}, which runs into {next.word.spelling}. Remove that word first."
+}
+
+fn history_line(link: Link) {
+  if link.history.is_empty() { return ui.label("Not practiced yet.", style: theme.muted) }
+
+  right = link.history.count(answer => answer.is_right)
+  var runs: List<Run> = [
+    Run { text: "Recalled {right} of {link.history.size.with_noun("time", "times")}. Latest:" },
+  ]
+  for answer in link.history.last_items(practice.recent_answers) {
+    mark = if answer.is_right { "✓" } else { "✗" }
+    runs.push(Run {
+      text: " {mark}{answer.question.name}",
+      style: if answer.is_right { theme.good } else { theme.bad },
+    })
+  }
+
+  ui.styled_text(runs, wraps: false)
 }
 
 fn choice_row(choice: Choice) {

@@ -60,3 +60,15 @@ test "Delete removes a word only when nothing is typed, and Ctrl-Z puts it back"
   _ = user.press(undo)
   expect user.outline() == "meter tulip notch"
 }
+
+test "replacing the weakest word keeps the history of the others" {
+  var user = Driver.new()
+  expect user.press("314159\rmeter tulip ").contains("words: 0 of 2 links recalled")
+  screen = user.press("\x12meter tulip d\t159 e")
+  expect screen.contains("weakest: meter") and screen.contains("digits: 1 of 2 links recalled")
+  expect screen.contains("Recalled 1 of 2 times. Latest: ✓word ✗digits")
+
+  replaced = user.press("motor\r")
+  expect replaced.contains("Not practiced yet.") and not replaced.contains("weakest")
+  expect user.press(right).contains("Recalled 2 of 2 times. Latest: ✓word ✓digits")
+}

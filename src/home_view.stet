@@ -7,7 +7,7 @@ import ./word_list { WordList }
 const columns = [
   ui.TableColumn { title: "Number" },
   ui.TableColumn { title: "Digits", width: :fixed(7), align: :right },
-  ui.TableColumn { title: "Progress", width: :fixed(32) },
+  ui.TableColumn { title: "Progress", width: :fixed(38) },
 ]
 
 pub fn show(list: WordList, edit app: App) {

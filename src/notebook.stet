@@ -1,6 +1,7 @@
 // The user's numbers, each with its chain.
 import bytes { Bytes }
-import ./chain { Chain }
+import ./chain { Chain, Question }
+import ./practice
 import ./sounds { digits_text }
 
 // An unnamed number is known by this many of its first digits.
@@ -20,5 +21,9 @@ pub fn Entry.title(self) -> Text {
 
 pub fn Entry.progress(self) -> Text {
   free = @chain.pieces.sum(piece => if piece is :gap(digits) { digits.size } else { 0 })
-  if free > 0 { "{free.with_noun("digit", "digits")} to cover" } else { "complete" }
+  if free > 0 { return "{free.with_noun("digit", "digits")} to cover" }
+
+  question: Question = if practice.refusal(@chain, :digits) is none { :digits } else { :word }
+  label = if question is :word { "words" } else { "digits" }
+  "{label}: {practice.recalled_count(@chain, question)} of {@chain.pieces.size} links recalled"
 }

@@ -1,0 +1,71 @@
+// Explores the whole interface with generated keys.
+import ./chain { Chain, Link }
+import ./driver { Driver }
+
+table Key   | text: Str {
+  enter     | "\r"
+  space     | " "
+  tab       | "\t"
+  escape    | "\x1b"
+  backspace | "\x7f"
+  up        | "\x1b[A"
+  down      | "\x1b[B"
+  right     | "\x1b[C"
+  left      | "\x1b[D"
+  end       | "\x1b[F"
+  delete    | "\x1b[3~"
+  undo      | "\x1a"
+  recall    | "\x12"
+  words     | "w"
+  digits    | "d"
+  editor    | "e"
+  new       | "n"
+  discard   | "x"
+  yes       | "y"
+  number    | "314"
+  mat       | "mat"
+  meter     | "meter"
+  motor     | "motor"
+  accent    | "é"
+  paste     | "\x1b[200~mat\r\x07\x1b[201~"
+}
+
+type Keys = List<Key> where it.size <= 40
+
+fn practiced_user() -> Driver {
+  var user = Driver.new()
+  _ = user.press("31415926314\rmeter tulip notch motor \x12meter tulip notch motor d\t159 26 1 e")
+  user
+}
+
+// Returns each link by the position of its first digit.
+fn links_by_start(chain: Chain) -> Map<Int, Link> {
+  var links = Map<Int, Link>(), start = 0
+  for piece in chain.pieces {
+    if piece is :link(link) { links[start] = link }
+    start += piece.digits().size
+  }
+
+  links
+}
+
+test "no keys crash a screen of any size" (keys: Keys, columns: u8, rows: u8) {
+  var user = practiced_user()
+  user.session.resize((Int(columns % 100), Int(rows % 40)))
+  for key in keys { _ = user.press(key.text) }
+}
+
+test "one key never changes more than one link, or the number" (keys: Keys) {
+  var user = practiced_user()
+  for key in keys {
+    before = user.app.notebook.entries[0].chain
+    is_deleting = user.app.screen is :confirm_delete and key is :yes
+    if is_deleting { return }
+
+    _ = user.press(key.text)
+    after = user.app.notebook.entries[0].chain
+    expect after.number == before.number
+    kept = links_by_start(after)
+    expect links_by_start(before).count((start, link) => kept.get(start) != link) <= 1
+  }
+}
