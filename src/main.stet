@@ -1,4 +1,4 @@
-// chain
+// chain [import FILE | built-in]
 //
 // A trainer for remembering long numbers as chains of words.
 import cli
@@ -14,7 +14,13 @@ import ./theme
 import ./view
 
 // Helps you to remember a long number as a chain of words.
-data Options is cli.Cli {}
+data Options { command: Command? }
+
+type Command =
+  | import(file: cli.File)  // use the words in FILE, with a line such as "tomato T M T" for each
+  | built_in                // go back to the built-in words
+
+Options is cli.Cli { command as "COMMAND" }
 
 // How long the program has to finish after a signal such as SIGTERM.
 const time_to_stop = 5s
@@ -65,7 +71,12 @@ fn train(folder: Path) -> ui.Ending {
     }
   }
 
-  list = Frozen.of(list_file.built_in())
+  list = Frozen.of(storage.load_list(folder)) catch list_file.ListError(problem) {
+    fail Failure {
+      message: "the imported list is damaged: {problem}. Import it again, or run `chain built-in`",
+    }
+  }
+
   var state = State { app: App.new(notebook), saved: Frozen.of(notebook) }
   (ending, received) = terminal.full_screen(time_to_stop, screen => with ScreenIo = screen.io() {
     ui.run(edit state, screen_options, (edit draft, edit provider) => with ui.View = edit provider {
@@ -85,11 +96,29 @@ fn train(folder: Path) -> ui.Ending {
   ending
 }
 
-fn main() -> u8 {
-  _ = cli.read<Options>("chain") catch e { return cli.report(e) }
-  ending = train(storage.open_folder()) catch e { return io.report(1, "chain: {e}") }
-  match ending {
-    :quit => 0
-    :interrupted => 130  // as a shell reports Ctrl-C
+fn import_list(folder: Path, file: Path) {
+  list = storage.import_list(folder, io.read(file)) catch list_file.ListError(problem) {
+    fail Failure { message: "can't import {file}: {problem}" }
   }
+
+  Console.print("Imported {list.size().with_noun("word", "words")}.")
+}
+
+fn run(command: Command?) -> u8 {
+  folder = storage.open_folder()
+  match command {
+    none => if train(folder) is :interrupted { return 130 }  // as a shell reports Ctrl-C
+    some(:import(file)) => import_list(folder, file.path())
+    some(:built_in) => {
+      storage.forget_list(folder)
+      Console.print("Using the built-in words.")
+    }
+  }
+
+  0
+}
+
+fn main() -> u8 {
+  options = cli.read<Options>("chain") catch e { return cli.report(e) }
+  run(options.command) catch e { io.report(1, "chain: {e}") }
 }

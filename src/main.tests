@@ -1,8 +1,8 @@
 // These tests run the real main on a simulated machine, where waiting takes no time.
 import extra/tui
 import server/scenarios {
-  HostProcess, becomes_true, power_loss, read_file, run_command, set_disk_fault, start_command,
-  write_file,
+  CommandResult, HostProcess, becomes_true, check_all_or_nothing, check_concurrent, power_loss,
+  read_file, run_command, set_disk_fault, start_command, write_file,
 }
 
 const notebook_file = "home/chain/notebook"
@@ -107,5 +107,65 @@ test "it says so if there's no terminal" with scenarios {
   on_machine(() => {
     result = run_command("")
     expect result.exit_code == 1 and result.stderr.contains("can't use the terminal")
+  })
+}
+
+test "an imported list is used until the user goes back, and chains keep their words"
+    with scenarios {
+  on_machine(() => {
+    write_file("mine.txt", "SEESAW  S IY1 S AO2\nquay K\neye AY1\n")
+    expect run_command("import mine.txt") == CommandResult { stdout: "Imported 2 words.\n" }
+    scenarios.remove_file("mine.txt")
+
+    first = start()
+    press(first, "007\rsauce", "isn't in the list")
+    press(first, "\x1bseesaw ", "quay covers 7")
+    first.type_text("\x1bq")
+    expect first.wait_for_exit(5s) == 0
+
+    expect run_command("built-in") == CommandResult { stdout: "Using the built-in words.\n" }
+    second = start()
+    press(second, "\r", "seesaw")
+    press(second, "key ", "Complete.")
+  })
+}
+
+test "a list with a mistake is refused, and the earlier one stays" with scenarios {
+  on_machine(() => {
+    write_file("good.txt", "quay K")
+    write_file("bad.txt", "key K\ncat C T")
+    expect run_command("import good.txt").exit_code == 0
+    expect run_command("import bad.txt") == CommandResult {
+      exit_code: 1,
+      stderr: "chain: can't import bad.txt: line 2 has an unknown sound, C\n",
+    }
+
+    expect run_command("import missing.txt").exit_code == 1
+    press(start(), "7\r", "quay covers 7")
+  })
+}
+
+test "a damaged copy of the list is reported, and not swapped for the built-in one" with scenarios {
+  on_machine(() => {
+    write_file("home/chain/words.txt", "quay")
+    result = run_command("", has_terminal: true)
+    expect result.exit_code == 1 and result.stderr.contains("the imported list is damaged: line 1")
+  })
+}
+
+test "an import happens completely or not at all" with scenarios {
+  on_machine(() => {
+    write_file("old.txt", "quay K")
+    write_file("new.txt", "key K\ncow K")
+    expect run_command("import old.txt").exit_code == 0
+    check_all_or_nothing("import new.txt")
+  })
+}
+
+test "two changes of list at once act as if one came first" with scenarios {
+  on_machine(() => {
+    write_file("a.txt", "quay K")
+    write_file("b.txt", "key K")
+    check_concurrent("import a.txt", each("import b.txt", "built-in"))
   })
 }

@@ -2,7 +2,9 @@
 import bytes
 import io
 import settings
+import ./list_file
 import ./notebook { Notebook }
+import ./word_list { WordList }
 
 pub data Damaged {}
 
@@ -28,6 +30,26 @@ pub fn load_notebook(folder: Path) -> Notebook {
 pub fn save_notebook(folder: Path, notebook: Notebook) {
   io.save_private(notebook_path(folder), bytes.encode(notebook))
 }
+
+pub fn list_path(folder: Path) -> Path { "{folder}/words.txt" }
+
+// Returns the imported list, or the built-in one if none has been imported.
+pub fn load_list(folder: Path) -> WordList {
+  contents = io.read(list_path(folder)) catch io.Error { reason: :missing, .. } {
+    return list_file.built_in()
+  }
+
+  list_file.parse(contents)
+}
+
+// Keeps a copy of a list for later runs, unless it has a mistake in it.
+pub fn import_list(folder: Path, contents: [u8]) -> WordList {
+  list = list_file.parse(contents)
+  io.save(list_path(folder), contents)
+  list
+}
+
+pub fn forget_list(folder: Path) { io.remove(list_path(folder)) }
 
 pub proof fn a_saved_notebook_reads_back(notebook: Notebook) {
   claim bytes.try_decode<Notebook>(bytes.encode(notebook)) == notebook
