@@ -36,6 +36,12 @@ fn is_right(question: Question, word: Word, typed: Str) -> Bool? {
   }
 }
 
+// The screen spaces a link's digits out, so someone who types "3 1 4" hasn't answered at the 3.
+pub fn Round.is_ended_by_space(self, chain: Chain) -> Bool {
+  @question is :word
+    or @typed.bytes.count(byte => byte.is_digit()) >= word_at(chain, @results.size).sounds.size
+}
+
 // Takes what's typed as the answer for the link that's being asked for.
 pub fn Round.submit(edit self, edit chain: Chain) {
   require not @is_over(chain)

@@ -30,7 +30,7 @@ pub fn ask(edit chain: Chain, edit round: Round) {
   ui.separator()
   ui.intercept_keys(event => {
     match event {
-      :key(:char(' '), :plain) => round.submit(edit chain)
+      :key(:char(' '), :plain) if round.is_ended_by_space(chain) => round.submit(edit chain)
       :key(:tab, :plain) => round.give_up(edit chain)
       else => return false
     }

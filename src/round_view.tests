@@ -49,3 +49,8 @@ test "a round that can't start says why, until the next key" {
   expect user.press("ulip {escape}d").contains("The digits come later")
   expect user.press("wmeter \td").contains("The digits come later")
 }
+
+test "a space between a link's digits doesn't end the answer" {
+  var user = with_chain()
+  expect user.press("{recall}meter tulip notch d3 1 4 1 59 2\r").contains("You recalled 2 of 3.")
+}
