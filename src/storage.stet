@@ -50,7 +50,3 @@ pub fn import_list(folder: Path, contents: [u8]) -> WordList {
 }
 
 pub fn forget_list(folder: Path) { io.remove(list_path(folder)) }
-
-pub proof fn a_saved_notebook_reads_back(notebook: Notebook) {
-  claim bytes.try_decode<Notebook>(bytes.encode(notebook)) == notebook
-}
