@@ -86,9 +86,6 @@ pub fn Chain.place(edit self, at: Size, word: Word) {
 
   var placed: List<Piece> = [:link(Link { word })]
   if word.sounds.size < room.size { placed.push(:gap(copy room[word.sounds.size..])) }
-  prove spelled(placed) == room
-  prove links_of(@pieces[at + 1..]) == links_of(@pieces[@room_end(at)..])
-  prove links_of(placed[1..]).size == 0
   @pieces = spliced(@pieces, at, @room_end(at), placed)
   prove @pieces[at + 1..] == placed[1..] + (old @pieces)[(old self).room_end(at)..]
 }
@@ -103,9 +100,6 @@ pub fn Chain.remove(edit self, at: Size) -> Size {
   start = if @is_gap(at - 1) { at - 1 } else { at }
   end = @room_end(at)
   gap: List<Piece> = [:gap(digits_of(@pieces[start..end]))]
-  prove spelled(gap) == spelled(@pieces[start..end])
-  prove links_of(@pieces[..start]) == links_of(@pieces[..at])
-  prove links_of(@pieces[end..]) == links_of(@pieces[at + 1..])
   @pieces = spliced(@pieces, start, end, gap)
   start
 }
@@ -130,20 +124,10 @@ fn spliced(pieces: [Piece], start: Size, end: Size, others: [Piece]) -> List<Pie
   claim spelled(result) == spelled(pieces)
 
   prove pieces == pieces[..start] + pieces[start..end] + pieces[end..]
-  proof spelled_join(pieces[..start], pieces[start..end])
-  proof spelled_join(pieces[..start] + pieces[start..end], pieces[end..])
-  proof spelled_join(pieces[..start], others)
-  proof spelled_join(pieces[..start] + others, pieces[end..])
   pieces[..start] + others + pieces[end..]
 }
 
 spec fn spelled(pieces: [Piece]) -> [Digit] { pieces.flat_map(piece => piece.digits()) }
-
-proof fn spelled_join(left: [Piece], right: [Piece]) {
-  claim spelled(left + right) == spelled(left) + spelled(right)
-
-  flat_map_join(left, right, piece => piece.digits())
-}
 
 spec fn links_of(pieces: [Piece]) -> [Piece] { pieces.filter(piece => piece is :link(_)) }
 

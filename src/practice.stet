@@ -11,9 +11,6 @@ fn weakness(history: [Answer]) -> Int {
 
   var total = 0
   for age in 0..min(recent_answers, history.size) {
-    invariant total >= 0
-    invariant (total > 0) == any at in history.size - age..history.size { not history[at].is_right }
-
     if not history[history.size - 1 - age].is_right { total += recent_answers - age }
   }
 

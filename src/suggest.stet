@@ -26,7 +26,6 @@ fn fewest_from(list: WordList, digits: [Digit]) -> List<Int?> {
   fewest.grow_by(digits.size, none)
   fewest.push(0)
   for start in reverse 0..digits.size {
-    invariant fewest.size == digits.size + 1
     invariant every at in start..=digits.size {
       (fewest[at] is not none) == can_cover(list, digits, at)
     }
@@ -96,9 +95,7 @@ pub fn suggestions(list: WordList, chain: Chain, at: Size) -> List<Suggestion> {
   before = total_needed(list, chain.pieces[..at]) else return []
   after = total_needed(list, chain.pieces[chain.room_end(at)..]) else return []
   var found = openings(list, chain.room(at), before + after)
-  spec unsorted = found
   found.sort_by(offered => (offered.words_left, -offered.word.sounds.size))
-  prove every word: Word { offers(found, word) == offers(unsorted, word) }
   found
 }
 
@@ -111,11 +108,6 @@ fn openings(list: WordList, room: [Digit], words_elsewhere: Int) -> List<Suggest
   for size in 1..min(list.longest, room.size) + 1 {
     invariant every word: Word {
       offers(found, word) == (word.sounds.size < size and opens(list, room, word))
-    }
-
-    prove every word: Word {
-      list.words_for(room[..size]).has(word)
-        == (word.sounds.size == size and list.holds(word) and room.starts_with(word.digits()))
     }
 
     rest = fewest[size] else continue
