@@ -14,3 +14,17 @@
 4. Replacing or removing one word leaves my other words, and their practice history, as they were.
 5. An answer counts for the link that I was asked about, and the weakest link is one that I really missed.
 6. My chains and my practice are there when I come back, and a file that can't be read is never overwritten.
+
+## Other rules
+- A number may be written with spaces and `. , - + / : ( )`, which are dropped. Any other character is refused.
+- Suggestions that finish the chain in the fewest words come first, then the longest, and then they follow the list's order.
+- A word that fits but leads to a dead end can still be placed, by typing it in full.
+- A new word starts with no history. Choosing the word that's already there changes nothing.
+- Undo takes back one change, and only until the chain's screen is left.
+- A round needs a complete chain, and asks for every link in order. Answers count even if it's stopped early.
+- A word round shows the link's digits and wants that very word, in any capitals, so "night" is a miss for "knight". A digit round shows only how many digits the link has.
+- A blank answer isn't counted, and nor are letters in a digit round. There, Space ends an answer only once it has enough digits.
+- A link's weakness adds up the misses in its last five answers, of either kind, weighing 5 for the latest down to 1. The earliest link wins a tie.
+- An import with a bad line is refused whole, with the line's number. Words with no consonant sound, such as "eye", are skipped.
+- A chain keeps its words and their sounds when the list changes. A change of list takes effect at the next start.
+- Only one copy of the trainer runs at a time. If a save fails, the screen says so and it's tried again, and quitting with unsaved work exits with 1.
