@@ -10,8 +10,6 @@ import ./suggest
 import ./theme
 import ./word_list { WordList }
 
-const choice_rows = 6
-
 pub fn show(list: WordList, edit chain: Chain, edit editor: Editor) {
   ui.intercept_keys(event => handle_key(list, edit chain, edit editor, event))
 
@@ -39,7 +37,7 @@ pub fn show(list: WordList, edit chain: Chain, edit editor: Editor) {
     choices.size,
     editor.highlighted,
     takes_focus: false,
-    height: :fixed(choice_rows),
+    height: :percent(25),
     at => choice_row(choices[at]),
   )
 

@@ -72,3 +72,9 @@ test "replacing the weakest word keeps the history of the others" {
   expect replaced.contains("Not practiced yet.") and not replaced.contains("weakest")
   expect user.press(right).contains("Recalled 2 of 2 times. Latest: ✓word ✓digits")
 }
+
+test "a small screen still has room for a whole link" {
+  var user = Driver.new()
+  user.session.resize((60, 18))
+  expect user.press("314\rmeter ").contains("m━━t━━r")
+}
