@@ -878,7 +878,7 @@ elephant L F N T
 lever L V R
 liver L V R
 level L V L
-alfalfa L F F
+alfalfa L F L F
 lifeboat L F B T
 lip L P
 elbow L B
@@ -1009,7 +1009,7 @@ ship SH P
 sheep SH P
 jeep JH P
 chips CH P S
-shaped SH P D
+shaped SH P T
 japan JH P N
 chipmunk CH P M NG K
 chopper CH P R
