@@ -49,9 +49,9 @@ test "a damaged file is read or refused, and never causes a panic" (at: u8, byte
 test "the built-in list has a word for every digit and every pair, so it can cover any number" {
   list = built_in()
   for first in 0..=9 {
-    expect not list.words_for([u8(first)]).is_empty()
+    expect not list.words_for([i8(first)]).is_empty()
     for second in 0..=9 {
-      expect not list.words_for([u8(first), u8(second)]).is_empty()
+      expect not list.words_for([i8(first), i8(second)]).is_empty()
     }
   }
 }

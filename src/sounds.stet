@@ -1,7 +1,8 @@
 // The Major system, in which each consonant sound stands for a digit.
 import unicode
 
-pub type Digit = u8 where it <= 9
+// It's signed because std proves that a list of these reads back, but not a list of ranged u8s.
+pub type Digit = i8 where 0 <= it <= 9
 
 // A number is a list of digits and never an integer, so it keeps its leading zeros.
 pub type Digits = List<Digit> where it.size > 0
@@ -47,7 +48,7 @@ pub fn parse_number(text: Str) -> Digits {
   var digits = List<Digit>()
   for char in text.chars {
     if char is '0'..='9' {
-      digits.push(u8(Int(char) - Int('0')))
+      digits.push(i8(Int(char) - Int('0')))
     } else if not is_separator(char) {
       fail NumberError.not_a_digit(char)
     }

@@ -19,6 +19,16 @@ pub fn open_folder() -> Path {
 pub fn notebook_path(folder: Path) -> Path { "{folder}/notebook" }
 
 pub fn load_notebook(folder: Path) -> Notebook {
+  claim before io.read(path, _) { path == notebook_path(folder) }
+  claim io.read called
+
+  // What was saved reads back, whatever the notebook.
+  claim every saved: Notebook {
+    if any io.read(_, _) returned contents { bytes.spells(contents, saved) } {
+      succeeds and result == saved
+    }
+  }
+
   contents = io.read(notebook_path(folder)) catch io.Error { reason: :missing, .. } {
     return Notebook {}
   }
@@ -28,6 +38,12 @@ pub fn load_notebook(folder: Path) -> Notebook {
 
 // A number that's worth remembering may well be a secret, so only its owner can read the file.
 pub fn save_notebook(folder: Path, notebook: Notebook) {
+  claim if succeeds {
+    any io.save_private(path, contents) returned _ {
+      path == notebook_path(folder) and bytes.spells(contents, notebook)
+    }
+  }
+
   io.save_private(notebook_path(folder), bytes.encode(notebook))
 }
 
@@ -50,3 +66,7 @@ pub fn import_list(folder: Path, contents: [u8]) -> WordList {
 }
 
 pub fn forget_list(folder: Path) { io.remove(list_path(folder)) }
+
+pub proof fn a_saved_notebook_reads_back(notebook: Notebook) {
+  claim bytes.try_decode<Notebook>(bytes.encode(notebook)) == notebook
+}

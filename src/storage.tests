@@ -1,6 +1,7 @@
+import codec
 import ./chain { Answer, Chain }
 import ./notebook { Entry }
-import ./samples { chain_of, key, sauce }
+import ./samples { chain_of, key, meter, sauce }
 import ./sounds { Digits, Word }
 
 test "a notebook reads back as it was saved" (
@@ -37,4 +38,31 @@ test "a damaged file never gives a chain whose words don't match its number" {
       }
     }
   }
+}
+
+// The first release wrote this, when a digit was a u8.
+const first_release_hex = """
+  81abeda202df3062c344426f6e6482df30766b62c1b20b826583aecb828142c7fc45736175636562c08eb3c08eb3a202
+  d46790ae01c0658301c092b6c1b20b826583aecb828142c7fc436b657961c0e6d6a202d46790ae01c0658300c092b643
+  0000074082df30766b62c1b20b826583aecb828142c7fc456d6574657263c074c7c0afccc019b060c1d8694401050902
+  4703010401050902
+  """
+
+test "a notebook from the first release reads back, and is written the same way" {
+  var bond = chain_of("007", [sauce, key])
+  for at in 0..2 {
+    bond.record(at, Answer { question: :word, is_right: true })
+    bond.record(at, Answer { question: :digits, is_right: at == 0 })
+  }
+
+  notebook = Notebook {
+    entries: [
+      Entry { name: "Bond", chain: bond },
+      Entry { name: "", chain: chain_of("3141592", [meter]) },
+    ],
+  }
+
+  saved = codec.from_hex(first_release_hex.replace("\n", "")) else panic("it's hex")
+  expect bytes.try_decode<Notebook>(saved) == notebook
+  expect bytes.encode(notebook) == saved
 }
