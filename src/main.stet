@@ -13,6 +13,19 @@ import ./storage
 import ./theme
 import ./view
 
+// A notebook is only read under the lock, and one that couldn't be read is never overwritten.
+claim before storage.save_notebook(_, _) { storage.load_notebook returned _ }
+claim before storage.load_notebook(_) { io.lock returned _ }
+
+claim never uses files except [
+  files.read,
+  io.lock,
+  storage.open_folder,
+  storage.save_notebook,
+  storage.import_list,
+  storage.forget_list,
+]
+
 // Helps you to remember a long number as a chain of words.
 data Options { command: Command? }
 
@@ -43,6 +56,12 @@ type State { app: App, saved: Frozen<Notebook>, save_problem: Text? = none }
 fn State.is_saved(self) -> Bool { @app.notebook == @saved.value }
 
 fn save(folder: Path, edit state: State) {
+  // Work only counts as saved once it has been written.
+  claim state.app.notebook == old state.app.notebook
+  claim if succeeds { state.is_saved() }
+  claim state.saved.value == old state.saved.value
+    or any storage.save_notebook(_, written) returned _ { written == state.saved.value }
+
   if state.is_saved() { return }
   storage.save_notebook(folder, state.app.notebook)
   state.saved = Frozen.of(state.app.notebook)

@@ -22,6 +22,12 @@ pub fn load_notebook(folder: Path) -> Notebook {
   claim before io.read(path, _) { path == notebook_path(folder) }
   claim io.read called
 
+  // Only a file that isn't there counts as an empty notebook.
+  claim if succeeds {
+    (any io.read(_, _) returned contents { bytes.try_decode<Notebook>(contents) == result })
+      or (io.read failed io.Error { reason: :missing, .. } and result.entries.is_empty())
+  }
+
   // What was saved reads back, whatever the notebook.
   claim every saved: Notebook {
     if any io.read(_, _) returned contents { bytes.spells(contents, saved) } {
@@ -38,6 +44,7 @@ pub fn load_notebook(folder: Path) -> Notebook {
 
 // A number that's worth remembering may well be a secret, so only its owner can read the file.
 pub fn save_notebook(folder: Path, notebook: Notebook) {
+  claim never uses files except [io.save_private]
   claim if succeeds {
     any io.save_private(path, contents) returned _ {
       path == notebook_path(folder) and bytes.spells(contents, notebook)
@@ -60,12 +67,20 @@ pub fn load_list(folder: Path) -> WordList {
 
 // Keeps a copy of a list for later runs, unless it has a mistake in it.
 pub fn import_list(folder: Path, contents: [u8]) -> WordList {
+  claim before io.save(path, _, _) { path == list_path(folder) and list_file.parse returned _ }
+  claim never uses files except [io.save]
+
   list = list_file.parse(contents)
   io.save(list_path(folder), contents)
   list
 }
 
-pub fn forget_list(folder: Path) { io.remove(list_path(folder)) }
+pub fn forget_list(folder: Path) {
+  claim before io.remove(path, _) { path == list_path(folder) }
+  claim never uses files except [io.remove]
+
+  io.remove(list_path(folder))
+}
 
 pub proof fn a_saved_notebook_reads_back(notebook: Notebook) {
   claim bytes.try_decode<Notebook>(bytes.encode(notebook)) == notebook
