@@ -1,4 +1,6 @@
 // A number, and the words that cover it so far.
+part proofs/chain
+
 import bytes { Bytes }
 import ./sounds { Digit, Digits, Word }
 
@@ -31,7 +33,7 @@ pub Chain is Bytes
 pub type DoesNotFit {}
 
 pub fn Chain.new(number: Digits) -> Chain {
-  claim result.number == number
+  claim result.number == number and result.pieces == [:gap(number)]
 
   Chain { number, pieces: [:gap(number)] }
 }
@@ -42,6 +44,14 @@ pub fn Chain.link(self, at: Size) -> read Link? {
   if @pieces.get(at) is some(:link(link)) { link } else { none }
 }
 
+// The position in the number of a piece's first digit.
+pub spec fn Chain.start_of(self, at: Int) -> Int {
+  spelled(@pieces[..at.clamp(0, @pieces.size)]).size
+}
+
+// For each digit of the number, the link that begins there if one does.
+pub spec fn Chain.layout(self) -> [Link?] { layout_of(@pieces) }
+
 fn Chain.is_gap(self, at: Int) -> Bool { @pieces.get(at) is some(:gap(_)) }
 
 // The room for a word at a piece is that piece, and the gap after it if there is one. This returns
@@ -49,13 +59,21 @@ fn Chain.is_gap(self, at: Int) -> Bool { @pieces.get(at) is some(:gap(_)) }
 pub fn Chain.room_end(self, at: Size) -> Size {
   require at < @pieces.size
 
+  // It takes in no other word, and stops only at one or at the end of the number.
+  claim at < result <= @pieces.size
+  claim every between in at + 1..result { @pieces[between] is :gap(_) }
+  claim result == @pieces.size or @pieces[result] is :link(_)
+
   if @is_gap(at + 1) { at + 2 } else { at + 1 }
 }
 
 // Returns the digits that a word placed at this piece may cover.
 pub fn Chain.room(self, at: Size) -> List<Digit> {
   require at < @pieces.size
+  claim result == @number[@start_of(at)..@start_of(@room_end(at))]
 
+  prove @pieces == @pieces[..at] + @pieces[at..@room_end(at)] + @pieces[@room_end(at)..]
+  prove @pieces[..@room_end(at)] == @pieces[..at] + @pieces[at..@room_end(at)]
   digits_of(@pieces[at..@room_end(at)])
 }
 
@@ -74,6 +92,17 @@ pub fn Chain.place(edit self, at: Size, word: Word) {
   claim if fails { @pieces == old @pieces }
   claim if succeeds { @link(at) is some(link) and link.word == word }
 
+  // The word that's already there keeps its history. Any other starts with none.
+  claim if (old self).link(at)?.word == word { succeeds and self == old self }
+  claim if succeeds and (old self).link(at)?.word != word {
+    @link(at) == Link { word, history: [] }
+  }
+
+  // It begins where the piece did, and every other link stays on its own digits.
+  claim if succeeds {
+    @layout() == (old self).layout().with_item_at((old self).start_of(at), @link(at))
+  }
+
   // Every other link is still there, in its order and with its history.
   claim if succeeds {
     links_of(@pieces[..at]) == links_of((old @pieces)[..at])
@@ -82,10 +111,12 @@ pub fn Chain.place(edit self, at: Size, word: Word) {
 
   room = @room(at)
   if not room.starts_with(word.digits()) { fail DoesNotFit {} }
+  proof piece_begins_at_its_start(@pieces, at)
   if @link(at) is some(link) and link.word == word { return }
 
   var placed: List<Piece> = [:link(Link { word })]
   if word.sounds.size < room.size { placed.push(:gap(copy room[word.sounds.size..])) }
+  proof splice_changes_one_start(@pieces, at, at, @room_end(at), placed)
   @pieces = spliced(@pieces, at, @room_end(at), placed)
   prove @pieces[at + 1..] == placed[1..] + (old @pieces)[(old self).room_end(at)..]
 }
@@ -97,9 +128,13 @@ pub fn Chain.remove(edit self, at: Size) -> Size {
   claim result < @pieces.size and @pieces[result] is :gap(_)
   claim links_of(@pieces) == links_of((old @pieces)[..at]) + links_of((old @pieces)[at + 1..])
 
+  // Every other link stays on its own digits.
+  claim @layout() == (old self).layout().with_item_at((old self).start_of(at), none)
+
   start = if @is_gap(at - 1) { at - 1 } else { at }
   end = @room_end(at)
   gap: List<Piece> = [:gap(digits_of(@pieces[start..end]))]
+  proof splice_changes_one_start(@pieces, start, at, end, gap)
   @pieces = spliced(@pieces, start, end, gap)
   start
 }
@@ -130,6 +165,19 @@ fn spliced(pieces: [Piece], start: Size, end: Size, others: [Piece]) -> List<Pie
 spec fn spelled(pieces: [Piece]) -> [Digit] { pieces.flat_map(piece => piece.digits()) }
 
 spec fn links_of(pieces: [Piece]) -> [Piece] { pieces.filter(piece => piece is :link(_)) }
+
+spec fn layout_of(pieces: [Piece]) -> [Link?] { pieces.flat_map(piece => piece_layout(piece)) }
+
+spec fn piece_layout(piece: Piece) -> [Link?] {
+  claim result.size == piece.digits().size and result[0] == link_in(piece)
+  claim every offset in 1..result.size { result[offset] is none }
+
+  range_list(0, piece.digits().size).map(offset => if offset == 0 { link_in(piece) } else { none })
+}
+
+spec fn link_in(piece: Piece) -> Link? {
+  if piece is :link(link) { link } else { none }
+}
 
 // The digits that someone gets by saying the chain's words aloud.
 spec fn decoded(pieces: [Piece]) -> [Digit] {

@@ -60,3 +60,11 @@ test "a removed word's digits join the gaps beside them" {
   expect outline(pi) == "314 tulip 26" and histories(pi) == [[wrong]]
   expect pi.remove(1) == 0 and outline(pi) == "31415926"
 }
+
+test "the other words don't slide along, even where they'd fit" {
+  cake = Word { spelling: "cake", sounds: [:k, :k] }
+  var sevens = chain_of("7777", [cake, key, Word { spelling: "cow", sounds: [:k] }])
+  sevens.place(0, key)
+  expect outline(sevens) == "key 7 key cow"
+  expect sevens.remove(0) == 0 and outline(sevens) == "77 key cow"
+}
