@@ -45,8 +45,15 @@ pub type NumberError = no_digits | not_a_digit(Char)
 
 // Reads a number as people write one, such as "3.14 159" or "(020) 7946-0018".
 pub fn parse_number(text: Str) -> Digits {
+  claim succeeds == is_number(text)
+  claim if succeeds { result == digits_in(text.char_list()) }
+
+  chars = text.char_list()
   var digits = List<Digit>()
-  for char in text.chars {
+  for at, char in chars {
+    invariant digits == digits_in(chars[..at])
+    invariant every earlier in chars[..at] { earlier is '0'..='9' or is_separator(earlier) }
+
     if char is '0'..='9' {
       digits.push(i8(Int(char) - Int('0')))
     } else if not is_separator(char) {
@@ -56,6 +63,17 @@ pub fn parse_number(text: Str) -> Digits {
 
   if digits.is_empty() { fail NumberError.no_digits }
   digits
+}
+
+// It has a digit, and nothing but digits and separators.
+pub spec fn is_number(text: Str) -> Bool {
+  digits_in(text.char_list()).size > 0
+    and every char in text.char_list() { char is '0'..='9' or is_separator(char) }
+}
+
+// Every digit that's written, in order.
+pub spec fn digits_in(chars: [Char]) -> [Int] {
+  chars.filter(char => char is '0'..='9').map(char => Int(char) - Int('0'))
 }
 
 fn is_separator(char: Char) -> Bool {
