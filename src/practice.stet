@@ -36,6 +36,10 @@ pub fn weakest(chain: Chain) -> Size? {
     every other in 0..chain.pieces.size { weakness_at(chain, other) <= weakness_at(chain, at) }
   }
 
+  claim if result is some(at) {
+    every earlier in 0..at { weakness_at(chain, earlier) < weakness_at(chain, at) }
+  }
+
   claim if result is none {
     every at in 0..chain.pieces.size {
       if chain.link(at) is some(link) { not has_recent_miss(link.history) }
@@ -46,7 +50,10 @@ pub fn weakest(chain: Chain) -> Size? {
   for at in 0..chain.pieces.size {
     invariant every other in 0..at { weakness_at(chain, other) <= greatest }
     invariant if found is some(best) {
-      greatest > 0 and greatest == weakness_at(chain, best)
+      greatest > 0
+        and greatest == weakness_at(chain, best)
+        and best < at
+        and every earlier in 0..best { weakness_at(chain, earlier) < greatest }
     } else {
       greatest == 0
     }
@@ -69,6 +76,13 @@ pub type Refusal = incomplete | words_first
 
 // Returns why a round can't start, or none if it can. The digits come only after the words.
 pub fn refusal(chain: Chain, question: Question) -> Refusal? {
+  claim (result == :incomplete) == chain.pieces.any(piece => piece is :gap(_))
+  claim (result is none) == every piece in chain.pieces {
+    piece is :link(link)
+      and (question is :word
+        or link.history.any(answer => answer.question is :word and answer.is_right))
+  }
+
   if not chain.is_complete() { return :incomplete }
   if question is :digits and recalled_count(chain, :word) < chain.pieces.size {
     return :words_first

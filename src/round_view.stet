@@ -9,12 +9,9 @@ import ./theme
 
 // Shows the story so far, and asks for the next link.
 pub fn ask(edit chain: Chain, edit round: Round) {
-  at = round.results.size
-  ui.canvas((edit frame) => {
-    var tiles = answered_tiles(chain, round)
-    tiles.push(hidden_tile(word_at(chain, at), round))
-    strip.draw(edit frame, tiles, at)
-  })
+  ui.canvas(
+    (edit frame) => strip.draw(edit frame, question_tiles(chain, round), round.results.size)
+  )
 
   last_result(chain, round)
   ui.separator()
@@ -74,7 +71,25 @@ fn last_result(chain: Chain, round: Round) {
   }
 }
 
+// The link that's shown as the question is the one for which the answer will be recorded.
+fn question_tiles(chain: Chain, round: Round) -> List<Tile> {
+  claim result.size == round.results.size + 1
+  claim result.last() is some(:link(tile))
+    and tile.caption == "?"
+    and tile.sounds.is_empty()
+    and tile.digits == match round.question {
+      :word => digits_text(round.asked_word(chain).digits())
+      :digits => "_".repeat(round.asked_word(chain).sounds.size)
+    }
+
+  var tiles = answered_tiles(chain, round)
+  tiles.push(hidden_tile(round.asked_word(chain), round))
+  tiles
+}
+
 fn answered_tiles(chain: Chain, round: Round) -> List<Tile> {
+  claim result.size == round.results.size
+
   var tiles = List<Tile>()
   for at, was_right in round.results {
     var tile =
