@@ -83,6 +83,16 @@ fn digits_of(pieces: [Piece]) -> List<Digit> {
   pieces.flat_map(piece => piece.digits())
 }
 
+// The pieces that there would be with a new word at this one, if it fits.
+pub spec fn Chain.pieces_with(self, at: Size, word: Word) -> [Piece] {
+  if at >= @pieces.size { return @pieces }
+  @pieces[..at] + [:link(Link { word })] + gap_after(@room(at), word) + @pieces[@room_end(at)..]
+}
+
+spec fn gap_after(room: List<Digit>, word: Word) -> [Piece] {
+  if word.sounds.size < room.size { [:gap(room[word.sounds.size..])] } else { [] }
+}
+
 // Puts a word at the start of a gap, or in place of another word. What it doesn't cover becomes a
 // gap. Putting a word in its own place changes nothing, so it keeps its history.
 pub fn Chain.place(edit self, at: Size, word: Word) {
@@ -95,7 +105,7 @@ pub fn Chain.place(edit self, at: Size, word: Word) {
   // The word that's already there keeps its history. Any other starts with none.
   claim if (old self).link(at)?.word == word { succeeds and self == old self }
   claim if succeeds and (old self).link(at)?.word != word {
-    @link(at) == Link { word, history: [] }
+    @link(at) == Link { word, history: [] } and @pieces == (old self).pieces_with(at, word)
   }
 
   // It begins where the piece did, and every other link stays on its own digits.

@@ -1,4 +1,6 @@
 // Works out which words can go at a place in a chain, and whether the rest can then be finished.
+part proofs/suggest
+
 import ./chain { Chain, Piece }
 import ./sounds { Digit, Word }
 import ./word_list { WordList }
@@ -21,6 +23,9 @@ pub spec fn can_cover(list: WordList, digits: [Digit], start: Int) -> Bool {
 fn fewest_from(list: WordList, digits: [Digit]) -> List<Int?> {
   claim result.size == digits.size + 1
   claim every at in 0..=digits.size { (result[at] is not none) == can_cover(list, digits, at) }
+  claim every at in 0..=digits.size {
+    if result[at] is some(count) { count >= 0 and (count == 0) == (at == digits.size) }
+  }
 
   var fewest = List<Int?>()
   fewest.grow_by(digits.size, none)
@@ -30,8 +35,13 @@ fn fewest_from(list: WordList, digits: [Digit]) -> List<Int?> {
       (fewest[at] is not none) == can_cover(list, digits, at)
     }
 
+    invariant every at in start..=digits.size {
+      if fewest[at] is some(count) { count >= 0 and (count == 0) == (at == digits.size) }
+    }
+
     var best: Int? = none
     for end in start + 1..min(start + list.longest, digits.size) + 1 {
+      invariant if best is some(count) { count > 0 }
       invariant (best is not none) == any earlier in start + 1..end {
         list.words_for(digits[start..earlier]).size > 0 and can_cover(list, digits, earlier)
       }
@@ -50,6 +60,7 @@ fn fewest_from(list: WordList, digits: [Digit]) -> List<Int?> {
 // Returns the fewest words that finish a piece, or none if it's a gap that the list can't cover.
 pub fn words_needed(list: WordList, piece: Piece) -> Int? {
   claim (result is not none) == can_finish(list, piece)
+  claim if result is some(count) { count >= 0 and (count == 0) == (piece is :link(_)) }
 
   match piece {
     :link(_) => 0
@@ -57,15 +68,24 @@ pub fn words_needed(list: WordList, piece: Piece) -> Int? {
   }
 }
 
-spec fn can_finish(list: WordList, piece: Piece) -> Bool {
+pub spec fn can_finish(list: WordList, piece: Piece) -> Bool {
   match piece {
     :link(_) => true
     :gap(digits) => can_cover(list, digits, 0)
   }
 }
 
+pub spec fn can_finish_all(list: WordList, pieces: [Piece]) -> Bool {
+  every piece in pieces { can_finish(list, piece) }
+}
+
+pub spec fn has_no_gap(pieces: [Piece]) -> Bool {
+  every piece in pieces { piece is :link(_) }
+}
+
 fn total_needed(list: WordList, pieces: [Piece]) -> Int? {
-  claim (result is not none) == every piece in pieces { can_finish(list, piece) }
+  claim (result is not none) == can_finish_all(list, pieces)
+  claim if result is some(count) { count >= 0 and (count == 0) == has_no_gap(pieces) }
 
   var total = 0
   for piece in pieces { total += try words_needed(list, piece) }
@@ -77,8 +97,23 @@ spec fn opens(list: WordList, room: [Digit], word: Word) -> Bool {
   list.holds(word) and room.starts_with(word.digits()) and can_cover(list, room, word.sounds.size)
 }
 
-spec fn offers(found: [Suggestion], word: Word) -> Bool {
+pub spec fn offers(found: [Suggestion], word: Word) -> Bool {
   found.any(offered => offered.word == word)
+}
+
+// These are exactly the list's words that fit at this piece and give a chain that can be finished,
+// and one has no words left exactly when that chain is complete.
+pub spec fn are_right(found: [Suggestion], list: WordList, chain: Chain, at: Size) -> Bool {
+  at < chain.pieces.size
+    and every word: Word {
+      offers(found, word)
+        == (list.holds(word)
+          and chain.room(at).starts_with(word.digits())
+          and can_finish_all(list, chain.pieces_with(at, word)))
+    }
+    and every offered in found {
+      (offered.words_left == 0) == has_no_gap(chain.pieces_with(at, offered.word))
+    }
 }
 
 // Returns the words that can go at this piece and leave the chain possible to finish. Those that
@@ -92,6 +127,23 @@ pub fn suggestions(list: WordList, chain: Chain, at: Size) -> List<Suggestion> {
         and chain.pieces[chain.room_end(at)..].all(piece => can_finish(list, piece)))
   }
 
+  claim are_right(result, list, chain, at)
+
+  prove every word: Word {
+    if chain.room(at).starts_with(word.digits()) {
+      can_finish_all(list, chain.pieces_with(at, word))
+          == (can_cover(list, chain.room(at), word.sounds.size)
+            and can_finish_all(list, chain.pieces[..at])
+            and can_finish_all(list, chain.pieces[chain.room_end(at)..]))
+        and has_no_gap(chain.pieces_with(at, word))
+          == (word.sounds.size == chain.room(at).size
+            and has_no_gap(chain.pieces[..at])
+            and has_no_gap(chain.pieces[chain.room_end(at)..]))
+    }
+  } by {
+    what_a_word_leaves(list, chain, at, word)
+  }
+
   before = total_needed(list, chain.pieces[..at]) else return []
   after = total_needed(list, chain.pieces[chain.room_end(at)..]) else return []
   var found = openings(list, chain.room(at), before + after)
@@ -102,6 +154,10 @@ pub fn suggestions(list: WordList, chain: Chain, at: Size) -> List<Suggestion> {
 // Returns the words with which the list can begin to cover these digits.
 fn openings(list: WordList, room: [Digit], words_elsewhere: Int) -> List<Suggestion> {
   claim every word: Word { offers(result, word) == opens(list, room, word) }
+  claim every offered in result {
+    offered.words_left >= words_elsewhere
+      and (offered.words_left == words_elsewhere) == (offered.word.sounds.size == room.size)
+  }
 
   fewest = fewest_from(list, room)
   var found = List<Suggestion>()

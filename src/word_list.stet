@@ -39,10 +39,25 @@ pub fn WordList.words_for(self, digits: [Digit]) -> [Word] {
 
 // Returns each way in which the list pronounces a spelling.
 pub fn WordList.words_spelled(self, spelling: Str) -> List<Word> {
+  claim every word: Word {
+    result.has(word) == (@holds(word) and word.spelling == spelling)
+  }
+
   var found = List<Word>()
   for _, words in @by_digits {
-    for word in words {
-      if word.spelling == spelling { found.push(word) }
+    invariant every word: Word {
+      found.has(word)
+        == (@holds(word) and word.spelling == spelling and not _rest.has(word.digits()))
+    }
+
+    spec earlier = found
+    for at, next in words {
+      invariant every word: Word {
+        found.has(word)
+          == (earlier.has(word) or (words[..at].has(word) and word.spelling == spelling))
+      }
+
+      if next.spelling == spelling { found.push(next) }
     }
   }
 
