@@ -13,19 +13,38 @@ pub type Screen = home | new_number(NumberForm) | confirm_delete | editor(Editor
 
 // `selected` is the entry that's highlighted on the home screen, and that the other screens are
 // about. `notice` says why a round didn't start.
-pub data App { notebook: Notebook, selected: Size = 0, screen: Screen = :home, notice: Text = "" }
+pub type App {
+  pub readonly list: Frozen<WordList>,
+  pub readonly notebook: Notebook,
+  pub readonly selected: Size = 0,
+  pub readonly screen: Screen = :home,
+  pub notice: Text = "",
+}
 
 // With no numbers yet, there's nothing to do but enter one.
-pub fn App.new(notebook: Notebook) -> App {
+pub fn App.new(take list: WordList, notebook: Notebook) -> App {
   App {
+    list: Frozen.of(list),
     notebook,
     screen: if notebook.entries.is_empty() { :new_number(NumberForm {}) } else { :home },
   }
 }
 
-pub fn App.entry(self) -> edit Entry { @notebook.entries[@selected] }
+pub fn App.entry(self) -> read Entry { @notebook.entries[@selected] }
 
-pub fn App.add_number(edit self, list: WordList) {
+pub fn App.select(edit self, at: Size) {
+  require @screen is :home | :new_number(_) | :confirm_delete
+
+  @selected = at
+}
+
+pub fn App.go_home(edit self) { @screen = :home }
+
+pub fn App.show_form(edit self, form: NumberForm) { @screen = :new_number(form) }
+
+pub fn App.ask_to_delete(edit self) { @screen = :confirm_delete }
+
+pub fn App.add_number(edit self) {
   if edit @screen is :new_number(form) {
     number = sounds.parse_number(form.number) catch e {
       form.problem = match e {
@@ -38,12 +57,16 @@ pub fn App.add_number(edit self, list: WordList) {
 
     @selected = @notebook.entries.size
     @notebook.entries.push(Entry { name: unicode.trim(form.name), chain: Chain.new(number) })
-    @open_editor(list)
+    @open_editor()
   }
 }
 
-pub fn App.open_editor(edit self, list: WordList) {
-  @screen = :editor(Editor.new(list, @entry().chain))
+pub fn App.open_editor(edit self) { @screen = :editor(Editor.new(@list.value, @entry().chain)) }
+
+pub fn App.edit_chain(edit self, action: editor.Action) {
+  if edit @screen is :editor(open) {
+    open.apply(@list.value, edit @notebook.entries[@selected].chain, action)
+  }
 }
 
 pub fn App.start_round(edit self, question: Question) {
@@ -57,6 +80,10 @@ pub fn App.start_round(edit self, question: Question) {
   }
 
   @screen = :round(started)
+}
+
+pub fn App.play_round(edit self, action: round.Action) {
+  if edit @screen is :round(open) { open.apply(edit @notebook.entries[@selected].chain, action) }
 }
 
 pub fn App.delete_selected(edit self) {

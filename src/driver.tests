@@ -6,7 +6,6 @@ import ./list_file
 import ./notebook { Notebook }
 import ./samples
 import ./view
-import ./word_list { WordList }
 
 pub const up = "\x1b[A"
 pub const down = "\x1b[B"
@@ -19,18 +18,17 @@ pub const escape = "\x1b"
 
 const words = "meter M T R\nmotor M T R\nmat M T\near R\nrat R T\ntulip T L P\nnotch N CH"
 
-pub data Driver { list: WordList, app: App, session: ui.Session }
+pub data Driver { app: App, session: ui.Session }
 
 pub fn Driver.new(list_text: Str = words) -> Driver {
   Driver {
-    list: list_file.parse(list_text),
-    app: App.new(Notebook {}),
+    app: App.new(list_file.parse(list_text), Notebook {}),
     session: ui.Session.new((80, 24)),
   }
 }
 
 pub fn Driver.frame(edit self) -> Frame {
-  @session.render((edit provider) => with ui.View = edit provider { view.show(@list, edit @app) })
+  @session.render((edit provider) => with ui.View = edit provider { view.show(edit @app) })
 }
 
 // Types the keys, and returns the text that's then on the screen.

@@ -14,6 +14,15 @@ pub type Outlook =
 
 pub data Choice { word: Word, outlook: Outlook }
 
+pub type Action =
+  | set_typed(Text)
+  | highlight(Size)
+  | move_to(Int)
+  | move_to_next_gap
+  | place
+  | remove
+  | undo
+
 // `suggested` and `is_stuck` take a pass over the whole number, so they're worked out once for each
 // move of the cursor. Every change to the chain ends with such a move.
 pub type Editor {
@@ -49,14 +58,14 @@ fn next_gap(chain: Chain, start: Size) -> Size? {
 }
 
 // A move past either end stops there.
-pub fn Editor.move_to(edit self, list: WordList, chain: Chain, at: Int) {
+fn Editor.move_to(edit self, list: WordList, chain: Chain, at: Int) {
   self = Editor {
     ..Editor.at(list, chain, at.clamp(0, chain.pieces.size - 1)),
     previous: @previous,
   }
 }
 
-pub fn Editor.move_to_next_gap(edit self, list: WordList, chain: Chain) {
+fn Editor.move_to_next_gap(edit self, list: WordList, chain: Chain) {
   @move_to(list, chain, next_gap(chain, @cursor + 1) else @cursor)
 }
 
@@ -89,7 +98,7 @@ pub fn Editor.choices(self, list: WordList, chain: Chain) -> List<Choice> {
 }
 
 // Places the highlighted choice, if there is one, and goes on to the next gap.
-pub fn Editor.place(edit self, list: WordList, edit chain: Chain) {
+fn Editor.place(edit self, list: WordList, edit chain: Chain) {
   choices = @choices(list, chain)
   choice = choices.get(@highlighted) else return
   if choice.outlook is not :current { @previous = Frozen.of((chain, @cursor)) }
@@ -97,7 +106,7 @@ pub fn Editor.place(edit self, list: WordList, edit chain: Chain) {
   @move_to_next_gap(list, chain)
 }
 
-pub fn Editor.remove(edit self, list: WordList, edit chain: Chain) {
+fn Editor.remove(edit self, list: WordList, edit chain: Chain) {
   if chain.link(@cursor) is none { return }
   @previous = Frozen.of((chain, @cursor))
   gap = chain.remove(@cursor)
@@ -105,8 +114,20 @@ pub fn Editor.remove(edit self, list: WordList, edit chain: Chain) {
 }
 
 // Takes back the last change, which also brings back the history of a word that it dropped.
-pub fn Editor.undo(edit self, list: WordList, edit chain: Chain) {
+fn Editor.undo(edit self, list: WordList, edit chain: Chain) {
   previous = @previous.take() else return
   chain = previous.value.0
   @move_to(list, chain, previous.value.1)
+}
+
+pub fn Editor.apply(edit self, list: WordList, edit chain: Chain, action: Action) {
+  match action {
+    :set_typed(typed) => @typed = typed
+    :highlight(at) => @highlighted = at
+    :move_to(at) => @move_to(list, chain, at)
+    :move_to_next_gap => @move_to_next_gap(list, chain)
+    :place => @place(list, edit chain)
+    :remove => @remove(list, edit chain)
+    :undo => @undo(list, edit chain)
+  }
 }

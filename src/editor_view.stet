@@ -1,8 +1,9 @@
 // The screen on which a chain is built.
 import extra/term_ui as ui
 import extra/tui { Run, Style }
+import ./app { App }
 import ./chain { Chain, Link, Piece }
-import ./editor { Choice, Editor }
+import ./editor { Action, Choice, Editor }
 import ./practice
 import ./sounds { Sound, digits_text }
 import ./strip { GapTile, LinkTile, Tile }
@@ -10,9 +11,16 @@ import ./suggest
 import ./theme
 import ./word_list { WordList }
 
-pub fn show(list: WordList, edit chain: Chain, edit editor: Editor) {
-  ui.intercept_keys(event => handle_key(list, edit chain, edit editor, event))
+pub fn show(edit app: App) {
+  ui.intercept_keys(event => handle_key(edit app, event))
 
+  :editor(editor) = app.screen else return
+  actions = draw(app.list.value, app.entry().chain, editor)
+  for action in actions { app.edit_chain(action) }
+}
+
+// Returns what the user did with the input and the list of choices.
+fn draw(list: WordList, chain: Chain, editor: Editor) -> List<Action> {
   choices = editor.choices(list, chain)
   choice = choices.get(editor.highlighted)
   ui.canvas(
@@ -23,16 +31,16 @@ pub fn show(list: WordList, edit chain: Chain, edit editor: Editor) {
   if chain.link(editor.cursor) is some(link) { history_line(link) } else { ui.label("") }
   ui.separator()
 
-  var is_entered = false
+  var typed = copy editor.typed, is_entered = false
   ui.row(gap: 1, () => {
     ui.label(
       if chain.link(editor.cursor) is none { "Word:" } else { "Replace with:" },
       style: theme.strong,
     )
-    is_entered = ui.text_input("word", edit editor.typed, placeholder: "type, or choose with ↑↓")
+    is_entered = ui.text_input("word", edit typed, placeholder: "type, or choose with ↑↓")
   })
 
-  editor.highlighted = ui.list(
+  var highlighted = ui.list(
     "choices",
     choices.size,
     editor.highlighted,
@@ -43,27 +51,31 @@ pub fn show(list: WordList, edit chain: Chain, edit editor: Editor) {
 
   ui.separator()
   sound_key()
-  if ui.has_changed("typed", editor.typed) { editor.highlighted = 0 }
-  if is_entered { editor.place(list, edit chain) }
+  if ui.has_changed("typed", typed) { highlighted = 0 }
+  var actions: List<Action> = [:set_typed(typed), :highlight(highlighted)]
+  if is_entered { actions.push(:place) }
+  actions
 }
 
 // While a word is being typed, the input keeps the keys that edit it.
-fn handle_key(list: WordList, edit chain: Chain, edit editor: Editor, event: tui.Event) -> Bool {
+fn handle_key(edit app: App, event: tui.Event) -> Bool {
+  :editor(editor) = app.screen else return false
   is_typing = not editor.typed.is_empty()
-  match event {
-    :key(:char(' '), :plain) => if is_typing { editor.place(list, edit chain) }
-    :key(:char('z'), :ctrl) => editor.undo(list, edit chain)
-    :key(:tab, :plain) => editor.move_to_next_gap(list, chain)
-    :key(:escape, _) if is_typing => editor.typed.clear()
+  action: Action = match event {
+    :key(:char(' '), :plain) => if is_typing { :place } else { return true }
+    :key(:char('z'), :ctrl) => :undo
+    :key(:tab, :plain) => :move_to_next_gap
+    :key(:escape, _) if is_typing => :set_typed("")
     _ if is_typing => return false
-    :key(:left, _) => editor.move_to(list, chain, editor.cursor - 1)
-    :key(:right, _) => editor.move_to(list, chain, editor.cursor + 1)
-    :key(:home, _) => editor.move_to(list, chain, 0)
-    :key(:end, _) => editor.move_to(list, chain, chain.pieces.size - 1)
-    :key(:delete, _) | :key(:char('d'), :ctrl) => editor.remove(list, edit chain)
+    :key(:left, _) => :move_to(editor.cursor - 1)
+    :key(:right, _) => :move_to(editor.cursor + 1)
+    :key(:home, _) => :move_to(0)
+    :key(:end, _) => :move_to(app.entry().chain.pieces.size - 1)
+    :key(:delete, _) | :key(:char('d'), :ctrl) => :remove
     else => return false
   }
 
+  app.edit_chain(action)
   true
 }
 

@@ -2,7 +2,6 @@
 import extra/term_ui as ui
 import ./app { App, NumberForm }
 import ./theme
-import ./word_list { WordList }
 
 const columns = [
   ui.TableColumn { title: "Number" },
@@ -10,7 +9,7 @@ const columns = [
   ui.TableColumn { title: "Progress", width: :fixed(38) },
 ]
 
-pub fn show(list: WordList, edit app: App) {
+pub fn show(edit app: App) {
   ui.column(gap: 1, padding: (1, 0), () => {
     ui.label("Chain a Number Together", style: theme.strong)
     if app.notebook.entries.is_empty() {
@@ -19,22 +18,22 @@ pub fn show(list: WordList, edit app: App) {
       )
       ui.spacer()
     } else {
-      number_list(list, edit app)
+      number_list(edit app)
     }
 
     if not app.notice.is_empty() { ui.text(app.notice, style: theme.bad) }
     ui.key_help()
   })
 
-  if ui.is_pressed(:char('n'), help: "new") { app.screen = :new_number(NumberForm {}) }
+  if ui.is_pressed(:char('n'), help: "new") { app.show_form(NumberForm {}) }
   if ui.is_pressed(:char('q'), help: "quit") { ui.quit() }
-  if app.screen is :new_number(_) { new_number_dialog(list, edit app) }
+  if app.screen is :new_number(_) { new_number_dialog(edit app) }
   if app.screen is :confirm_delete { delete_dialog(edit app) }
 }
 
-fn number_list(list: WordList, edit app: App) {
+fn number_list(edit app: App) {
   entries = app.notebook.entries
-  app.selected = ui.table_list("numbers", columns, entries.size, app.selected, (row, column) => {
+  selected = ui.table_list("numbers", columns, entries.size, app.selected, (row, column) => {
     match column {
       0 => ui.label(entries[row].title())
       1 => ui.label(entries[row].chain.number.size.with_commas(), align: :right)
@@ -42,15 +41,17 @@ fn number_list(list: WordList, edit app: App) {
     }
   })
 
-  if ui.is_pressed(:enter, help: "open") { app.open_editor(list) }
+  app.select(selected)
+  if ui.is_pressed(:enter, help: "open") { app.open_editor() }
   if ui.is_pressed(:char('w'), help: "recall words") { app.start_round(:word) }
   if ui.is_pressed(:char('d'), help: "recall digits") { app.start_round(:digits) }
-  if ui.is_pressed(:char('x'), help: "delete") { app.screen = :confirm_delete }
+  if ui.is_pressed(:char('x'), help: "delete") { app.ask_to_delete() }
 }
 
-fn new_number_dialog(list: WordList, edit app: App) {
+fn new_number_dialog(edit app: App) {
   ui.dialog("new", "New number", width: :fixed(60), () => {
-    if edit app.screen is :new_number(form) {
+    if app.screen is :new_number(shown) {
+      var form = copy shown
       ui.label("Digits", style: theme.strong)
       on_number = ui.text_input("number", edit form.number, placeholder: "3.14159 26535")
       ui.label(form.problem, style: theme.bad)
@@ -63,10 +64,11 @@ fn new_number_dialog(list: WordList, edit app: App) {
       ui.label("")
       ui.label("Enter start  Tab next field  Esc cancel", style: theme.muted)
       if ui.has_changed("number", form.number) { form.problem.clear() }
-      if on_number or on_name { app.add_number(list) }
+      app.show_form(form)
+      if on_number or on_name { app.add_number() }
     }
 
-    if ui.is_pressed(:escape) { app.screen = :home }
+    if ui.is_pressed(:escape) { app.go_home() }
   })
 }
 
@@ -75,6 +77,6 @@ fn delete_dialog(edit app: App) {
     ui.text("Its words and its practice history will be lost.")
     ui.key_help()
     if ui.is_pressed(:char('y'), help: "delete") { app.delete_selected() }
-    if ui.is_pressed(:escape, help: "keep") { app.screen = :home }
+    if ui.is_pressed(:escape, help: "keep") { app.go_home() }
   })
 }

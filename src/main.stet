@@ -90,16 +90,16 @@ fn train(folder: Path) -> ui.Ending {
     }
   }
 
-  list = Frozen.of(storage.load_list(folder)) catch list_file.ListError(problem) {
+  list = storage.load_list(folder) catch list_file.ListError(problem) {
     fail Failure {
       message: "the imported list is damaged: {problem}. Import it again, or run `chain built-in`",
     }
   }
 
-  var state = State { app: App.new(notebook), saved: Frozen.of(notebook) }
+  var state = State { app: App.new(list, notebook), saved: Frozen.of(notebook) }
   (ending, received) = terminal.full_screen(time_to_stop, screen => with ScreenIo = screen.io() {
     ui.run(edit state, screen_options, (edit draft, edit provider) => with ui.View = edit provider {
-      view.show(list.value, edit draft.app)
+      view.show(edit draft.app)
       autosave(folder, edit draft)
     })
   }) catch e {

@@ -10,6 +10,8 @@ pub type Round {
   pub typed: Text = "",
 }
 
+pub type Action = set_typed(Text) | submit | give_up
+
 pub fn Round.new(chain: Chain, question: Question) -> Round {
   claim succeeds == (practice.refusal(chain, question) is none)
   claim if succeeds { chain.is_complete() and result.results.is_empty() }
@@ -70,8 +72,16 @@ pub fn Round.is_ended_by_space(self, chain: Chain) -> Bool {
     or @typed.bytes.count(byte => byte.is_digit()) >= @asked_word(chain).sounds.size
 }
 
+pub fn Round.apply(edit self, edit chain: Chain, action: Action) {
+  match action {
+    :set_typed(typed) => @typed = typed
+    :submit => @submit(edit chain)
+    :give_up => @give_up(edit chain)
+  }
+}
+
 // Takes what's typed as the answer for the link that's being asked for.
-pub fn Round.submit(edit self, edit chain: Chain) {
+fn Round.submit(edit self, edit chain: Chain) {
   require not @is_over(chain)
   claim if (old self).is_about(old chain) { @is_about(chain) }
   claim match is_right(@question, (old self).asked_word(old chain), old @typed) {
@@ -83,7 +93,7 @@ pub fn Round.submit(edit self, edit chain: Chain) {
   @record(edit chain, verdict)
 }
 
-pub fn Round.give_up(edit self, edit chain: Chain) {
+fn Round.give_up(edit self, edit chain: Chain) {
   require not @is_over(chain)
   claim if (old self).is_about(old chain) { @is_about(chain) }
   claim is_answered(old self, old chain, false, self, chain)

@@ -1,41 +1,51 @@
 // The screen of a recall round, and its summary.
 import extra/term_ui as ui
+import ./app { App }
 import ./chain { Chain }
 import ./practice
-import ./round { Round, word_at }
+import ./round { Action, Round, word_at }
 import ./sounds { Word, digits_text }
 import ./strip { LinkTile, Tile }
 import ./theme
 
 // Shows the story so far, and asks for the next link.
-pub fn ask(edit chain: Chain, edit round: Round) {
+pub fn ask(edit app: App) {
+  :round(round) = app.screen else return
+  actions = draw_question(app.entry().chain, round)
+  for action in actions { app.play_round(action) }
+}
+
+// Returns what the user did.
+fn draw_question(chain: Chain, round: Round) -> List<Action> {
   ui.canvas(
     (edit frame) => strip.draw(edit frame, question_tiles(chain, round), round.results.size)
   )
 
   last_result(chain, round)
   ui.separator()
-  var is_entered = false
+  var typed = copy round.typed, is_entered = false
   ui.row(gap: 1, () => {
     ui.label(
       if round.question is :word { "Next word:" } else { "Next digits:" },
       style: theme.strong,
     )
-    is_entered = ui.text_input("answer", edit round.typed)
+    is_entered = ui.text_input("answer", edit typed)
   })
 
   ui.separator()
+  var actions: List<Action> = [:set_typed(typed)]
   ui.intercept_keys(event => {
     match event {
-      :key(:char(' '), :plain) if round.is_ended_by_space(chain) => round.submit(edit chain)
-      :key(:tab, :plain) => round.give_up(edit chain)
+      :key(:char(' '), :plain) if round.is_ended_by_space(chain) => actions.push(:submit)
+      :key(:tab, :plain) => actions.push(:give_up)
       else => return false
     }
 
     true
   })
 
-  if is_entered { round.submit(edit chain) }
+  if is_entered { actions.push(:submit) }
+  actions
 }
 
 pub fn summary(chain: Chain, round: Round) {

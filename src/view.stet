@@ -8,9 +8,8 @@ import ./home_view
 import ./round { Round }
 import ./round_view
 import ./theme
-import ./word_list { WordList }
 
-pub fn show(list: WordList, edit app: App) {
+pub fn show(edit app: App) {
   // A notice lasts until the next key.
   ui.intercept_keys(_ => {
     app.notice.clear()
@@ -18,49 +17,46 @@ pub fn show(list: WordList, edit app: App) {
   })
 
   match app.screen {
-    :home | :new_number(_) | :confirm_delete => home_view.show(list, edit app)
-    :editor(_) => editor_screen(list, edit app)
+    :home | :new_number(_) | :confirm_delete => home_view.show(edit app)
+    :editor(_) => editor_screen(edit app)
     :round(round) => if round.is_over(app.entry().chain) {
-      summary_screen(list, edit app, round)
+      summary_screen(edit app, round)
     } else {
       round_screen(edit app)
     }
   }
 }
 
-fn editor_screen(list: WordList, edit app: App) {
+fn editor_screen(edit app: App) {
   ui.column(padding: (1, 0), () => {
     heading(app.entry().title(), app.entry().progress())
-    if edit app.screen is :editor(editor) {
-      editor_view.show(list, edit app.notebook.entries[app.selected].chain, edit editor)
-    }
-
+    editor_view.show(edit app)
     footer(app, "enter place  ←→ move  del remove  ctrl-z undo  ctrl-r recall  esc back")
   })
 
   if ui.is_pressed(:char('r'), mods: :ctrl) { app.start_round(:word) }
-  if ui.is_pressed(:escape) { app.screen = :home }
+  if ui.is_pressed(:escape) { app.go_home() }
 }
 
 fn round_screen(edit app: App) {
   ui.column(padding: (1, 0), () => {
-    if edit app.screen is :round(round) {
-      edit entry = app.notebook.entries[app.selected]
+    if app.screen is :round(round) {
+      entry = app.entry()
 
       // An unnamed number's title would give its digits away.
       task = if round.question is :word { "Recall the words" } else { "Recall the digits" }
       title = if entry.name.is_empty() { "{task}" } else { "{task}: {entry.name}" }
       heading(title, "link {round.results.size + 1} of {entry.chain.pieces.size}")
-      round_view.ask(edit entry.chain, edit round)
     }
 
+    round_view.ask(edit app)
     footer(app, "enter answer  tab show me  esc stop")
   })
 
-  if ui.is_pressed(:escape) { app.screen = :home }
+  if ui.is_pressed(:escape) { app.go_home() }
 }
 
-fn summary_screen(list: WordList, edit app: App, round: Round) {
+fn summary_screen(edit app: App, round: Round) {
   ui.column(padding: (1, 0), () => {
     heading(app.entry().title(), app.entry().progress())
     round_view.summary(app.entry().chain, round)
@@ -69,8 +65,8 @@ fn summary_screen(list: WordList, edit app: App, round: Round) {
 
   if ui.is_pressed(:char('w')) { app.start_round(:word) }
   if ui.is_pressed(:char('d')) { app.start_round(:digits) }
-  if ui.is_pressed(:char('e')) { app.open_editor(list) }
-  if ui.is_pressed(:escape) { app.screen = :home }
+  if ui.is_pressed(:char('e')) { app.open_editor() }
+  if ui.is_pressed(:escape) { app.go_home() }
 }
 
 fn footer(app: App, keys: Str) {
