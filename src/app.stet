@@ -20,6 +20,14 @@ pub type App {
   pub readonly screen: Screen = :home,
   pub notice: Text = "",
 }
+  // The editor or the round that's open is about the selected chain as it is now.
+  claim match @screen {
+    :editor(open) => @selected < @notebook.entries.size
+      and open.is_about(@list.value, @notebook.entries[@selected].chain)
+    :round(open) =>
+      @selected < @notebook.entries.size and open.is_about(@notebook.entries[@selected].chain)
+    :home | :new_number(_) | :confirm_delete => true
+  }
 
 // With no numbers yet, there's nothing to do but enter one.
 pub fn App.new(take list: WordList, notebook: Notebook) -> App {

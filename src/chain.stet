@@ -52,6 +52,14 @@ pub spec fn Chain.start_of(self, at: Int) -> Int {
 // For each digit of the number, the link that begins there if one does.
 pub spec fn Chain.layout(self) -> [Link?] { layout_of(@pieces) }
 
+// Apart from the piece that was at `at`, it has the same links as before, on the same digits and
+// with the same histories.
+pub spec fn Chain.keeps_others(self, before: Chain, at: Size) -> Bool {
+  @layout().size == before.layout().size and every digit in 0..@layout().size {
+    digit == before.start_of(at) or @layout()[digit] == before.layout()[digit]
+  }
+}
+
 fn Chain.is_gap(self, at: Int) -> Bool { @pieces.get(at) is some(:gap(_)) }
 
 // The room for a word at a piece is that piece, and the gap after it if there is one. This returns

@@ -2,7 +2,7 @@
 import ./chain { Chain }
 import ./practice
 import ./sounds { Word }
-import ./suggest { Suggestion }
+import ./suggest { Suggestion, can_finish, can_finish_all, has_no_gap }
 import ./word_list { WordList }
 
 pub type Outlook =
@@ -37,12 +37,39 @@ pub type Editor {
   previous: Frozen<(Chain, Size)>? = none,
 }
 
+// What's been worked out is true of this list and this chain. Every method needs that and keeps it,
+// so no run of changes can leave the screen out of date.
+pub spec fn Editor.is_about(self, list: WordList, chain: Chain) -> Bool {
+  suggest.are_right(@suggested, list, chain, @cursor)
+    and @is_stuck.size == chain.pieces.size
+    and every at in 0..chain.pieces.size { @is_stuck[at] == not can_finish(list, chain.pieces[at]) }
+    and if @previous is some(before) { before.value.0.number == chain.number }
+}
+
+// The word is the one at this piece, or else it fits there and its outlook is true of the chain
+// that placing it would give.
+pub spec fn Choice.is_true(self, list: WordList, chain: Chain, at: Size) -> Bool {
+  is_current = chain.link(at)?.word == @word
+  if @outlook is :current or is_current { return @outlook is :current and is_current }
+
+  after = chain.pieces_with(at, @word)
+  at < chain.pieces.size
+    and list.holds(@word)
+    and chain.room(at).starts_with(@word.digits())
+    and (@outlook is :suggested(_)) == can_finish_all(list, after)
+    and (@outlook is :suggested(0)) == has_no_gap(after)
+}
+
 // Starts where there's work to do, which is the first gap or else the weakest link.
 pub fn Editor.new(list: WordList, chain: Chain) -> Editor {
+  claim result.is_about(list, chain)
+
   Editor.at(list, chain, next_gap(chain, 0) else practice.weakest(chain) else 0)
 }
 
 pub fn Editor.at(list: WordList, chain: Chain, cursor: Size) -> Editor {
+  claim result.is_about(list, chain) and result.cursor == cursor and result.previous is none
+
   Editor {
     cursor,
     suggested: suggest.suggestions(list, chain, cursor),
@@ -59,6 +86,9 @@ fn next_gap(chain: Chain, start: Size) -> Size? {
 
 // A move past either end stops there.
 fn Editor.move_to(edit self, list: WordList, chain: Chain, at: Int) {
+  proved require if @previous is some(before) { before.value.0.number == chain.number }
+  claim @is_about(list, chain) and @previous == old @previous
+
   self = Editor {
     ..Editor.at(list, chain, at.clamp(0, chain.pieces.size - 1)),
     previous: @previous,
@@ -66,12 +96,36 @@ fn Editor.move_to(edit self, list: WordList, chain: Chain, at: Int) {
 }
 
 fn Editor.move_to_next_gap(edit self, list: WordList, chain: Chain) {
+  proved require if @previous is some(before) { before.value.0.number == chain.number }
+  claim @is_about(list, chain) and @previous == old @previous
+
   @move_to(list, chain, next_gap(chain, @cursor + 1) else @cursor)
+}
+
+pub spec fn has_word(choices: [Choice], word: Word) -> Bool {
+  choices.any(choice => choice.word == word)
+}
+
+// A word is listed if it starts with what's typed, and is either at the cursor or one of the list's
+// that fits there. One that's a dead end has to be typed in full.
+pub spec fn Editor.should_list(self, list: WordList, chain: Chain, word: Word) -> Bool {
+  spelling = sounds.normal_spelling(@typed)
+  is_typed_in_full = not spelling.is_empty() and word.spelling == spelling
+  @cursor < chain.pieces.size
+    and word.spelling.starts_with(spelling)
+    and (chain.link(@cursor)?.word == word
+      or (list.holds(word)
+        and chain.room(@cursor).starts_with(word.digits())
+        and (is_typed_in_full or can_finish_all(list, chain.pieces_with(@cursor, word)))))
 }
 
 // Returns the words that Enter could place. The first is the one that's typed in full, or with
 // nothing typed the one at the cursor, so that a stray Enter doesn't replace it.
 pub fn Editor.choices(self, list: WordList, chain: Chain) -> List<Choice> {
+  proved require @is_about(list, chain)
+  claim every choice in result { choice.is_true(list, chain, @cursor) }
+  claim every word: Word { has_word(result, word) == @should_list(list, chain, word) }
+
   spelling = sounds.normal_spelling(@typed)
   current = chain.link(@cursor)?.word
   var choices = List<Choice>()
@@ -79,14 +133,30 @@ pub fn Editor.choices(self, list: WordList, chain: Chain) -> List<Choice> {
     choices.push(Choice { word, outlook: :current })
   }
 
-  for offered in @suggested {
+  for at, offered in @suggested {
+    invariant every choice in choices { choice.is_true(list, chain, @cursor) }
+    invariant every word: Word {
+      has_word(choices, word)
+        == (word.spelling.starts_with(spelling)
+          and (current == word or suggest.offers(@suggested[..at], word)))
+    }
+
     if offered.word.spelling.starts_with(spelling) and offered.word != current {
       choices.push(Choice { word: offered.word, outlook: :suggested(offered.words_left) })
     }
   }
 
   if spelling.is_empty() { return choices }
-  for word in list.words_spelled(spelling) {
+  spec earlier = choices
+  spelled = list.words_spelled(spelling)
+  for at, word in spelled {
+    invariant every choice in choices { choice.is_true(list, chain, @cursor) }
+    invariant every other: Word {
+      has_word(choices, other)
+        == (has_word(earlier, other)
+          or (spelled[..at].has(other) and chain.room(@cursor).starts_with(other.digits())))
+    }
+
     fits = chain.room(@cursor).starts_with(word.digits())
     if fits and not choices.any(choice => choice.word == word) {
       choices.push(Choice { word, outlook: :dead_end })
@@ -99,6 +169,16 @@ pub fn Editor.choices(self, list: WordList, chain: Chain) -> List<Choice> {
 
 // Places the highlighted choice, if there is one, and goes on to the next gap.
 fn Editor.place(edit self, list: WordList, edit chain: Chain) {
+  proved require @is_about(list, chain)
+  claim @is_about(list, chain) and chain.number == old chain.number
+  claim @can_go_back(old self, old chain, chain)
+  claim chain.keeps_others(old chain, old @cursor)
+  claim match (old self).choices(list, old chain).get(old @highlighted) {
+    some(choice) if choice.outlook is not :current =>
+      chain.pieces == (old chain).pieces_with(old @cursor, choice.word)
+    else => chain == old chain
+  }
+
   choices = @choices(list, chain)
   choice = choices.get(@highlighted) else return
   if choice.outlook is not :current { @previous = Frozen.of((chain, @cursor)) }
@@ -107,6 +187,11 @@ fn Editor.place(edit self, list: WordList, edit chain: Chain) {
 }
 
 fn Editor.remove(edit self, list: WordList, edit chain: Chain) {
+  proved require @is_about(list, chain)
+  claim @is_about(list, chain) and chain.number == old chain.number
+  claim @can_go_back(old self, old chain, chain)
+  claim chain.keeps_others(old chain, old @cursor)
+
   if chain.link(@cursor) is none { return }
   @previous = Frozen.of((chain, @cursor))
   gap = chain.remove(@cursor)
@@ -115,12 +200,23 @@ fn Editor.remove(edit self, list: WordList, edit chain: Chain) {
 
 // Takes back the last change, which also brings back the history of a word that it dropped.
 fn Editor.undo(edit self, list: WordList, edit chain: Chain) {
+  proved require @is_about(list, chain)
+  claim @is_about(list, chain) and chain.number == old chain.number
+  claim @previous is none
+  claim chain == if old @previous is some(before) { before.value.0 } else { old chain }
+
   previous = @previous.take() else return
   chain = previous.value.0
   @move_to(list, chain, previous.value.1)
 }
 
 pub fn Editor.apply(edit self, list: WordList, edit chain: Chain, action: Action) {
+  proved require @is_about(list, chain)
+  claim @is_about(list, chain) and chain.number == old chain.number
+
+  // Apart from undo, nothing touches any link but the one at the cursor.
+  claim if action is not :undo { chain.keeps_others(old chain, old @cursor) }
+
   match action {
     :set_typed(typed) => @typed = typed
     :highlight(at) => @highlighted = at
@@ -129,5 +225,14 @@ pub fn Editor.apply(edit self, list: WordList, edit chain: Chain, action: Action
     :place => @place(list, edit chain)
     :remove => @remove(list, edit chain)
     :undo => @undo(list, edit chain)
+  }
+}
+
+// If the chain has changed, undo leads to what it was. Otherwise undo leads where it did.
+spec fn Editor.can_go_back(self, earlier: Editor, was: Chain, now: Chain) -> Bool {
+  if now == was {
+    @previous == earlier.previous
+  } else {
+    @previous is some(before) and before.value.0 == was
   }
 }

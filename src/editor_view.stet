@@ -21,6 +21,8 @@ pub fn show(edit app: App) {
 
 // Returns what the user did with the input and the list of choices.
 fn draw(list: WordList, chain: Chain, editor: Editor) -> List<Action> {
+  proved require editor.is_about(list, chain)
+
   choices = editor.choices(list, chain)
   choice = choices.get(editor.highlighted)
   ui.canvas(

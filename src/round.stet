@@ -73,6 +73,8 @@ pub fn Round.is_ended_by_space(self, chain: Chain) -> Bool {
 }
 
 pub fn Round.apply(edit self, edit chain: Chain, action: Action) {
+  claim if (old self).is_about(old chain) { @is_about(chain) }
+
   match action {
     :set_typed(typed) => @typed = typed
     :submit => @submit(edit chain)

@@ -17,6 +17,8 @@ pub fn ask(edit app: App) {
 
 // Returns what the user did.
 fn draw_question(chain: Chain, round: Round) -> List<Action> {
+  proved require round.is_about(chain)
+
   ui.canvas(
     (edit frame) => strip.draw(edit frame, question_tiles(chain, round), round.results.size)
   )
