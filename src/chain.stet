@@ -85,6 +85,17 @@ pub fn Chain.room(self, at: Size) -> List<Digit> {
   digits_of(@pieces[at..@room_end(at)])
 }
 
+// Returns the number's digits from this piece on.
+pub fn Chain.digits_from(self, at: Size) -> List<Digit> {
+  require at < @pieces.size
+  claim result == @number[@start_of(at)..]
+  claim result == @room(at) + spelled(@pieces[@room_end(at)..])
+
+  prove @pieces == @pieces[..at] + @pieces[at..]
+  prove @pieces[at..] == @pieces[at..@room_end(at)] + @pieces[@room_end(at)..]
+  digits_of(@pieces[at..])
+}
+
 fn digits_of(pieces: [Piece]) -> List<Digit> {
   claim result == spelled(pieces)
 

@@ -102,6 +102,12 @@ fn Editor.move_to_next_gap(edit self, list: WordList, chain: Chain) {
   @move_to(list, chain, next_gap(chain, @cursor + 1) else @cursor)
 }
 
+// Exactly the words that should be listed are, and what's said of each is true.
+pub spec fn Editor.are_its_choices(self, choices: [Choice], list: WordList, chain: Chain) -> Bool {
+  every choice in choices { choice.is_true(list, chain, @cursor) }
+    and every word: Word { has_word(choices, word) == @should_list(list, chain, word) }
+}
+
 pub spec fn has_word(choices: [Choice], word: Word) -> Bool {
   choices.any(choice => choice.word == word)
 }
@@ -123,8 +129,7 @@ pub spec fn Editor.should_list(self, list: WordList, chain: Chain, word: Word) -
 // nothing typed the one at the cursor, so that a stray Enter doesn't replace it.
 pub fn Editor.choices(self, list: WordList, chain: Chain) -> List<Choice> {
   proved require @is_about(list, chain)
-  claim every choice in result { choice.is_true(list, chain, @cursor) }
-  claim every word: Word { has_word(result, word) == @should_list(list, chain, word) }
+  claim @are_its_choices(result, list, chain)
 
   spelling = sounds.normal_spelling(@typed)
   current = chain.link(@cursor)?.word
@@ -167,20 +172,29 @@ pub fn Editor.choices(self, list: WordList, chain: Chain) -> List<Choice> {
   choices
 }
 
+// Returns the choice that's shown in the chain, and that Enter places. The highlight may be left
+// over from a longer list.
+pub fn Editor.chosen(self, choices: [Choice]) -> Choice? {
+  claim (result is none) == choices.is_empty()
+  claim if result is some(choice) { choices.has(choice) }
+
+  choices.get(@highlighted) else choices.first()
+}
+
 // Places the highlighted choice, if there is one, and goes on to the next gap.
 fn Editor.place(edit self, list: WordList, edit chain: Chain) {
   proved require @is_about(list, chain)
   claim @is_about(list, chain) and chain.number == old chain.number
   claim @can_go_back(old self, old chain, chain)
   claim chain.keeps_others(old chain, old @cursor)
-  claim match (old self).choices(list, old chain).get(old @highlighted) {
+  claim match (old self).chosen((old self).choices(list, old chain)) {
     some(choice) if choice.outlook is not :current =>
       chain.pieces == (old chain).pieces_with(old @cursor, choice.word)
     else => chain == old chain
   }
 
   choices = @choices(list, chain)
-  choice = choices.get(@highlighted) else return
+  choice = @chosen(choices) else return
   if choice.outlook is not :current { @previous = Frozen.of((chain, @cursor)) }
   chain.place(@cursor, choice.word) catch _ { panic("every choice fits") }
   @move_to_next_gap(list, chain)

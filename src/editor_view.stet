@@ -5,7 +5,8 @@ import ./app { App }
 import ./chain { Chain, Link, Piece }
 import ./editor { Action, Choice, Editor }
 import ./practice
-import ./sounds { Sound, digits_text }
+import ./sounds { Sound, Word, digits_text }
+import ./status { Status, status }
 import ./strip { GapTile, LinkTile, Tile }
 import ./suggest
 import ./theme
@@ -24,11 +25,11 @@ fn draw(list: WordList, chain: Chain, editor: Editor) -> List<Action> {
   proved require editor.is_about(list, chain)
 
   choices = editor.choices(list, chain)
-  choice = choices.get(editor.highlighted)
+  choice = editor.chosen(choices)
   ui.canvas(
     (edit frame) => strip.draw(edit frame, tiles(list, chain, editor, choice), editor.cursor)
   )
-  (message, style) = status(list, chain, editor, choice)
+  (message, style) = worded(status(list, chain, editor, choices))
   ui.text(message, style: style)
   if chain.link(editor.cursor) is some(link) { history_line(link) } else { ui.label("") }
   ui.separator()
@@ -115,46 +116,33 @@ fn piece_tile(piece: Piece, at: Size, is_selected: Bool, is_stuck: Bool) -> Tile
   }
 }
 
-fn status(list: WordList, chain: Chain, editor: Editor, choice: Choice?) -> (Text, Style) {
-  stuck = "This list can't cover the digits marked ×. Replace or remove a word beside them."
-  chosen = choice else {
-    if not editor.typed.is_blank() { return (why_unusable(list, chain, editor), theme.bad) }
-    return (
-      if chain.pieces.size == 1 { "This list can't cover this number." } else { stuck },
+fn worded(news: Status) -> (Text, Style) {
+  match news {
+    :complete => ("Complete. Picture each word doing something to the next.", theme.good)
+    :on_track(word) => ("{covers(word)}. The rest can be finished.", theme.good)
+    :stuck => (
+      "This list can't cover the digits marked ×. Replace or remove a word beside them.",
       theme.bad,
     )
-  }
-
-  covers = "{chosen.word.spelling} covers {digits_text(chosen.word.digits())}"
-  match chosen.outlook {
-    :suggested(0) => ("{covers}, and completes the chain.", theme.good)
-    :suggested(left) =>
-      ("{covers}. The rest can be finished in {left.with_noun("word", "words")}.", theme.good)
-    :dead_end => ("{covers}, but then the rest can't be finished with this list.", theme.bad)
-    :current if editor.is_stuck.has(true) => (stuck, theme.bad)
-    :current if chain.is_complete() =>
-      ("Complete. Picture each word doing something to the next.", theme.good)
-    :current => ("{covers}. The rest can be finished.", theme.good)
+    :number_impossible => ("This list can't cover this number.", theme.bad)
+    :suggested(word, 0) => ("{covers(word)}, and completes the chain.", theme.good)
+    :suggested(word, left) =>
+      ("{covers(word)}. The rest can be finished in {left.with_noun("word", "words")}.", theme.good)
+    :dead_end(word) =>
+      ("{covers(word)}, but then the rest can't be finished with this list.", theme.bad)
+    :not_in_list(spelling) =>
+      ("\"{spelling}\" isn't in the list, and no suggestion starts that way.", theme.bad)
+    :other_digits(word, here) =>
+      ("{said(word)}, but the digits here are {digits_text(here)}.", theme.bad)
+    :runs_past_end(word) => ("{said(word)}, which runs past the end of the number.", theme.bad)
+    :runs_into(word, next) =>
+      ("{said(word)}, which runs into {next.spelling}. Remove that word first.", theme.bad)
   }
 }
 
-// Explains why what's typed leaves nothing to choose.
-fn why_unusable(list: WordList, chain: Chain, editor: Editor) -> Text {
-  spelling = sounds.normal_spelling(editor.typed)
-  spelled = list.words_spelled(spelling)
-  word = spelled.first()
-    else return "\"{spelling}\" isn't in the list, and no suggestion starts that way."
+fn covers(word: Word) -> Text { "{word.spelling} covers {digits_text(word.digits())}" }
 
-  room = chain.room(editor.cursor)
-  said = "{spelling} is {digits_text(word.digits())}"
-  if not word.digits().starts_with(room) {
-    return "{said}, but the digits here are {digits_text(room.first_items(word.sounds.size))}."
-  }
-
-  next = chain.link(chain.room_end(editor.cursor))
-    else return "{said}, which runs past the end of the number."
-  "{said}, which runs into {next.word.spelling}. Remove that word first."
-}
+fn said(word: Word) -> Text { "{word.spelling} is {digits_text(word.digits())}" }
 
 fn history_line(link: Link) {
   if link.history.is_empty() { return ui.label("Not practiced yet.", style: theme.muted) }

@@ -78,3 +78,14 @@ test "a small screen still has room for a whole link" {
   user.session.resize((60, 18))
   expect user.press("314\rmeter ").contains("m━━t━━r")
 }
+
+test "it doesn't tell you to remove a word for one that still wouldn't fit" {
+  var user = Driver.new("meter M T R\nmat M T\nowl L")
+  expect user.press("315\rmat owl {home}meter")
+    .contains("meter is 314, but the digits here are 315.")
+}
+
+test "a space that isn't ASCII counts as nothing typed" {
+  var user = Driver.new()
+  expect user.press("888\r\u{a0}").contains("This list can't cover this number.")
+}

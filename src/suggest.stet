@@ -105,6 +105,7 @@ pub spec fn offers(found: [Suggestion], word: Word) -> Bool {
 // and one has no words left exactly when that chain is complete.
 pub spec fn are_right(found: [Suggestion], list: WordList, chain: Chain, at: Size) -> Bool {
   at < chain.pieces.size
+    and chain.room(at) returns _
     and every word: Word {
       offers(found, word)
         == (list.holds(word)
@@ -144,9 +145,10 @@ pub fn suggestions(list: WordList, chain: Chain, at: Size) -> List<Suggestion> {
     what_a_word_leaves(list, chain, at, word)
   }
 
+  room = chain.room(at)
   before = total_needed(list, chain.pieces[..at]) else return []
   after = total_needed(list, chain.pieces[chain.room_end(at)..]) else return []
-  var found = openings(list, chain.room(at), before + after)
+  var found = openings(list, room, before + after)
   found.sort_by(offered => (offered.words_left, -offered.word.sounds.size))
   found
 }

@@ -32,3 +32,33 @@ proof fn what_a_word_leaves(list: WordList, chain: Chain, at: Size, word: Word) 
 
   the_rest_is_covered_alike(list, chain.room(at), word.sounds.size, word.sounds.size)
 }
+
+pub proof fn a_gap_that_can_be_finished_has_a_word(list: WordList, chain: Chain, at: Size) {
+  require at < chain.pieces.size and chain.pieces[at] is :gap(_)
+  require chain.room(at) returns _
+  claim if can_finish_all(list, chain.pieces) {
+    any word: Word {
+      list.holds(word)
+        and chain.room(at).starts_with(word.digits())
+        and can_finish_all(list, chain.pieces_with(at, word))
+    }
+  }
+
+  if can_finish_all(list, chain.pieces) {
+    room = chain.room(at)
+    prove chain.room_end(at) == at + 1 and chain.pieces[at..at + 1] == [chain.pieces[at]]
+    prove chain.pieces[at].digits() == room and can_cover(list, room, 0)
+    prove every end in 1..=room.size {
+      if list.words_for(room[0..end]).size > 0 and can_cover(list, room, end) {
+        word = list.words_for(room[0..end])[0]
+        list.holds(word)
+          and room.starts_with(word.digits())
+          and can_finish_all(list, chain.pieces_with(at, word))
+      }
+    } by {
+      word = list.words_for(room[0..end])[0]
+      prove list.words_for(room[0..end]).has(word)
+      what_a_word_leaves(list, chain, at, word)
+    }
+  }
+}

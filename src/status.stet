@@ -1,0 +1,101 @@
+// What the editor tells the user about the chain, or about the word that they're choosing.
+import ./chain { Chain }
+import ./editor { Choice, Editor }
+import ./sounds { Digit, Word }
+import ./suggest { can_cover, can_finish_all, has_no_gap }
+import ./word_list { WordList }
+
+pub type Status =
+  // These are about the chain as it is.
+  | complete
+  | on_track(at_cursor: Word)
+  | stuck
+  | number_impossible
+  // These are about the chain as it would be with the chosen word.
+  | suggested(Word, words_left: Int)
+  | dead_end(Word)
+  // These say why what's typed leaves nothing to choose.
+  | not_in_list(spelling: Text)
+  | other_digits(Word, digits_here: List<Digit>)
+  | runs_past_end(Word)
+  | runs_into(Word, next: Word)
+
+// What each status means to someone whose cursor is at this piece.
+spec fn Status.is_true(self, list: WordList, chain: Chain, at: Size) -> Bool {
+  if at >= chain.pieces.size { return false }
+  rest = chain.digits_from(at)
+  match self {
+    :complete => has_no_gap(chain.pieces)
+    :on_track(word) => chain.link(at)?.word == word
+      and can_finish_all(list, chain.pieces)
+      and not has_no_gap(chain.pieces)
+    :stuck => not can_finish_all(list, chain.pieces)
+    :number_impossible => not can_cover(list, chain.number, 0)
+    :suggested(word, left) => Choice { word, outlook: :suggested(left) }.is_true(list, chain, at)
+    :dead_end(word) => Choice { word, outlook: :dead_end }.is_true(list, chain, at)
+    :not_in_list(spelling) => every word: Word {
+      not (list.holds(word) and word.spelling == spelling)
+    }
+    :other_digits(word, here) => not rest.starts_with(word.digits()) and rest.starts_with(here)
+    :runs_past_end(word) => word.sounds.size > rest.size and word.digits().starts_with(rest)
+    :runs_into(word, next) => rest.starts_with(word.digits())
+      and word.sounds.size > chain.room(at).size
+      and chain.link(chain.room_end(at))?.word == next
+  }
+}
+
+pub fn status(list: WordList, chain: Chain, editor: Editor, choices: [Choice]) -> Status {
+  proved require editor.is_about(list, chain) and editor.are_its_choices(choices, list, chain)
+  claim result.is_true(list, chain, editor.cursor)
+
+  // It's about the word that Enter would place, whenever that's a new one.
+  claim if editor.chosen(choices) is some(choice) and choice.outlook is not :current {
+    (result is :suggested(word, _) and word == choice.word) or result == :dead_end(choice.word)
+  }
+
+  // Otherwise it's about the chain, unless what's typed matches nothing.
+  claim (result is :complete | :on_track(_) | :stuck | :number_impossible)
+    == match editor.chosen(choices) {
+      some(choice) => choice.outlook is :current
+      none => sounds.normal_spelling(editor.typed).is_empty()
+    }
+
+  chosen = editor.chosen(choices) else {
+    spelling = sounds.normal_spelling(editor.typed)
+    if not spelling.is_empty() { return why_unusable(list, chain, editor.cursor, spelling) }
+    proof suggest.a_gap_that_can_be_finished_has_a_word(list, chain, editor.cursor)
+    return if chain.pieces.size == 1 { :number_impossible } else { :stuck }
+  }
+
+  match chosen.outlook {
+    :suggested(left) => :suggested(chosen.word, left)
+    :dead_end => :dead_end(chosen.word)
+    :current if editor.is_stuck.has(true) => :stuck
+    :current if chain.is_complete() => :complete
+    :current => :on_track(chosen.word)
+  }
+}
+
+fn why_unusable(list: WordList, chain: Chain, at: Size, spelling: Str) -> Status {
+  require at < chain.pieces.size
+  proved require every word: Word {
+    if list.holds(word) and word.spelling == spelling {
+      not chain.room(at).starts_with(word.digits())
+    }
+  }
+
+  claim result.is_true(list, chain, at)
+
+  spelled = list.words_spelled(spelling)
+  word = spelled.first() else return :not_in_list(spelling)
+
+  // It's only worth removing the next word if this one matches the digits under that too.
+  rest = chain.digits_from(at)
+  if rest.starts_with(word.digits()) and chain.link(chain.room_end(at)) is some(next) {
+    :runs_into(word, next.word)
+  } else if word.digits().starts_with(rest) {
+    :runs_past_end(word)
+  } else {
+    :other_digits(word, rest.first_items(word.sounds.size))
+  }
+}
