@@ -84,8 +84,21 @@ fn handle_key(edit app: App, event: tui.Event) -> Bool {
 
 // Shows the chain as it would be with the highlighted choice in it.
 fn tiles(list: WordList, chain: Chain, editor: Editor, choice: Choice?) -> List<Tile> {
+  proved require editor.is_about(list, chain)
+  proved require if choice is some(chosen) { chosen.is_true(list, chain, editor.cursor) }
+  claim if choice is some(chosen) and chosen.outlook is not :current {
+    after = chain.pieces_with(editor.cursor, chosen.word)
+    show_pieces(result, list, after)
+      and result[editor.cursor] is :link(tile)
+      and tile.style == if suggest.can_finish_all(list, after) { theme.good } else { theme.bad }
+  } else {
+    show_pieces(result, list, chain.pieces)
+  }
+
   var shown = List<Tile>()
   for at, piece in chain.pieces {
+    invariant show_pieces(shown, list, chain.pieces[..at])
+
     shown.push(piece_tile(piece, at, at == editor.cursor, editor.is_stuck[at]))
   }
 
@@ -104,6 +117,23 @@ fn tiles(list: WordList, chain: Chain, editor: Editor, choice: Choice?) -> List<
   }
 
   shown[..editor.cursor] + proposed + shown[chain.room_end(editor.cursor)..]
+}
+
+// Each piece has a tile with its digits, and a gap is marked × exactly when the list can't cover
+// it.
+spec fn show_pieces(shown: [Tile], list: WordList, pieces: [Piece]) -> Bool {
+  shown.size == pieces.size and every at in 0..pieces.size { shows(shown[at], list, pieces[at]) }
+}
+
+spec fn shows(tile: Tile, list: WordList, piece: Piece) -> Bool {
+  match piece {
+    :link(link) => tile is :link(drawn)
+      and drawn.sounds == link.word.sounds
+      and drawn.digits == digits_text(link.word.digits())
+    :gap(digits) => tile is :gap(drawn)
+      and drawn.digits == digits_text(digits)
+      and drawn.is_stuck == not suggest.can_cover(list, digits, 0)
+  }
 }
 
 fn piece_tile(piece: Piece, at: Size, is_selected: Bool, is_stuck: Bool) -> Tile {
