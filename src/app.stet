@@ -28,9 +28,21 @@ pub type App {
       @selected < @notebook.entries.size and open.is_about(@notebook.entries[@selected].chain)
     :home | :new_number(_) | :confirm_delete => true
   }
+  // Only deleting loses a number, and only the selected one's chain can change.
+  claim every method except [delete_selected] {
+    @notebook.entries.size >= (old @notebook).entries.size
+      and every at, was in (old @notebook).entries {
+        now = @notebook.entries[at]
+        now.name == was.name
+          and now.chain.number == was.chain.number
+          and (at == old @selected or now == was)
+      }
+  }
 
 // With no numbers yet, there's nothing to do but enter one.
 pub fn App.new(take list: WordList, notebook: Notebook) -> App {
+  claim result.notebook == notebook
+
   App {
     list: Frozen.of(list),
     notebook,
@@ -53,6 +65,15 @@ pub fn App.show_form(edit self, form: NumberForm) { @screen = :new_number(form) 
 pub fn App.ask_to_delete(edit self) { @screen = :confirm_delete }
 
 pub fn App.add_number(edit self) {
+  // The new chain is for exactly the digits that were typed.
+  claim if old @screen is :new_number(form) and sounds.is_number(form.number) {
+    @screen is :editor(_)
+      and @selected == (old @notebook).entries.size
+      and @entry().chain.number == sounds.digits_in(form.number.char_list())
+  } else {
+    @notebook == old @notebook
+  }
+
   if edit @screen is :new_number(form) {
     number = sounds.parse_number(form.number) catch e {
       form.problem = match e {
@@ -72,6 +93,10 @@ pub fn App.add_number(edit self) {
 pub fn App.open_editor(edit self) { @screen = :editor(Editor.new(@list.value, @entry().chain)) }
 
 pub fn App.edit_chain(edit self, action: editor.Action) {
+  claim if old @screen is :editor(open) and action is not :undo {
+    @entry().chain.keeps_others((old self).entry().chain, open.cursor)
+  }
+
   if edit @screen is :editor(open) {
     open.apply(@list.value, edit @notebook.entries[@selected].chain, action)
   }
@@ -95,6 +120,8 @@ pub fn App.play_round(edit self, action: round.Action) {
 }
 
 pub fn App.delete_selected(edit self) {
+  claim @notebook.entries == (old @notebook).entries.without(old @selected)
+
   _ = @notebook.entries.remove(@selected)
   if @selected > 0 { @selected -= 1 }
   @screen = :home
