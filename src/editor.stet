@@ -58,6 +58,7 @@ pub spec fn Choice.is_true(self, list: WordList, chain: Chain, at: Size) -> Bool
     and chain.room(at).starts_with(@word.digits())
     and (@outlook is :suggested(_)) == can_finish_all(list, after)
     and (@outlook is :suggested(0)) == has_no_gap(after)
+    and if @outlook is :suggested(left) { left == suggest.words_to_finish_all(list, after) }
 }
 
 // Starts where there's work to do, which is the first gap or else the weakest link.

@@ -18,6 +18,31 @@ pub spec fn can_cover(list: WordList, digits: [Digit], start: Int) -> Bool {
   }
 }
 
+// The fewest words that cover the digits from `start` on, if the first stops no later than `last`.
+// It's 0 if there's no such way.
+spec fn fewest_words(list: WordList, digits: [Digit], start: Int, last: Int) -> Int {
+  decreases (digits.size - start, last - start)
+  claim result >= 0
+
+  if not (0 <= start < last <= digits.size) { return 0 }
+  shorter = fewest_words(list, digits, start, last - 1)
+  if list.words_for(digits[start..last]).size == 0 or not can_cover(list, digits, last) {
+    return shorter
+  }
+
+  count = 1 + fewest_words(list, digits, last, digits.size)
+  if shorter == 0 { count } else { min(shorter, count) }
+}
+
+spec fn words_to_finish(list: WordList, piece: Piece) -> Int {
+  if piece is :gap(digits) { fewest_words(list, digits, 0, digits.size) } else { 0 }
+}
+
+// The fewest words that fill every gap, if the list can.
+pub spec fn words_to_finish_all(list: WordList, pieces: [Piece]) -> Int {
+  pieces.sum(piece => words_to_finish(list, piece))
+}
+
 // Returns, for each position up to and including the end, the fewest words that cover the digits
 // from there on, or none if the list can't.
 fn fewest_from(list: WordList, digits: [Digit]) -> List<Int?> {
@@ -25,6 +50,10 @@ fn fewest_from(list: WordList, digits: [Digit]) -> List<Int?> {
   claim every at in 0..=digits.size { (result[at] is not none) == can_cover(list, digits, at) }
   claim every at in 0..=digits.size {
     if result[at] is some(count) { count >= 0 and (count == 0) == (at == digits.size) }
+  }
+
+  claim every at in 0..=digits.size {
+    if result[at] is some(count) { count == fewest_words(list, digits, at, digits.size) }
   }
 
   var fewest = List<Int?>()
@@ -39,9 +68,14 @@ fn fewest_from(list: WordList, digits: [Digit]) -> List<Int?> {
       if fewest[at] is some(count) { count >= 0 and (count == 0) == (at == digits.size) }
     }
 
+    invariant every at in start..=digits.size {
+      if fewest[at] is some(count) { count == fewest_words(list, digits, at, digits.size) }
+    }
+
     var best: Int? = none
     for end in start + 1..min(start + list.longest, digits.size) + 1 {
       invariant if best is some(count) { count > 0 }
+      invariant (best else 0) == fewest_words(list, digits, start, end - 1)
       invariant (best is not none) == any earlier in start + 1..end {
         list.words_for(digits[start..earlier]).size > 0 and can_cover(list, digits, earlier)
       }
@@ -51,6 +85,7 @@ fn fewest_from(list: WordList, digits: [Digit]) -> List<Int?> {
       }
     }
 
+    proof no_word_is_longer(list, digits, start, digits.size)
     fewest[start] = best
   }
 
@@ -60,6 +95,7 @@ fn fewest_from(list: WordList, digits: [Digit]) -> List<Int?> {
 // Returns the fewest words that finish a piece, or none if it's a gap that the list can't cover.
 pub fn words_needed(list: WordList, piece: Piece) -> Int? {
   claim (result is not none) == can_finish(list, piece)
+  claim if result is some(count) { count == words_to_finish(list, piece) }
   claim if result is some(count) { count >= 0 and (count == 0) == (piece is :link(_)) }
 
   match piece {
@@ -85,6 +121,7 @@ pub spec fn has_no_gap(pieces: [Piece]) -> Bool {
 
 fn total_needed(list: WordList, pieces: [Piece]) -> Int? {
   claim (result is not none) == can_finish_all(list, pieces)
+  claim if result is some(count) { count == words_to_finish_all(list, pieces) }
   claim if result is some(count) { count >= 0 and (count == 0) == has_no_gap(pieces) }
 
   var total = 0
@@ -102,7 +139,7 @@ pub spec fn offers(found: [Suggestion], word: Word) -> Bool {
 }
 
 // These are exactly the list's words that fit at this piece and give a chain that can be finished,
-// and one has no words left exactly when that chain is complete.
+// each with the fewest words that finish that chain.
 pub spec fn are_right(found: [Suggestion], list: WordList, chain: Chain, at: Size) -> Bool {
   at < chain.pieces.size
     and chain.room(at) returns _
@@ -114,6 +151,7 @@ pub spec fn are_right(found: [Suggestion], list: WordList, chain: Chain, at: Siz
     }
     and every offered in found {
       (offered.words_left == 0) == has_no_gap(chain.pieces_with(at, offered.word))
+        and offered.words_left == words_to_finish_all(list, chain.pieces_with(at, offered.word))
     }
 }
 
@@ -131,16 +169,7 @@ pub fn suggestions(list: WordList, chain: Chain, at: Size) -> List<Suggestion> {
   claim are_right(result, list, chain, at)
 
   prove every word: Word {
-    if chain.room(at).starts_with(word.digits()) {
-      can_finish_all(list, chain.pieces_with(at, word))
-          == (can_cover(list, chain.room(at), word.sounds.size)
-            and can_finish_all(list, chain.pieces[..at])
-            and can_finish_all(list, chain.pieces[chain.room_end(at)..]))
-        and has_no_gap(chain.pieces_with(at, word))
-          == (word.sounds.size == chain.room(at).size
-            and has_no_gap(chain.pieces[..at])
-            and has_no_gap(chain.pieces[chain.room_end(at)..]))
-    }
+    if chain.room(at).starts_with(word.digits()) { adds_up(list, chain, at, word) }
   } by {
     what_a_word_leaves(list, chain, at, word)
   }
@@ -156,6 +185,11 @@ pub fn suggestions(list: WordList, chain: Chain, at: Size) -> List<Suggestion> {
 // Returns the words with which the list can begin to cover these digits.
 fn openings(list: WordList, room: [Digit], words_elsewhere: Int) -> List<Suggestion> {
   claim every word: Word { offers(result, word) == opens(list, room, word) }
+  claim every offered in result {
+    offered.words_left
+      == words_elsewhere + fewest_words(list, room, offered.word.sounds.size, room.size)
+  }
+
   claim every offered in result {
     offered.words_left >= words_elsewhere
       and (offered.words_left == words_elsewhere) == (offered.word.sounds.size == room.size)

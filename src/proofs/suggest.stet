@@ -19,18 +19,59 @@ pub proof fn the_rest_is_covered_alike(list: WordList, digits: [Digit], cut: Int
   }
 }
 
+proof fn the_rest_is_counted_alike(
+  list: WordList,
+  digits: [Digit],
+  cut: Int,
+  start: Int,
+  last: Int,
+) {
+  require 0 <= cut <= start <= last <= digits.size
+  decreases (digits.size - start, last - start)
+  claim fewest_words(list, digits, start, last)
+    == fewest_words(list, digits[cut..], start - cut, last - cut)
+
+  if start < last {
+    the_rest_is_counted_alike(list, digits, cut, start, last - 1)
+    the_rest_is_counted_alike(list, digits, cut, last, digits.size)
+    the_rest_is_covered_alike(list, digits, cut, last)
+    prove digits[start..last] == digits[cut..][start - cut..last - cut]
+  }
+}
+
+proof fn no_word_is_longer(list: WordList, digits: [Digit], start: Int, last: Int) {
+  require 0 <= start <= last <= digits.size
+  decreases last
+  claim fewest_words(list, digits, start, last)
+    == fewest_words(list, digits, start, min(start + list.longest, last))
+
+  if last > start + list.longest { no_word_is_longer(list, digits, start, last - 1) }
+}
+
+// What's left after a word is the rest of its room, and the pieces on either side.
+spec fn adds_up(list: WordList, chain: Chain, at: Size, word: Word) -> Bool {
+  if at >= chain.pieces.size { return false }
+  (room, size) = (chain.room(at), word.sounds.size)
+  (before, after) = (chain.pieces[..at], chain.pieces[chain.room_end(at)..])
+  placed = chain.pieces_with(at, word)
+  can_finish_all(list, placed)
+      == (can_cover(list, room, size)
+        and can_finish_all(list, before)
+        and can_finish_all(list, after))
+    and has_no_gap(placed) == (size == room.size and has_no_gap(before) and has_no_gap(after))
+    and words_to_finish_all(list, placed)
+      == fewest_words(list, room, size, room.size)
+        + words_to_finish_all(list, before)
+        + words_to_finish_all(list, after)
+}
+
 proof fn what_a_word_leaves(list: WordList, chain: Chain, at: Size, word: Word) {
   require at < chain.pieces.size and chain.room(at).starts_with(word.digits())
-  claim can_finish_all(list, chain.pieces_with(at, word))
-    == (can_cover(list, chain.room(at), word.sounds.size)
-      and can_finish_all(list, chain.pieces[..at])
-      and can_finish_all(list, chain.pieces[chain.room_end(at)..]))
-  claim has_no_gap(chain.pieces_with(at, word))
-    == (word.sounds.size == chain.room(at).size
-      and has_no_gap(chain.pieces[..at])
-      and has_no_gap(chain.pieces[chain.room_end(at)..]))
+  claim adds_up(list, chain, at, word)
 
-  the_rest_is_covered_alike(list, chain.room(at), word.sounds.size, word.sounds.size)
+  (room, size) = (chain.room(at), word.sounds.size)
+  the_rest_is_covered_alike(list, room, size, size)
+  the_rest_is_counted_alike(list, room, size, size, room.size)
 }
 
 pub proof fn a_gap_that_can_be_finished_has_a_word(list: WordList, chain: Chain, at: Size) {
