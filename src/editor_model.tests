@@ -1,5 +1,6 @@
 // Builds chains with generated keys, and compares the screen with a plain model after each one.
 // The proofs stop before the keys, the wording and the drawing, and this goes through all three.
+import random
 import ./driver { Driver, delete, escape, left, right, undo }
 
 // No word is a 3 or a 4 alone, so there are plenty of dead ends.
@@ -110,14 +111,10 @@ fn expect_screen(edit user: Driver, model: Model) {
   expect Set.of(listed) == Set.of(expected)
 }
 
-test "the screen agrees with a plain model after any edits" (story: Story, steps: Steps) {
-  set_time_limit(120s)
-  var user = Driver.new(list_text)
-  var model = Model { number: story.map(word => word.digits).join("") }, previous: Model? = none
-  _ = user.press("{model.number}\r")
-
-  // The story's own words come first, so that there are links to replace and remove.
-  for step in story[..story.size - 1].map(word => Step.place(word)) + steps {
+fn expect_agreement(number: Str, steps: [Step]) {
+  var user = Driver.new(list_text), model = Model { number }, previous: Model? = none
+  _ = user.press("{number}\r")
+  for step in steps {
     before = model
     starts = model.parts().map(part => part.start)
     match step {
@@ -144,4 +141,19 @@ test "the screen agrees with a plain model after any edits" (story: Story, steps
     if step is not :take_back and model.words != before.words { previous = before }
     expect_screen(edit user, model)
   }
+}
+
+test "the screen agrees with a plain model after any edits" (story: Story, steps: Steps) {
+  // The story's own words come first, so that there are links to replace and remove.
+  opening = story[..story.size - 1].map(word => Step.place(word))
+  expect_agreement(story.map(word => word.digits).join(""), opening + steps)
+}
+
+// Generated runs are short, and seldom leave several gaps or undo a dead end.
+test "the screen agrees with a plain model all through a long session" {
+  set_time_limit(120s)
+  moves: List<Step> = [:remove, :take_back, :go_left, :go_left, :go_right]
+  kinds = Word.all.map(word => Step.place(word)) + moves
+  var rng = random.new(each(1, 2))
+  expect_agreement("31413141314", List.filled_by(300, _ => kinds[rng.below(kinds.size)]))
 }
