@@ -1,5 +1,6 @@
 // Reads a word list from its file. Each line has a word and then its sounds in ARPAbet, as in
 // "tomato T AH0 M EY1 T OW2". The vowels can be left out, as in "tomato T M T".
+import unicode
 import ./sounds { Sound, Word }
 import ./word_list { WordList }
 
@@ -48,7 +49,7 @@ pub fn parse(contents: [u8]) -> WordList {
 // Returns none for a comment, a blank line, or a word such as "eye" that covers no digits.
 fn parse_line(line: Str, line_number: Int) -> Word? {
   if line.starts_with(";;;") { return none }
-  fields = line.cut('#').0.words().list()
+  fields = unicode.words(line.cut('#').0)
   heading = try fields.first()
   if fields.size == 1 { fail ListError.no_sounds(line_number) }
 

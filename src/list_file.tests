@@ -25,6 +25,11 @@ test "an accent matches however it's encoded" {
   expect digits_in("CAFE\u{301} K F", "café") == ["78"]
 }
 
+test "a no-break space separates a word from its sounds, like any other" {
+  expect digits_in("cat\u{a0}K T", "cat") == ["71"]
+  expect parse("\u{a0} K") fails ListError.no_sounds(1)
+}
+
 test "a mistake is reported with its line" {
   expect parse("cat K T\ndog") fails ListError.no_sounds(2)
   expect parse("\n\ncat C T") fails ListError.unknown_sound(3, "C")
