@@ -80,8 +80,6 @@ pub fn Chain.room(self, at: Size) -> List<Digit> {
   require at < @pieces.size
   claim result == @number[@start_of(at)..@start_of(@room_end(at))]
 
-  prove @pieces == @pieces[..at] + @pieces[at..@room_end(at)] + @pieces[@room_end(at)..]
-  prove @pieces[..@room_end(at)] == @pieces[..at] + @pieces[at..@room_end(at)]
   digits_of(@pieces[at..@room_end(at)])
 }
 
@@ -91,8 +89,6 @@ pub fn Chain.digits_from(self, at: Size) -> List<Digit> {
   claim result == @number[@start_of(at)..]
   claim result == @room(at) + spelled(@pieces[@room_end(at)..])
 
-  prove @pieces == @pieces[..at] + @pieces[at..]
-  prove @pieces[at..] == @pieces[at..@room_end(at)] + @pieces[@room_end(at)..]
   digits_of(@pieces[at..])
 }
 

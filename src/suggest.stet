@@ -65,10 +65,6 @@ fn fewest_from(list: WordList, digits: [Digit]) -> List<Int?> {
     }
 
     invariant every at in start..=digits.size {
-      if fewest[at] is some(count) { count >= 0 and (count == 0) == (at == digits.size) }
-    }
-
-    invariant every at in start..=digits.size {
       if fewest[at] is some(count) { count == fewest_words(list, digits, at, digits.size) }
     }
 

@@ -14,11 +14,7 @@ proof fn no_link_begins_in_gaps(pieces: [Piece]) {
   require every piece in pieces { piece is :gap(_) }
   claim every place in layout_of(pieces) { place is none }
 
-  if pieces.size > 0 {
-    no_link_begins_in_gaps(pieces[1..])
-    prove pieces == [pieces[0]] + pieces[1..]
-    prove layout_of(pieces) == piece_layout(pieces[0]) + layout_of(pieces[1..])
-  }
+  if pieces.size > 0 { no_link_begins_in_gaps(pieces[1..]) }
 }
 
 proof fn piece_begins_at_its_start(pieces: [Piece], at: Int) {
@@ -49,6 +45,8 @@ proof fn layout_of_a_lone_piece(pieces: [Piece], at: Int) {
 
   layout_has_a_place_for_each_digit(pieces)
   piece_begins_at_its_start(pieces, at)
+
+  // There are only gaps on either side of it.
   no_link_begins_in_gaps(pieces[..at])
   no_link_begins_in_gaps(pieces[at + 1..])
 }
@@ -64,15 +62,9 @@ proof fn splice_changes_one_start(pieces: [Piece], start: Int, at: Int, end: Int
     == layout_of(pieces).with_item_at(spelled(pieces[..at]).size, link_in(others[0]))
 
   run = pieces[start..end]
-  offset = spelled(run[..at - start]).size
   layout_of_a_lone_piece(run, at - start)
   layout_of_a_lone_piece(others, 0)
   layout_has_a_place_for_each_digit(pieces[..start])
-  prove layout_of(others) == layout_of(run).with_item_at(offset, link_in(others[0]))
   prove pieces == pieces[..start] + run + pieces[end..]
   prove pieces[..at] == pieces[..start] + run[..at - start]
-  prove spelled(pieces[..at]).size == layout_of(pieces[..start]).size + offset
-  prove layout_of(pieces) == layout_of(pieces[..start]) + layout_of(run) + layout_of(pieces[end..])
-  prove layout_of(pieces[..start] + others + pieces[end..])
-    == layout_of(pieces[..start]) + layout_of(others) + layout_of(pieces[end..])
 }

@@ -12,11 +12,6 @@ pub proof fn the_rest_is_covered_alike(list: WordList, digits: [Digit], cut: Int
   } by {
     the_rest_is_covered_alike(list, digits, cut, end)
   }
-
-  prove every end in start - cut + 1..=digits.size - cut {
-    can_cover(list, digits, end + cut) == can_cover(list, digits[cut..], end)
-      and digits[start..end + cut] == digits[cut..][start - cut..end]
-  }
 }
 
 proof fn the_rest_is_counted_alike(
@@ -35,7 +30,6 @@ proof fn the_rest_is_counted_alike(
     the_rest_is_counted_alike(list, digits, cut, start, last - 1)
     the_rest_is_counted_alike(list, digits, cut, last, digits.size)
     the_rest_is_covered_alike(list, digits, cut, last)
-    prove digits[start..last] == digits[cut..][start - cut..last - cut]
   }
 }
 
@@ -87,7 +81,6 @@ pub proof fn a_gap_that_can_be_finished_has_a_word(list: WordList, chain: Chain,
 
   if can_finish_all(list, chain.pieces) {
     room = chain.room(at)
-    prove chain.room_end(at) == at + 1 and chain.pieces[at..at + 1] == [chain.pieces[at]]
     prove chain.pieces[at].digits() == room and can_cover(list, room, 0)
     prove every end in 1..=room.size {
       if list.words_for(room[0..end]).size > 0 and can_cover(list, room, end) {
@@ -98,7 +91,6 @@ pub proof fn a_gap_that_can_be_finished_has_a_word(list: WordList, chain: Chain,
       }
     } by {
       word = list.words_for(room[0..end])[0]
-      prove list.words_for(room[0..end]).has(word)
       what_a_word_leaves(list, chain, at, word)
     }
   }
