@@ -23,6 +23,22 @@ test "anything else is refused" {
   expect parse_number("1٣") fails NumberError.not_a_digit('٣')
 }
 
+// The claims about numbers and answers share these two helpers with the code.
+test "only spaces and a number's usual punctuation are dropped" {
+  for code in 32..127 {
+    char = Char(u8(code))
+    if char is '0'..='9' { continue }
+    expect is_separator(char) == " .,-+/:()".has(u8(code))
+  }
+}
+
+test normal_spelling {
+  " Meter\u{a0}" => "meter"
+  "CAFE\u{301}"  => "café"
+  "it's"         => "it's"
+  " "            => ""
+}
+
 test "any number reads back as it's written" (digits: Digits) {
   expect parse_number(digits_text(digits)) == digits
 }
