@@ -6,12 +6,13 @@
 - **What's "the remainder" when there are several gaps?** All of them. While any gap can't be covered, nothing is suggested for the others.
 - **When is "later"?** Digit rounds open once each word of the chain has been recalled at least once.
 - **Does an imported list add to the built-in one?** No, it takes its place.
+- **Should a saved chain be mended when a built-in pronunciation is?** It isn't, since that would drop a word and its history unasked. The first release offered "alfalfa" for 588, though it's said as 5858, and a chain that has it keeps it until it's replaced.
 
 ## Rules that must always hold
 1. A completed chain decodes to exactly the digits that I entered, including leading zeros.
 2. A suggested word never leads me into a dead end: the list can cover all that's left.
 3. I'm never told that the rest can't be finished when it can.
-4. Replacing or removing one word leaves my other words, and their practice history, as they were.
+4. Replacing or removing one word leaves my other words on their digits, with their practice history.
 5. An answer counts for the link that I was asked about, and the weakest link is one that I really missed.
 6. My chains and my practice are there when I come back, and a file that can't be read is never overwritten.
 
@@ -19,12 +20,14 @@
 - A number may be written with spaces and `. , - + / : ( )`, which are dropped. Any other character is refused.
 - Suggestions that finish the chain in the fewest words come first, then the longest, and then they follow the list's order.
 - A word that fits but leads to a dead end can still be placed, by typing it in full.
+- A typed word that doesn't fit is only said to run into the next word if it matches the digits under that word too.
 - A new word starts with no history. Choosing the word that's already there changes nothing.
 - Undo takes back one change, and only until the chain's screen is left.
 - A round needs a complete chain, and asks for every link in order. Answers count even if it's stopped early.
 - A word round shows the link's digits and wants that very word, in any capitals, so "night" is a miss for "knight". A digit round shows only how many digits the link has.
 - A blank answer isn't counted, and nor are letters in a digit round. There, Space ends an answer only once it has enough digits.
 - A link's weakness adds up the misses in its last five answers, of either kind, weighing 5 for the latest down to 1. The earliest link wins a tie.
+- Any Unicode space separates the parts of a list's line, so a word can't contain one.
 - An import with a bad line is refused whole, with the line's number. Words with no consonant sound, such as "eye", are skipped.
 - A chain keeps its words and their sounds when the list changes. A change of list takes effect at the next start.
 - Only one copy of the trainer runs at a time. If a save fails, the screen says so and it's tried again, and quitting with unsaved work exits with 1.

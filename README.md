@@ -37,12 +37,38 @@ The built-in list has about 1,500 words. To use your own instead, write a word a
 The sounds are ARPAbet's, as in the CMU Pronouncing Dictionary: S Z T D TH DH N NG M R ER L JH CH SH ZH K G F V P B. Vowels can be left out. Give a word two lines if it has two pronunciations. `#` begins a comment.
 
 ## What's proved
-- The sounds of a completed chain's words decode to exactly its number, including leading zeros.
-- A word is suggested exactly when it's in the list, it fits, and the list can cover every digit that would still be free. A gap is judged impossible only if no run of the list's words covers it.
-- Placing, replacing or removing a word keeps every other word, in order and with its history. Recording an answer adds it to that link alone.
-- The link that's named weakest has a miss among its last five answers, and one is named whenever any link has.
+Each proof covers every input, for the calls that return. None rules out a panic.
+
+**Numbers and chains**
+- A new chain is for exactly the digits that were typed, including leading zeros, and the sounds of a completed chain's words decode to exactly those digits. That goes by the sounds that the list gives.
+- Placing, replacing or removing a word leaves every other word on its own digits, with its history. A new word starts with no history, and choosing the word that's already there changes nothing.
+- Undo brings back the chain as it was before the last change. Nothing that's done to one number changes another.
+
+**What the editor shows,** of the chain as it now is, after any run of placing, removing and undoing
+- The choices are exactly the words that start with what's typed and are either at the cursor, or in the list, fit, and give a chain that the list can finish. A word that fits but doesn't give one is listed only when it's typed in full, and exactly those are called dead ends.
+- The count beside a suggestion is the fewest words that finish the chain after it.
+- A gap is marked × exactly when no run of the list's words covers it, in a word's preview too. The preview is green exactly when the chain could then be finished, and placing the chosen word gives the chain that was previewed.
+- The message that's picked is true: that the chain is complete, that it can or can't be finished, or why a typed word can't be placed.
+
+These proofs stop at the choices, tiles and kind of message that are handed on to be drawn.
+
+**Rounds**
+- A round can start exactly when the chain is complete and, for digits, each word has been recalled.
+- An answer is added to the history of the link that's being asked for, and no other.
+- A digit answer is right exactly when its digits are that link's, leading zeros and all. A word answer is right exactly when it's that link's spelling, once it's trimmed and put in lower case.
+- The link that's named weakest has a miss among its last five answers, and one is named whenever any link has. The earliest wins a tie.
+
+**Saving**
+- Any notebook reads back as it was saved, if the file still holds what was written. Work only counts as saved once that write has succeeded.
+- Nothing is saved to the notebook unless it was loaded first, and only a missing file loads as an empty notebook in place of its contents. So one that can't be read is never overwritten.
 
 ## What's only tested
-Reading a number or a word list; the order of the suggestions and their counts of words left, which are compared with a search of every way; judging an answer and choosing the link that it's recorded for; how misses are weighed; undo; the screens and keys, including that they show the results above; and saving, with a full disk, a power loss and two copies at once. A test also runs the built program with 136,000 words and 100,000 digits.
+- Which key does what, the wording of the messages, and the drawing. The editor's screen is compared with a plain model after each of many generated edits.
+- The digit that each sound stands for, which punctuation a number may have, how a spelling is trimmed and put in lower case, and reading a word list.
+- The order of the choices, where the cursor goes, and how misses are weighed.
+- That a save happens soon after each change and at exit, with a full disk, a power loss and two copies at once, and that a notebook from the first release still loads.
+- The built-in pronunciations, which were written by hand. Every word's digits are compared with what spelling rules give, and 39 irregular words are respelled for that. They haven't been compared with a dictionary, so a word that's wrong in just the way that its spelling suggests would pass.
+- The built program with 136,000 words and 100,000 digits.
 
-Each saved chain is checked against its number as it's loaded. The built-in pronunciations were written by hand, and only a few of them are tested.
+## What's checked as it runs
+Each saved chain is checked against its number as it's loaded, and a notebook with one that doesn't match is refused.

@@ -13,7 +13,8 @@ import ./storage
 import ./theme
 import ./view
 
-// A notebook is only read under the lock, and one that couldn't be read is never overwritten.
+// The lock is taken before the notebook is read, and one that couldn't be read is never
+// overwritten.
 claim before storage.save_notebook(_, _) { storage.load_notebook returned _ }
 claim before storage.load_notebook(_) { io.lock returned _ }
 
