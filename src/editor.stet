@@ -232,6 +232,13 @@ pub fn Editor.apply(edit self, list: WordList, edit chain: Chain, action: Action
   // Apart from undo, nothing touches any link but the one at the cursor.
   claim if action is not :undo { chain.keeps_others(old chain, old @cursor) }
 
+  // Undo leads to the chain before the last change, whatever else has been done since.
+  claim if action is :undo {
+    chain == if old @previous is some(before) { before.value.0 } else { old chain }
+  } else {
+    @can_go_back(old self, old chain, chain)
+  }
+
   match action {
     :set_typed(typed) => @typed = typed
     :highlight(at) => @highlighted = at

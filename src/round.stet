@@ -75,6 +75,10 @@ pub fn Round.is_ended_by_space(self, chain: Chain) -> Bool {
 pub fn Round.apply(edit self, edit chain: Chain, action: Action) {
   claim if (old self).is_about(old chain) { @is_about(chain) }
 
+  // Nothing changes the chain but one answer for the link that's being asked for.
+  claim (chain == old chain and @results == old @results)
+    or (@results.last() is some(verdict) and is_answered(old self, old chain, verdict, self, chain))
+
   match action {
     :set_typed(typed) => @typed = typed
     :submit => @submit(edit chain)
