@@ -84,6 +84,23 @@ test "quitting with work that can't be saved is a failure, and keeps the earlier
   })
 }
 
+test "an undo is saved after a save that failed too late to keep the old file" with scenarios {
+  on_machine(() => {
+    first = start()
+    press(first, "007\rsauce key ", "Complete.")
+    scenarios.wait(500ms)
+
+    // The new file is synced and renamed, and then its folder can't be synced.
+    set_disk_fault(:error_after(1))
+    press(first, "\x04", "Not saved")
+    press(first, "\x1a", "Complete.")
+    set_disk_fault(:ok)
+    first.type_text("\x1bq")
+    expect first.wait_for_exit(5s) == 0
+    press(start(), "\r", "Complete.")
+  })
+}
+
 test "of two copies that start together, only one runs" with scenarios {
   on_machine(() => {
     copies = [start(), start()]
