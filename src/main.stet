@@ -54,14 +54,23 @@ Failure is Shown {
 // `saved` is what the file holds.
 type State { app: App, saved: Frozen<Notebook>, save_problem: Text? = none }
 
-fn State.is_saved(self) -> Bool { @app.notebook == @saved.value }
+fn State.file_holds(self, notebook: Notebook) -> Bool { notebook == @saved.value }
+
+fn State.is_saved(self) -> Bool { @file_holds(@app.notebook) }
 
 fn save(folder: Path, edit state: State) {
-  // Work only counts as saved once it has been written.
   claim state.app.notebook == old state.app.notebook
   claim if succeeds { state.is_saved() }
-  claim state.saved.value == old state.saved.value
-    or any storage.save_notebook(_, written) returned _ { written == state.saved.value }
+
+  // A notebook only counts as saved if the latest write was of that notebook, and succeeded.
+  claim every notebook: Notebook {
+    if state.file_holds(notebook) {
+      (storage.save_notebook never called and (old state).file_holds(notebook))
+        or any storage.save_notebook(_, written) returned _ { written == notebook }
+    }
+  }
+
+  claim storage.save_notebook.calls.size <= 1
 
   if state.is_saved() { return }
   storage.save_notebook(folder, state.app.notebook)
