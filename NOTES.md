@@ -30,4 +30,4 @@
 - Any Unicode space separates the parts of a list's line, so a word can't contain one.
 - An import with a bad line is refused whole, with the line's number. Words with no consonant sound, such as "eye", are skipped.
 - A chain keeps its words and their sounds when the list changes. A change of list takes effect at the next start.
-- Only one copy of the trainer runs at a time. If a save fails, the screen says so and it's tried again, and quitting with unsaved work exits with 1.
+- Only one copy of the trainer runs at a time. If a save fails, the screen says so and it's tried again until one succeeds, even if the change has been undone. Quitting with unsaved work exits with 1.

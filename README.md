@@ -59,7 +59,7 @@ These proofs stop at the choices, tiles and kind of message that are handed on t
 - The link that's named weakest has a miss among its last five answers, and one is named whenever any link has. The earliest wins a tie.
 
 **Saving**
-- Any notebook reads back as it was saved, if the file still holds what was written. Work only counts as saved once that write has succeeded.
+- Any notebook reads back as it was saved, if the file still holds what was written. Work only counts as saved if the latest write was of that work, and succeeded.
 - Nothing is saved to the notebook unless it was loaded first, and only a missing file loads as an empty notebook in place of its contents. So one that can't be read is never overwritten.
 
 ## What's only tested

@@ -51,10 +51,13 @@ Failure is Shown {
   fn text(self) -> LogLine { @message }
 }
 
-// `saved` is what the file holds.
-type State { app: App, saved: Frozen<Notebook>, save_problem: Text? = none }
+// `saved` is what the file holds. That isn't known after a save has failed, since one can fail
+// before or after it replaces the file.
+type State { app: App, saved: Frozen<Notebook>?, save_problem: Text? = none }
 
-fn State.file_holds(self, notebook: Notebook) -> Bool { notebook == @saved.value }
+fn State.file_holds(self, notebook: Notebook) -> Bool {
+  @saved is some(held) and notebook == held.value
+}
 
 fn State.is_saved(self) -> Bool { @file_holds(@app.notebook) }
 
@@ -73,6 +76,7 @@ fn save(folder: Path, edit state: State) {
   claim storage.save_notebook.calls.size <= 1
 
   if state.is_saved() { return }
+  state.saved = none
   storage.save_notebook(folder, state.app.notebook)
   state.saved = Frozen.of(state.app.notebook)
 }
