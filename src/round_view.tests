@@ -54,3 +54,10 @@ test "a space between a link's digits doesn't end the answer" {
   var user = with_chain()
   expect user.press("{recall}meter tulip notch d3 1 4 1 59 2\r").contains("You recalled 2 of 3.")
 }
+
+test "a word is recalled as it looks, though its list had something invisible in it" {
+  // Joining two files leaves a byte-order mark, and web pages have soft hyphens.
+  var user = Driver.new("\u{feff}dog D G\n\u{feff}cat K T\nme\u{ad}ter M T R\nrat\u{200b} R T")
+  expect user.press("7131441\r\r\r\r").contains("Complete.")
+  expect user.press("{recall}cat meter rat ").contains("You recalled 3 of 3.")
+}
