@@ -1,4 +1,4 @@
-import ./samples { meter, motor }
+import ./samples { invisible_chars, meter, motor }
 import ./sounds { digits_text }
 
 fn digits_in(contents: Str, spelling: Str) -> List<Text> {
@@ -28,6 +28,16 @@ test "an accent matches however it's encoded" {
 test "a no-break space separates a word from its sounds, like any other" {
   expect digits_in("cat\u{a0}K T", "cat") == ["71"]
   expect parse("\u{a0} K") fails ListError.no_sounds(1)
+}
+
+test "a list is read as it looks, whatever invisible character is anywhere in it" {
+  plain = ";;; x\n# y\n\nMeter(2) M T ER0\nmotor M T R"
+  for char in invisible_chars() {
+    for at in 0..=plain.size {
+      list = parse("{plain[..at]}{char}{plain[at..]}")
+      expect list.size() == 2 and list.words_for([3, 1, 4]) == [meter, motor]
+    }
+  }
 }
 
 test "a mistake is reported with its line" {

@@ -1,4 +1,4 @@
-import ./samples { chain_of, key, meter, notch, sauce, tulip }
+import ./samples { chain_of, invisible_chars, key, meter, notch, sauce, tulip }
 
 fn play(edit chain: Chain, question: Question, answers: [Str]) -> List<Bool> {
   var round = Round.new(chain, question)
@@ -13,6 +13,19 @@ fn play(edit chain: Chain, question: Question, answers: [Str]) -> List<Bool> {
 test "a word has to be the chain's own, though capitals don't matter" {
   var pi = chain_of("31415926", [meter, tulip, notch])
   expect play(edit pi, :word, ["motor", "Tulip", "not"]) == [false, true, false]
+}
+
+// A chain that was saved by an earlier release may have one in a word.
+test "an invisible character in a word or in an answer never decides whether it's right" {
+  for char in invisible_chars() {
+    for at in 0..=3 {
+      marked = "{"key"[..at]}{char}{"key"[at..]}"
+      saved = Word { ..key, spelling: marked }
+      var made = chain_of("7777", [saved, key, saved, saved])
+      expect play(edit made, :word, ["key", marked, marked, "{char}", "keys"])
+        == [true, true, true, false]
+    }
+  }
 }
 
 test "digits have to be exact, leading zeros and all" {

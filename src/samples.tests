@@ -1,4 +1,5 @@
 // Words and chains that several modules' tests use.
+import unicode
 import ./chain { Chain }
 import ./sounds { Word, digits_text, parse_number }
 
@@ -25,4 +26,14 @@ pub fn outline(shown: Chain) -> Text {
   })
 
   parts.join(" ")
+}
+
+// The characters that are never drawn as themselves, by Unicode's tables, apart from the spaces.
+// The thousands from U+E0000 on are tags and selectors, and one of them stands for the rest.
+pub fn invisible_chars() -> List<Char> {
+  chars = List.filled_by(0x20000, code => code).filter_map(code => Char.of(u32(code)))
+  invisible =
+    chars.filter(char => unicode.is_default_ignorable(char) or unicode.category(char) is :control)
+
+  invisible.filter(char => not char.is_space()) + ['\u{e0041}']
 }
