@@ -28,6 +28,7 @@
 - A blank answer isn't counted, and nor are letters in a digit round. There, Space ends an answer only once it has enough digits.
 - A link's weakness adds up the misses in its last five answers, of either kind, weighing 5 for the latest down to 1. The earliest link wins a tie.
 - Any Unicode space separates the parts of a list's line, so a word can't contain one.
+- Invisible and control characters, such as a byte-order mark, a soft hyphen or a zero-width joiner, are ignored in a list and in a typed word.
 - An import with a bad line is refused whole, with the line's number. Words with no consonant sound, such as "eye", are skipped.
 - A chain keeps its words and their sounds when the list changes. A change of list takes effect at the next start.
 - Only one copy of the trainer runs at a time. If a save fails, the screen says so and it's tried again until one succeeds, even if the change has been undone. Quitting with unsaved work exits with 1.

@@ -55,7 +55,7 @@ These proofs stop at the choices, tiles and kind of message that are handed on t
 **Rounds**
 - A round can start exactly when the chain is complete and, for digits, each word has been recalled.
 - An answer is added to the history of the link that's being asked for, and no other.
-- A digit answer is right exactly when its digits are that link's, leading zeros and all. A word answer is right exactly when it's that link's spelling, once it's trimmed and put in lower case.
+- A digit answer is right exactly when its digits are that link's, leading zeros and all. A word answer is right exactly when it's that link's spelling, apart from capitals, spaces at its ends and invisible characters.
 - The link that's named weakest has a miss among its last five answers, and one is named whenever any link has. The earliest wins a tie.
 
 **Saving**
@@ -64,7 +64,7 @@ These proofs stop at the choices, tiles and kind of message that are handed on t
 
 ## What's only tested
 - Which key does what, the wording of the messages, and the drawing. The editor's screen is compared with a plain model after each of many generated edits.
-- The digit that each sound stands for, which punctuation a number may have, how a spelling is trimmed and put in lower case, and reading a word list.
+- The digit that each sound stands for, which punctuation a number may have, which differences in a spelling are ignored, and reading a word list.
 - The order of the choices, where the cursor goes, and how misses are weighed.
 - That a save happens soon after each change and at exit, with a full disk, a power loss and two copies at once, and that a notebook from the first release still loads.
 - The built-in pronunciations, which were written by hand. Every word's digits are compared with what spelling rules give, and 39 irregular words are respelled for that. They haven't been compared with a dictionary, so a word that's wrong in just the way that its spelling suggests would pass.

@@ -37,9 +37,9 @@ pub fn built_in() -> WordList {
 
 pub fn parse(contents: [u8]) -> WordList {
   var list = WordList.new()
-  for index, bytes in (contents.strip_prefix("\u{feff}") else contents).split('\n').list() {
+  for index, bytes in contents.split('\n').list() {
     line = bytes.utf8() else fail ListError.not_utf8(index + 1)
-    if parse_line(line, index + 1) is some(word) { list.add(word) }
+    if parse_line(sounds.without_invisible(line), index + 1) is some(word) { list.add(word) }
   }
 
   if list.size() == 0 { fail ListError.no_words }

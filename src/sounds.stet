@@ -38,8 +38,22 @@ pub data Word { spelling: Text, sounds: Sounds }
 
 pub fn Word.digits(self) -> Digits { @sounds.map(sound => sound.digit) }
 
-// The form in which spellings are kept and compared, so that capitals don't matter.
-pub fn normal_spelling(text: Str) -> Text { unicode.nfc(unicode.lower(unicode.trim(text))) }
+// The form in which spellings are kept and compared, so that a word can be typed as it looks, in
+// any capitals.
+pub fn normal_spelling(text: Str) -> Text {
+  unicode.nfc(unicode.lower(unicode.trim(without_invisible(text))))
+}
+
+// Drops what a reader can't see, such as a byte-order mark or a soft hyphen, and keeps the spaces.
+pub fn without_invisible(text: Str) -> Text {
+  var visible = ""
+  for char in text.chars {
+    is_invisible = unicode.is_default_ignorable(char) or char.is_unsafe_to_print()
+    if char.is_space() or not is_invisible { visible.push_char(char) }
+  }
+
+  visible
+}
 
 pub type NumberError = no_digits | not_a_digit(Char)
 
