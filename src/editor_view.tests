@@ -89,3 +89,9 @@ test "a space that isn't ASCII counts as nothing typed" {
   var user = Driver.new()
   expect user.press("888\r\u{a0}").contains("This list can't cover this number.")
 }
+
+test "a word that's said in two ways is explained by the way that matches" {
+  var user = Driver.new("often F N\noften(2) F T N\nfoot F T\nhen N")
+  expect user.press("812\rfoot hen {home}often").contains("often is 812, which runs into hen.")
+  expect user.press("{escape}{escape}n81\roften").contains("often is 812, which runs past the end")
+}
