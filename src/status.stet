@@ -20,8 +20,9 @@ pub type Status =
   | runs_past_end(Word)
   | runs_into(Word, next: Word)
 
-// What each status means to someone whose cursor is at this piece.
-spec fn Status.is_true(self, list: WordList, chain: Chain, at: Size) -> Bool {
+// What each status means to someone whose cursor is at this piece, and who has typed this spelling.
+// A word is only said not to match if none of its pronunciations does.
+spec fn Status.is_true(self, list: WordList, chain: Chain, at: Size, spelling: Str) -> Bool {
   if at >= chain.pieces.size { return false }
   rest = chain.digits_from(at)
   match self {
@@ -33,20 +34,34 @@ spec fn Status.is_true(self, list: WordList, chain: Chain, at: Size) -> Bool {
     :number_impossible => not can_cover(list, chain.number, 0)
     :suggested(word, left) => Choice { word, outlook: :suggested(left) }.is_true(list, chain, at)
     :dead_end(word) => Choice { word, outlook: :dead_end }.is_true(list, chain, at)
-    :not_in_list(spelling) => every word: Word {
-      not (list.holds(word) and word.spelling == spelling)
-    }
-    :other_digits(word, here) => not rest.starts_with(word.digits()) and rest.starts_with(here)
-    :runs_past_end(word) => word.sounds.size > rest.size and word.digits().starts_with(rest)
-    :runs_into(word, next) => rest.starts_with(word.digits())
+    :not_in_list(missing) => missing == spelling
+      and every word: Word { not is_listed_as(list, word, spelling) }
+    :other_digits(word, here) => is_listed_as(list, word, spelling)
+      and here == rest[..min(word.sounds.size, rest.size)]
+      and every way: Word {
+        if is_listed_as(list, way, spelling) {
+          not rest.starts_with(way.digits()) and not way.digits().starts_with(rest)
+        }
+      }
+    :runs_past_end(word) => is_listed_as(list, word, spelling)
+      and word.digits().starts_with(rest)
+      and every way: Word {
+        if is_listed_as(list, way, spelling) { not rest.starts_with(way.digits()) }
+      }
+    :runs_into(word, next) => is_listed_as(list, word, spelling)
+      and rest.starts_with(word.digits())
       and word.sounds.size > chain.room(at).size
       and chain.link(chain.room_end(at))?.word == next
   }
 }
 
+spec fn is_listed_as(list: WordList, word: Word, spelling: Str) -> Bool {
+  list.holds(word) and word.spelling == spelling
+}
+
 pub fn status(list: WordList, chain: Chain, editor: Editor, choices: [Choice]) -> Status {
   proved require editor.is_about(list, chain) and editor.are_its_choices(choices, list, chain)
-  claim result.is_true(list, chain, editor.cursor)
+  claim result.is_true(list, chain, editor.cursor, sounds.normal_spelling(editor.typed))
 
   // It's about the word that Enter would place, whenever that's a new one.
   claim if editor.chosen(choices) is some(choice) and choice.outlook is not :current {
@@ -79,12 +94,10 @@ pub fn status(list: WordList, chain: Chain, editor: Editor, choices: [Choice]) -
 fn why_unusable(list: WordList, chain: Chain, at: Size, spelling: Str) -> Status {
   require at < chain.pieces.size
   proved require every word: Word {
-    if list.holds(word) and word.spelling == spelling {
-      not chain.room(at).starts_with(word.digits())
-    }
+    if is_listed_as(list, word, spelling) { not chain.room(at).starts_with(word.digits()) }
   }
 
-  claim result.is_true(list, chain, at)
+  claim result.is_true(list, chain, at, spelling)
 
   spelled = list.words_spelled(spelling)
   word = spelled.first() else return :not_in_list(spelling)
