@@ -20,7 +20,7 @@
 - A number may be written with spaces and `. , - + / : ( )`, which are dropped. Any other character is refused.
 - Suggestions that finish the chain in the fewest words come first, then the longest, and then they follow the list's order.
 - A word that fits but leads to a dead end can still be placed, by typing it in full.
-- A typed word that doesn't fit is only said to run into the next word if it matches the digits under that word too.
+- A typed word that doesn't fit is only said to run into the next word if it matches the digits under that word too. Of several pronunciations, the message goes by one that matches, if any does.
 - A new word starts with no history. Choosing the word that's already there changes nothing.
 - Undo takes back one change, and only until the chain's screen is left.
 - A round needs a complete chain, and asks for every link in order. Answers count even if it's stopped early.

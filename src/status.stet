@@ -100,15 +100,16 @@ fn why_unusable(list: WordList, chain: Chain, at: Size, spelling: Str) -> Status
   claim result.is_true(list, chain, at, spelling)
 
   spelled = list.words_spelled(spelling)
-  word = spelled.first() else return :not_in_list(spelling)
+  first = spelled.first() else return :not_in_list(spelling)
 
   // It's only worth removing the next word if this one matches the digits under that too.
   rest = chain.digits_from(at)
-  if rest.starts_with(word.digits()) and chain.link(chain.room_end(at)) is some(next) {
+  if spelled.first_where(way => rest.starts_with(way.digits())) is some(word)
+      and chain.link(chain.room_end(at)) is some(next) {
     :runs_into(word, next.word)
-  } else if word.digits().starts_with(rest) {
+  } else if spelled.first_where(way => way.digits().starts_with(rest)) is some(word) {
     :runs_past_end(word)
   } else {
-    :other_digits(word, rest.first_items(word.sounds.size))
+    :other_digits(first, rest.first_items(first.sounds.size))
   }
 }
