@@ -97,6 +97,10 @@ pub fn App.edit_chain(edit self, action: editor.Action) {
     @entry().chain.keeps_others((old self).entry().chain, open.cursor)
   }
 
+  claim if old @screen is :editor(open) {
+    open.leads_to(@list.value, (old self).entry().chain, action, @entry().chain)
+  }
+
   if edit @screen is :editor(open) {
     open.apply(@list.value, edit @notebook.entries[@selected].chain, action)
   }

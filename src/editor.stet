@@ -188,11 +188,7 @@ fn Editor.place(edit self, list: WordList, edit chain: Chain) {
   claim @is_about(list, chain) and chain.number == old chain.number
   claim @can_go_back(old self, old chain, chain)
   claim chain.keeps_others(old chain, old @cursor)
-  claim match (old self).chosen((old self).choices(list, old chain)) {
-    some(choice) if choice.outlook is not :current =>
-      chain.pieces == (old chain).pieces_with(old @cursor, choice.word)
-    else => chain == old chain
-  }
+  claim (old self).leads_to(list, old chain, :place, chain)
 
   choices = @choices(list, chain)
   choice = @chosen(choices) else return
@@ -206,6 +202,7 @@ fn Editor.remove(edit self, list: WordList, edit chain: Chain) {
   claim @is_about(list, chain) and chain.number == old chain.number
   claim @can_go_back(old self, old chain, chain)
   claim chain.keeps_others(old chain, old @cursor)
+  claim (old self).leads_to(list, old chain, :remove, chain)
 
   if chain.link(@cursor) is none { return }
   @previous = Frozen.of((chain, @cursor))
@@ -218,7 +215,7 @@ fn Editor.undo(edit self, list: WordList, edit chain: Chain) {
   proved require @is_about(list, chain)
   claim @is_about(list, chain) and chain.number == old chain.number
   claim @previous is none
-  claim chain == if old @previous is some(before) { before.value.0 } else { old chain }
+  claim (old self).leads_to(list, old chain, :undo, chain)
 
   previous = @previous.take() else return
   chain = previous.value.0
@@ -228,16 +225,13 @@ fn Editor.undo(edit self, list: WordList, edit chain: Chain) {
 pub fn Editor.apply(edit self, list: WordList, edit chain: Chain, action: Action) {
   proved require @is_about(list, chain)
   claim @is_about(list, chain) and chain.number == old chain.number
+  claim (old self).leads_to(list, old chain, action, chain)
 
   // Apart from undo, nothing touches any link but the one at the cursor.
   claim if action is not :undo { chain.keeps_others(old chain, old @cursor) }
 
   // Undo leads to the chain before the last change, whatever else has been done since.
-  claim if action is :undo {
-    chain == if old @previous is some(before) { before.value.0 } else { old chain }
-  } else {
-    @can_go_back(old self, old chain, chain)
-  }
+  claim if action is not :undo { @can_go_back(old self, old chain, chain) }
 
   match action {
     :set_typed(typed) => @typed = typed
@@ -247,6 +241,24 @@ pub fn Editor.apply(edit self, list: WordList, edit chain: Chain, action: Action
     :place => @place(list, edit chain)
     :remove => @remove(list, edit chain)
     :undo => @undo(list, edit chain)
+  }
+}
+
+// What each action does to the chain.
+pub spec fn Editor.leads_to(self, list: WordList, was: Chain, action: Action, now: Chain) -> Bool {
+  match action {
+    :place => @is_about(list, was) and match @chosen(@choices(list, was)) {
+      some(choice) if choice.outlook is not :current =>
+        now.pieces == was.pieces_with(@cursor, choice.word)
+      else => now == was
+    }
+    :remove => if was.link(@cursor) is none {
+      now == was
+    } else {
+      now.layout() == was.layout().with_item_at(was.start_of(@cursor), none)
+    }
+    :undo => now == if @previous is some(before) { before.value.0 } else { was }
+    :set_typed(_) | :highlight(_) | :move_to(_) | :move_to_next_gap => now == was
   }
 }
 

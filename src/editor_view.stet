@@ -90,6 +90,7 @@ fn tiles(list: WordList, chain: Chain, editor: Editor, choice: Choice?) -> List<
     after = chain.pieces_with(editor.cursor, chosen.word)
     show_pieces(result, list, after)
       and result[editor.cursor] is :link(tile)
+      and tile.caption == chosen.word.spelling
       and tile.style == if suggest.can_finish_all(list, after) { theme.good } else { theme.bad }
   } else {
     show_pieces(result, list, chain.pieces)
