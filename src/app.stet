@@ -3,6 +3,7 @@ import unicode
 import ./chain { Chain, Question }
 import ./editor { Editor }
 import ./notebook { Entry, Notebook }
+import ./practice
 import ./round { Round }
 import ./sounds
 import ./word_list { WordList }
@@ -107,6 +108,13 @@ pub fn App.edit_chain(edit self, action: editor.Action) {
 }
 
 pub fn App.start_round(edit self, question: Question) {
+  claim @notebook == old @notebook and @selected == old @selected
+  claim if practice.refusal(@entry().chain, question) is none {
+    @screen is :round(open) and open.question == question and open.results.is_empty()
+  } else {
+    @screen == old @screen
+  }
+
   started = Round.new(@entry().chain, question) catch refusal {
     @notice = match refusal {
       :incomplete => "Cover every digit with a word first."
@@ -120,6 +128,11 @@ pub fn App.start_round(edit self, question: Question) {
 }
 
 pub fn App.play_round(edit self, action: round.Action) {
+  claim if old @screen is :round(asking) {
+    @screen is :round(next)
+      and asking.leads_to((old self).entry().chain, action, next, @entry().chain)
+  }
+
   if edit @screen is :round(open) { open.apply(edit @notebook.entries[@selected].chain, action) }
 }
 

@@ -78,10 +78,7 @@ pub fn Round.is_ended_by_space(self, chain: Chain) -> Bool {
 
 pub fn Round.apply(edit self, edit chain: Chain, action: Action) {
   claim if (old self).is_about(old chain) { @is_about(chain) }
-
-  // Nothing changes the chain but one answer for the link that's being asked for.
-  claim (chain == old chain and @results == old @results)
-    or (@results.last() is some(verdict) and is_answered(old self, old chain, verdict, self, chain))
+  claim (old self).leads_to(old chain, action, self, chain)
 
   match action {
     :set_typed(typed) => @typed = typed
@@ -90,14 +87,25 @@ pub fn Round.apply(edit self, edit chain: Chain, action: Action) {
   }
 }
 
+// What each action does. Nothing changes the chain but one answer for the link that's being asked
+// for, which is judged by what's typed.
+pub spec fn Round.leads_to(self, was: Chain, action: Action, next: Round, now: Chain) -> Bool {
+  match action {
+    :set_typed(typed) => next == Round { ..self, typed } and now == was
+    :submit => was.link(@results.size) is some(asked)
+      and match is_right(@question, asked.word, @typed) {
+        some(verdict) => is_answered(self, was, verdict, next, now)
+        none => next == self and now == was
+      }
+    :give_up => is_answered(self, was, false, next, now)
+  }
+}
+
 // Takes what's typed as the answer for the link that's being asked for.
 fn Round.submit(edit self, edit chain: Chain) {
   require not @is_over(chain)
   claim if (old self).is_about(old chain) { @is_about(chain) }
-  claim match is_right(@question, (old self).asked_word(old chain), old @typed) {
-    some(verdict) => is_answered(old self, old chain, verdict, self, chain)
-    none => self == old self and chain == old chain
-  }
+  claim (old self).leads_to(old chain, :submit, self, chain)
 
   verdict = is_right(@question, @asked_word(chain), @typed) else return
   @record(edit chain, verdict)
