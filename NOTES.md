@@ -6,7 +6,12 @@
 - **What's "the remainder" when there are several gaps?** All of them. While any gap can't be covered, nothing is suggested for the others.
 - **When is "later"?** Digit rounds open once each word of the chain has been recalled at least once.
 - **Does an imported list add to the built-in one?** No, it takes its place.
-- **Should a saved chain be mended when a built-in pronunciation is?** It isn't, since that would drop a word and its history unasked. The first release offered "alfalfa" for 588, though it's said as 5858, and a chain that has it keeps it until it's replaced.
+- **Should a saved chain be mended when a built-in pronunciation is?** It isn't, since that would drop a word and its history unasked. The first release offered "alfalfa" for 588, though it's said as 5858, and a chain that has it keeps it, and is called complete with no warning, until it's replaced.
+- **What if the notebook is replaced while the trainer runs,** by a restored backup or a sync tool? The next save overwrites it without a word. It could look before each save, and keep both.
+- **How exactly must a word be typed?** Only capitals and invisible characters are forgiven, so "o'clock" is a miss for "o’clock", "STRASSE" for "straße" and "istanbul" for "İstanbul". A looser match would suit imported lists, but would make some different words the same.
+- **Should quitting ask first when work can't be saved?** It doesn't, so that work is lost, and it says so on the way out.
+- **Should a replaced word's history be kept?** It's dropped, and only an undo straight away brings it back. Placing the same word again starts afresh.
+- **How small a terminal must work?** Below 14 rows the chain is cut off before the choices are, and at 12 its digits don't show.
 
 ## Rules that must always hold
 1. A completed chain decodes to exactly the digits that I entered, including leading zeros.

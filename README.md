@@ -17,12 +17,12 @@ Vowels, h, w and y are free, and it's the sound that counts, so "knight" is 21.
     stet release -o out/chain
     out/chain
 
-Type `31415926` and Enter, and then `meter tulip notch` and Enter. Ctrl-R starts a round. The word that you're choosing is green if the rest can be finished and red if it can't, and digits that the list can't cover are marked ×.
+It needs a terminal of 80 columns by 14 rows or more. Type `31415926` and Enter, and then `meter tulip notch` and Enter. Ctrl-R starts a round. The word that you're choosing is green if the rest can be finished and red if it can't, and digits that the list can't cover are marked ×.
 
 | Screen | Keys |
 |-|-|
 | Your numbers | Enter opens one, `w` recalls its words, `d` recalls its digits, `n` adds one, `x` deletes one, `q` quits |
-| A chain | Type a word or choose one with ↑ ↓, and place it with Enter or Space. ← → Home End move along the chain, where a new word replaces the old one. Tab goes to the next gap, Delete or Ctrl-D removes a word, Ctrl-Z undoes the last change, Esc goes back |
+| A chain | Type a word or choose one with ↑ ↓, and place it with Enter. Once you've typed something, Space places it too. ← → Home End move along the chain, where a new word replaces the old one. Tab goes to the next gap, Delete or Ctrl-D removes a word, Ctrl-Z undoes the last change, Esc goes back |
 | A round | Enter or Space answers, Tab shows the answer and counts as a miss, Esc stops |
 
 Your work is saved as you go, in `$XDG_DATA_HOME/chain` or else `~/.local/share/chain`.
@@ -48,7 +48,7 @@ Each proof covers every input, for the calls that return. None rules out a panic
 - The choices are exactly the words that start with what's typed and are either at the cursor, or in the list, fit, and give a chain that the list can finish. A word that fits but doesn't give one is listed only when it's typed in full, and exactly those are called dead ends.
 - The count beside a suggestion is the fewest words that finish the chain after it.
 - A gap is marked × exactly when no run of the list's words covers it, in a word's preview too. The preview is green exactly when the chain could then be finished, and placing the chosen word gives the chain that was previewed.
-- The message that's picked is true: that the chain is complete, that it can or can't be finished, or why a typed word can't be placed.
+- The message that's picked is true: that the chain is complete, that it can or can't be finished, or why the typed word can't be placed, however it's pronounced.
 
 These proofs stop at the choices, tiles and kind of message that are handed on to be drawn.
 
@@ -60,7 +60,7 @@ These proofs stop at the choices, tiles and kind of message that are handed on t
 
 **Saving**
 - Any notebook reads back as it was saved, if the file still holds what was written. Work only counts as saved if the latest write was of that work, and succeeded.
-- Nothing is saved to the notebook unless it was loaded first, and only a missing file loads as an empty notebook in place of its contents. So one that can't be read is never overwritten.
+- Nothing is saved to the notebook unless it was loaded first, and only a missing file loads as an empty notebook in place of its contents. So one that can't be read at the start is never overwritten. The file isn't read again, so don't replace it while the trainer is running.
 
 ## What's only tested
 - Which key does what, the wording of the messages, and the drawing. The editor's screen is compared with a plain model after each of many generated edits.
@@ -71,4 +71,4 @@ These proofs stop at the choices, tiles and kind of message that are handed on t
 - The built program with 136,000 words and 100,000 digits.
 
 ## What's checked as it runs
-Each saved chain is checked against its number as it's loaded, and a notebook with one that doesn't match is refused.
+Each saved chain is checked against its number as it's loaded, and a notebook with one that doesn't match is refused. Damage to a name, a spelling or a history may go unnoticed.
