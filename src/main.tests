@@ -2,8 +2,11 @@
 import extra/tui
 import server/scenarios {
   CommandResult, HostProcess, becomes_true, check_all_or_nothing, check_concurrent, power_loss,
-  read_file, run_command, set_disk_fault, start_command, write_file,
+  main_host, read_file, read_file_bytes, run_command, set_disk_fault, start_command, write_file,
 }
+import bytes
+import ./notebook { Entry }
+import ./samples { chain_of }
 
 const notebook_file = "home/chain/notebook"
 
@@ -117,6 +120,106 @@ test "a file that can't be read is left alone" with scenarios {
     result = run_command("", has_terminal: true)
     expect result.exit_code == 1 and result.stderr.contains("is damaged")
     expect read_file(notebook_file) == contents
+  })
+}
+
+fn kept_file(number: Int) -> Text { "{notebook_file}.kept-{number}" }
+
+fn backup() -> List<u8> {
+  bytes.encode(Notebook { entries: [Entry { name: "", chain: chain_of("0014", []) }] })
+}
+
+// Returns a trainer that's open on 31415926, with "meter" placed and saved.
+fn start_on_pi() -> HostProcess {
+  program = start()
+  press(program, "31415926\rmeter ", "5 digits to cover")
+  scenarios.wait(500ms)
+  program
+}
+
+fn quit(program: HostProcess) {
+  program.type_text("\x1bq")
+  expect program.wait_for_exit(5s) == 0
+}
+
+fn expect_only_the_backup() {
+  program = start()
+  press(program, "", "0014")
+  expect not screen(program).contains("31415926")
+}
+
+test "a notebook that's restored while the trainer runs is kept, and can be gone back to"
+    with scenarios {
+  on_machine(() => {
+    first = start_on_pi()
+    write_file(notebook_file, backup())
+    press(first, "tulip ", "notebook.kept-1")
+    expect screen(first).contains("had changed") and read_file_bytes(kept_file(1)) == backup()
+    quit(first)
+    expect first.stderr().contains(kept_file(1))
+
+    second = start()
+    press(second, "\r", "2 digits to cover")
+    expect ["31415926", "meter", "tulip"].all(text => screen(second).contains(text))
+    quit(second)
+
+    write_file(notebook_file, read_file_bytes(kept_file(1)) else panic("it was kept"))
+    expect_only_the_backup()
+  })
+}
+
+test "what isn't a notebook is kept too, once, under the lowest free number" with scenarios {
+  on_machine(() => {
+    first = start_on_pi()
+    write_file(kept_file(1), "one")
+    write_file(kept_file(4), "four")
+    write_file(notebook_file, "hello")
+    press(first, "tulip ", "notebook.kept-2")
+    press(first, "notch ", "Complete.")
+    quit(first)
+    expect [1, 2, 3, 4].map(number => read_file(kept_file(number)) else "none")
+      == ["one", "hello", "none", "four"]
+  })
+}
+
+test "a notebook that's deleted, or replaced by its own copy, is simply saved again"
+    with scenarios {
+  on_machine(() => {
+    first = start_on_pi()
+    contents = read_file_bytes(notebook_file) else panic("it was saved")
+    scenarios.remove_file(notebook_file)
+    if each(true, false) { write_file(notebook_file, contents) }
+    press(first, "tulip ", "2 digits to cover")
+    scenarios.wait(500ms)
+    expect not screen(first).contains("had changed") and not screen(first).contains("Not saved")
+    quit(first)
+    expect read_file_bytes(kept_file(1)) is none and first.stderr() == ""
+    press(start(), "", "2 digits to cover")
+  })
+}
+
+test "with nothing to save, a restored notebook is left alone" with scenarios {
+  on_machine(() => {
+    first = start_on_pi()
+    write_file(notebook_file, backup())
+    scenarios.wait(500ms)
+    quit(first)
+    expect read_file_bytes(kept_file(1)) is none
+    expect_only_the_backup()
+  })
+}
+
+test "a folder in the notebook's place stays, and the work is saved once it's gone" with scenarios {
+  on_machine(() => {
+    first = start_on_pi()
+    scenarios.remove_file(notebook_file)
+    main_host().run_function(() => io.make_folders(notebook_file))
+    press(first, "tulip ", "Not saved")
+    expect main_host().run_function(() => io.remove_folder_if_empty(notebook_file))
+    expect becomes_true(2s, () => not screen(first).contains("Not saved"))
+    power_loss()
+    expect read_file_bytes(kept_file(1)) is none
+    press(start(), "", "2 digits to cover")
   })
 }
 
