@@ -186,7 +186,7 @@ test "a notebook that's deleted, or replaced by its own copy, is simply saved ag
     with scenarios {
   on_machine(() => {
     first = start_on_pi()
-    contents = read_file_bytes(notebook_file) else panic("it was saved")
+    contents = saved_contents()
     scenarios.remove_file(notebook_file)
     if each(true, false) { write_file(notebook_file, contents) }
     press(first, "tulip ", "2 digits to cover")
@@ -220,6 +220,81 @@ test "a folder in the notebook's place stays, and the work is saved once it's go
     power_loss()
     expect read_file_bytes(kept_file(1)) is none
     press(start(), "", "2 digits to cover")
+  })
+}
+
+// What something else does to the file. `restores` puts back a version that the trainer wrote.
+type Meddling = nothing | deletes | restores(u8) | cuts_short | writes(List<u8>)
+
+// How the disk behaves for a while afterwards.
+type Trouble = no_trouble | full | fails_after_syncs(u8)
+
+type Turns = List<(Meddling, Trouble)> where it.size <= 6
+
+fn meddle(meddling: Meddling, versions: [List<u8>]) {
+  latest = versions[versions.size - 1]
+  match meddling {
+    :nothing => {}
+    :deletes => scenarios.remove_file(notebook_file)
+    :restores(at) => write_file(notebook_file, versions[Int(at) % versions.size])
+    :cuts_short => write_file(notebook_file, latest[..latest.size - 1])
+    :writes(contents) => write_file(notebook_file, contents)
+  }
+}
+
+fn disk_fault(trouble: Trouble) -> scenarios.DiskFault {
+  match trouble {
+    :no_trouble => :ok
+    :full => :full
+    :fails_after_syncs(count) => :error_after(Int(count % 4))
+  }
+}
+
+fn saved_contents() -> List<u8> { read_file_bytes(notebook_file) else panic("it was saved") }
+
+fn kept_contents() -> List<List<u8>> {
+  List.filled_by(20, at => kept_file(at + 1)).filter_map(file => read_file_bytes(file))
+}
+
+test "what others put in the file is kept exactly once, and the trainer's own work never is" (
+  turns: Turns,
+) with scenarios {
+  set_time_limit(120s)
+  on_machine(() => {
+    write_file("mine.txt", "key K")
+    expect run_command("import mine.txt").exit_code == 0
+    write_file(notebook_file, backup())
+    program = start()
+    press(program, "n7777777\r", "7 digits to cover")
+    scenarios.wait(500ms)
+    var versions: List<List<u8>> = [backup(), saved_contents()]
+    var expected = List<List<u8>>()
+    for at, (meddling, trouble) in turns {
+      meddle(meddling, versions)
+      found = read_file_bytes(notebook_file)
+      is_foreign = found is not none and found != versions.last()
+      if is_foreign and found is some(contents) { expected.push(contents) }
+
+      set_disk_fault(disk_fault(trouble), optional: true)
+      program.type_text("\r")
+      scenarios.wait(700ms)
+      expect not is_foreign
+        or read_file_bytes(notebook_file) == found
+        or kept_contents() == expected
+      set_disk_fault(:ok)
+      scenarios.wait(300ms)
+
+      expect kept_contents() == expected
+      for number in 1..=expected.size { expect screen(program).contains("notebook.kept-{number}") }
+      saved = saved_contents()
+      expect bytes.try_decode<Notebook>(saved) is some(notebook)
+        and notebook.entries[1].chain.link(at) is not none
+      versions.push(saved)
+    }
+
+    quit(program)
+    expect program.stderr().lines().size == expected.size
+    for number in 1..=expected.size { expect program.stderr().contains(kept_file(number)) }
   })
 }
 
