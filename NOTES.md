@@ -1,7 +1,6 @@
 # Notes
 
 ## Open questions
-- **What if the notebook is replaced while the trainer runs,** by a restored backup or a sync tool? The next save overwrites it without a word. It could look before each save, and keep both.
 - **How exactly must a word be typed?** Only capitals and invisible characters are forgiven, so "o'clock" is a miss for "o’clock", "STRASSE" for "straße" and "istanbul" for "İstanbul". A looser match would suit imported lists, but would make some different words the same.
 - **How small a terminal must work?** Below 14 rows the chain is cut off before the choices are, and at 12 its digits don't show.
 
@@ -12,6 +11,7 @@
 4. Replacing or removing one word leaves my other words on their digits, with their practice history.
 5. An answer counts for the link that I was asked about, and the weakest link is one that I really missed.
 6. My chains and my practice are there when I come back, and a file that can't be read is never overwritten.
+7. A save never destroys a notebook that something else had put there before it.
 
 ## Other rules
 - The sounds are the usual Major system's, with "th" as 1 and "ng" as 2, so "ring" is 42 and "sink" is 027.
@@ -36,3 +36,5 @@
 - A chain keeps its words and their sounds when the list changes. A change of list takes effect at the next start.
 - A saved chain isn't mended when a built-in pronunciation is. One that has the first release's "alfalfa" for 588, though it's said as 5858, keeps it and is called complete with no warning, until it's replaced.
 - Only one copy of the trainer runs at a time. If a save fails, the screen says so and it's tried again until one succeeds, even if the change has been undone. Quitting with unsaved work doesn't ask first. It says on the way out that the work was lost, and exits with 1.
+- Before each save, the file is kept if it holds anything but what this run last read from it, or wrote or has since tried to write. So an older notebook that the trainer itself wrote is kept too. If the file can't be read or kept, that's a failed save. A missing file is simply saved again, and with nothing to save the file is left alone.
+- The screen names each file that's been kept since it was opened, the latest first. The dialogs count as part of the list of numbers, and a summary as part of its round. Keeping a file doesn't affect the exit status.

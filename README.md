@@ -27,6 +27,14 @@ It needs a terminal of 80 columns by 14 rows or more. Type `31415926` and Enter,
 
 Your work is saved as you go, in `$XDG_DATA_HOME/chain` or else `~/.local/share/chain`.
 
+If something else changes the `notebook` there while the trainer is running, as a restored backup or a sync tool does, the next save first keeps what it finds as `notebook.kept-1`, or under the lowest number that's free. The two are never merged. The screen names the kept file, and its path is printed on the way out. Only you can read it, and the trainer never overwrites it. To go back to it, quit and copy it over the notebook:
+
+    cd ~/.local/share/chain
+    cp notebook notebook.mine       # if you may want today's work again
+    cp notebook.kept-1 notebook
+
+The trainer looks just before it writes, so a change that lands between the look and the write can be missed.
+
 ## Your own words
 The built-in list has about 1,500 words. To use your own instead, write a word and its sounds on each line:
 
@@ -60,13 +68,15 @@ These proofs stop at the choices, tiles and kind of message that are handed on t
 
 **Saving**
 - Any notebook reads back as it was saved, if the file still holds what was written. Work only counts as saved if the latest write was of that work, and succeeded.
-- Nothing is saved to the notebook unless it was loaded first, and only a missing file loads as an empty notebook in place of its contents. So one that can't be read at the start is never overwritten. The file isn't read again, so don't replace it while the trainer is running.
+- Nothing is saved to the notebook unless it was loaded first, and only a missing file loads as an empty notebook in place of its contents. So one that can't be read at the start is never overwritten.
+- A save only writes after it has looked at the file, and found it missing, or holding what this run knows of, or has made a copy of what it found. Bytes only become known by being loaded, copied or given to a save, and after a save succeeds only its own are known.
 
 ## What's only tested
 - Which key does what, the wording of the messages, and the drawing. The editor's screen is compared with a plain model after each of many generated edits.
 - The digit that each sound stands for, which punctuation a number may have, which differences in a spelling are ignored, and reading a word list.
 - The order of the choices, where the cursor goes, and how misses are weighed.
 - That a save happens soon after each change and at exit, with a full disk, a power loss and two copies at once, and that a notebook from the first release still loads.
+- Reading the file before a save, the name and mode of a kept file, that it's kept only once, and the messages about it. Those are tried with generated runs of outside changes and disk faults, and with a power loss at each step.
 - The built-in pronunciations, which were written by hand. Every word's digits are compared with what spelling rules give, and 39 irregular words are respelled for that. They haven't been compared with a dictionary, so a word that's wrong in just the way that its spelling suggests would pass.
 - The built program with 136,000 words and 100,000 digits.
 

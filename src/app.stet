@@ -13,13 +13,15 @@ pub data NumberForm { number: Text = "", name: Text = "", problem: Text = "" }
 pub type Screen = home | new_number(NumberForm) | confirm_delete | editor(Editor) | round(Round)
 
 // `selected` is the entry that's highlighted on the home screen, and that the other screens are
-// about. `notice` says why a round didn't start.
+// about. `notice` says why a round didn't start. `newly_kept` names the files in which a changed
+// notebook has been kept since this screen was opened.
 pub type App {
   pub readonly list: Frozen<WordList>,
   pub readonly notebook: Notebook,
   pub readonly selected: Size = 0,
   pub readonly screen: Screen = :home,
   pub notice: Text = "",
+  pub newly_kept: List<Text> = [],
 }
   // The editor or the round that's open is about the selected chain as it is now.
   claim match @screen {
@@ -59,7 +61,11 @@ pub fn App.select(edit self, at: Size) {
   @selected = at
 }
 
-pub fn App.go_home(edit self) { @screen = :home }
+pub fn App.go_home(edit self) {
+  // The dialogs are part of the home screen.
+  if @screen is :editor(_) | :round(_) { @newly_kept.clear() }
+  @screen = :home
+}
 
 pub fn App.show_form(edit self, form: NumberForm) { @screen = :new_number(form) }
 
@@ -91,7 +97,10 @@ pub fn App.add_number(edit self) {
   }
 }
 
-pub fn App.open_editor(edit self) { @screen = :editor(Editor.new(@list.value, @entry().chain)) }
+pub fn App.open_editor(edit self) {
+  @newly_kept.clear()
+  @screen = :editor(Editor.new(@list.value, @entry().chain))
+}
 
 pub fn App.edit_chain(edit self, action: editor.Action) {
   claim if old @screen is :editor(open) and action is not :undo {
@@ -124,6 +133,7 @@ pub fn App.start_round(edit self, question: Question) {
     return
   }
 
+  @newly_kept.clear()
   @screen = :round(started)
 }
 

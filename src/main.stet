@@ -9,13 +9,12 @@ import extra/term_ui as ui
 import ./app { App }
 import ./list_file
 import ./notebook { Notebook }
-import ./storage
+import ./storage { NotebookFile }
 import ./theme
 import ./view
 
-// The lock is taken before the notebook is read, and one that couldn't be read is never
-// overwritten.
-claim before storage.save_notebook(_, _) { storage.load_notebook returned _ }
+// The lock is taken before the notebook is read, and nothing is saved unless it could be read.
+claim before storage.save_notebook(_, _, _) { storage.load_notebook returned _ }
 claim before storage.load_notebook(_) { io.lock returned _ }
 
 claim never uses files except [
@@ -51,9 +50,9 @@ Failure is Shown {
   fn text(self) -> LogLine { @message }
 }
 
-// `saved` is what the file holds. That isn't known after a save has failed, since one can fail
-// before or after it replaces the file.
-type State { app: App, saved: Frozen<Notebook>?, save_problem: Text? = none }
+// `saved` is the notebook as it was loaded or last saved. It's none after a save has failed, since
+// one can fail before or after it replaces the file.
+type State { app: App, file: NotebookFile, saved: Frozen<Notebook>?, save_problem: Text? = none }
 
 fn State.file_holds(self, notebook: Notebook) -> Bool {
   @saved is some(held) and notebook == held.value
@@ -69,7 +68,7 @@ fn save(folder: Path, edit state: State) {
   claim every notebook: Notebook {
     if state.file_holds(notebook) {
       (storage.save_notebook never called and (old state).file_holds(notebook))
-        or any storage.save_notebook(_, written) returned _ { written == notebook }
+        or any storage.save_notebook(_, _, written) returned _ { written == notebook }
     }
   }
 
@@ -77,7 +76,7 @@ fn save(folder: Path, edit state: State) {
 
   if state.is_saved() { return }
   state.saved = none
-  storage.save_notebook(folder, state.app.notebook)
+  storage.save_notebook(folder, edit state.file, state.app.notebook)
   state.saved = Frozen.of(state.app.notebook)
 }
 
@@ -87,7 +86,9 @@ fn autosave(folder: Path, edit state: State) {
   if state.save_problem is some(problem) { ui.text(problem, style: theme.bad) }
   if ui.every("save", save_delay) {
     state.save_problem = none
+    earlier = state.file.kept.size
     save(folder, edit state) catch e { state.save_problem = "Not saved: {e}" }
+    state.app.newly_kept.extend(state.file.kept[earlier..])
   }
 }
 
@@ -97,7 +98,7 @@ fn train(folder: Path) -> ui.Ending {
     fail Failure { message: "it's already running, so close that copy first" }
   }
 
-  notebook = storage.load_notebook(folder) catch storage.Damaged(_) {
+  (notebook, file) = storage.load_notebook(folder) catch storage.Damaged(_) {
     path = storage.notebook_path(folder)
     fail Failure {
       message: "{path} is damaged or from a newer version. Move it away to start afresh",
@@ -110,7 +111,25 @@ fn train(folder: Path) -> ui.Ending {
     }
   }
 
-  var state = State { app: App.new(list, notebook), saved: Frozen.of(notebook) }
+  var state = State { app: App.new(list, notebook), file, saved: Frozen.of(notebook) }
+  ending = run_and_save(folder, edit state) catch e {
+    report_kept(folder, state.file)
+    fail e
+  }
+
+  report_kept(folder, state.file)
+  ending
+}
+
+fn report_kept(folder: Path, file: NotebookFile) {
+  for name in file.kept {
+    io.print_error(
+      "chain: the notebook had changed on disk, and was kept as {folder.display()}/{name}"
+    )
+  }
+}
+
+fn run_and_save(folder: Path, edit state: State) -> ui.Ending {
   (ending, received) = terminal.full_screen(time_to_stop, screen => with ScreenIo = screen.io() {
     ui.run(edit state, screen_options, (edit draft, edit provider) => with ui.View = edit provider {
       view.show(edit draft.app)

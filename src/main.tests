@@ -168,6 +168,48 @@ test "a notebook that's restored while the trainer runs is kept, and can be gone
   })
 }
 
+test "a kept file is named until its screen is left" with scenarios {
+  on_machine(() => {
+    first = start_on_pi()
+    write_file(notebook_file, backup())
+    press(first, "tulip ", "notebook.kept-1")
+    press(first, "\x12", "Cover every digit")
+    press(first, "notch ", "Complete.")
+    scenarios.wait(5s)
+    expect screen(first).contains("notebook.kept-1")
+
+    (keys, next) = each(("\x12", "Recall the words"), ("\x1b", "Chain a Number Together"))
+    press(first, keys, next)
+    expect not screen(first).contains("had changed")
+  })
+}
+
+test "a file that's kept by the last save is printed, however the program is ended" with scenarios {
+  on_machine(() => {
+    first = start_on_pi()
+    write_file(notebook_file, backup())
+    first.type_text("tulip ")
+    scenarios.wait(10ms)
+    (keys, code) = each(("\x1bq", 0), ("\x03", 130), ("", 143))
+    if keys.is_empty() { first.signal(:term) } else { first.type_text(keys) }
+    expect first.wait_for_exit(5s) == code
+    expect first.stderr().contains(kept_file(1)) and read_file_bytes(kept_file(1)) == backup()
+  })
+}
+
+test "a kept file is printed even if the last save fails" with scenarios {
+  on_machine(() => {
+    first = start_on_pi()
+    write_file(notebook_file, backup())
+
+    // The copy is made, and then either its name or the new notebook can't be synced.
+    set_disk_fault(:error_after(each(1, 2)))
+    first.type_text("tulip \x1bq")
+    expect first.wait_for_exit(5s) == 1 and first.stderr().contains("weren't saved")
+    expect first.stderr().contains(kept_file(1)) and read_file_bytes(kept_file(1)) == backup()
+  })
+}
+
 test "what isn't a notebook is kept too, once, under the lowest free number" with scenarios {
   on_machine(() => {
     first = start_on_pi()

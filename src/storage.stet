@@ -1,5 +1,6 @@
 // The folder in which the user's work is kept.
 import bytes
+import file_details
 import io
 import settings
 import ./list_file
@@ -18,40 +19,138 @@ pub fn open_folder() -> Path {
 
 pub fn notebook_path(folder: Path) -> Path { "{folder}/notebook" }
 
-pub fn load_notebook(folder: Path) -> Notebook {
+// What this run knows about the notebook's file, which something else may change at any time.
+pub type NotebookFile {
+  // What a save may overwrite: what was last read or written, and each write that's been tried
+  // since, because one can fail before or after it replaces the file.
+  known: List<Frozen<List<u8>>> = [],
+  // The names of the files in which anything else has been kept, the earliest first.
+  pub readonly kept: List<Text> = [],
+  // The last of those, if the disk failed before its name was safe from a power loss.
+  unsynced: Text? = none,
+}
+
+fn NotebookFile.knows(self, contents: List<u8>) -> Bool {
+  @known.any(version => version.value == contents)
+}
+
+pub fn load_notebook(folder: Path) -> (Notebook, NotebookFile) {
   claim before io.read(path, _) { path == notebook_path(folder) }
   claim io.read called
 
   // Only a file that isn't there counts as an empty notebook.
   claim if succeeds {
-    (any io.read(_, _) returned contents { bytes.try_decode<Notebook>(contents) == result })
-      or (io.read failed io.Error { reason: :missing, .. } and result.entries.is_empty())
+    (any io.read(_, _) returned contents { bytes.try_decode<Notebook>(contents) == result.0 })
+      or (io.read failed io.Error { reason: :missing, .. } and result.0.entries.is_empty())
   }
 
   // What was saved reads back, whatever the notebook.
   claim every saved: Notebook {
     if any io.read(_, _) returned contents { bytes.spells(contents, saved) } {
-      succeeds and result == saved
+      succeeds and result.0 == saved
+    }
+  }
+
+  claim every version: List<u8> {
+    if succeeds {
+      result.1.knows(version) == any io.read(_, _) returned read { read == version }
     }
   }
 
   contents = io.read(notebook_path(folder)) catch io.Error { reason: :missing, .. } {
-    return Notebook {}
+    return (Notebook {}, NotebookFile {})
   }
 
-  bytes.try_decode<Notebook>(contents) else fail Damaged {}
+  notebook = bytes.try_decode<Notebook>(contents) else fail Damaged {}
+  (notebook, NotebookFile { known: [Frozen.of(contents)] })
 }
 
 // A number that's worth remembering may well be a secret, so only its owner can read the file.
-pub fn save_notebook(folder: Path, notebook: Notebook) {
-  claim never uses files except [io.save_private]
+pub fn save_notebook(folder: Path, edit file: NotebookFile, notebook: Notebook) {
+  claim never uses files except [files.read, keep, io.save_private]
   claim if succeeds {
     any io.save_private(path, contents) returned _ {
       path == notebook_path(folder) and bytes.spells(contents, notebook)
     }
   }
 
-  io.save_private(notebook_path(folder), bytes.encode(notebook))
+  // The file is only overwritten after a look, and if what's there is known or has been kept.
+  claim before io.save_private(path, _) {
+    path == notebook_path(folder) and any look(seen) returned found {
+      seen == path
+        and if found is some(contents) { (old file).knows(contents) or is_kept(contents) }
+    }
+  }
+
+  // Nothing becomes known but what's been kept and this notebook, which is all once it's written.
+  claim every version: List<u8> {
+    if succeeds {
+      file.knows(version) == bytes.spells(version, notebook)
+    } else if file.knows(version) {
+      (old file).knows(version) or is_kept(version) or bytes.spells(version, notebook)
+    }
+  }
+
+  if look(notebook_path(folder)) is some(found) {
+    if not file.knows(found) { keep(folder, edit file, found) }
+    file.known = [Frozen.of(found)]
+  }
+
+  file.unsynced = none
+  contents = bytes.encode(notebook)
+  if not file.knows(contents) { file.known.push(Frozen.of(contents)) }
+  io.save_private(notebook_path(folder), contents)
+  file.known = [Frozen.of(contents)]
+}
+
+spec fn is_kept(contents: List<u8>) -> Bool {
+  any keep(_, _, copied) returned _ { copied == contents }
+}
+
+// Returns none if the file is missing. It refuses a named pipe, on which `io.read` would hang.
+fn look(path: Path) -> List<u8>? {
+  opened = file_details.open_regular_file(path) catch io.Error { reason: :missing, .. } {
+    return none
+  }
+
+  opened.read_all()
+}
+
+// Puts these bytes in a new file beside the notebook.
+fn keep(folder: Path, edit file: NotebookFile, contents: List<u8>) {
+  claim never uses files except [files.read, io.save_new_private, io.sync]
+  claim file.known == old file.known
+  claim if succeeds {
+    (any io.save_new_private(_, copied, _) returned _ { copied == contents })
+      or (look returned some(contents) and io.sync returned _)
+  }
+
+  // Without this, each retry on a failing disk could leave another copy.
+  if file.unsynced is some(name) and is_copy(folder, name, contents) { return io.sync(folder) }
+
+  name = free_name(folder)
+  io.save_new_private("{folder}/{name}", contents) catch e {
+    if is_copy(folder, name, contents) {
+      file.kept.push(name)
+      file.unsynced = name
+    }
+
+    fail e
+  }
+
+  file.kept.push(name)
+}
+
+// A file that can't be read is no use as a copy.
+fn is_copy(folder: Path, name: Str, contents: List<u8>) -> Bool {
+  (look("{folder}/{name}") catch _ { none }) == contents
+}
+
+fn free_name(folder: Path) -> Text {
+  taken = io.list_names(folder)
+  var number = 1
+  while taken.has("notebook.kept-{number}") { number += 1 }
+  "notebook.kept-{number}"
 }
 
 pub fn list_path(folder: Path) -> Path { "{folder}/words.txt" }

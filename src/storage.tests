@@ -1,4 +1,5 @@
 import codec
+import system { FakeDisk }
 import ./chain { Answer, Chain }
 import ./notebook { Entry }
 import ./samples { chain_of, key, meter, sauce }
@@ -65,4 +66,74 @@ test "a notebook from the first release reads back, and is written the same way"
   saved = codec.from_hex(first_release_hex.replace("\n", "")) else panic("it's hex")
   expect bytes.try_decode<Notebook>(saved) == notebook
   expect bytes.encode(notebook) == saved
+}
+
+const folder: Path = "data"
+const first_kept: Path = "data/notebook.kept-1"
+
+with Fs, Disk, FileInfo, FileControl = FakeDisk.new()
+
+fn bond() -> Notebook {
+  Notebook { entries: [Entry { name: "", chain: chain_of("007", [sauce]) }] }
+}
+
+// Returns a file that was loaded while it was missing, and that something else has since written.
+fn changed_file() -> NotebookFile {
+  io.make_private_folders(folder)
+  (_, file) = load_notebook(folder)
+  io.save(notebook_path(folder), "hello")
+  file
+}
+
+fn expect_nothing_lost() {
+  expect [notebook_path(folder), first_kept].any(path => look(path) == "hello".bytes)
+}
+
+test "a kept file is readable only by its owner" {
+  var file = changed_file()
+  save_notebook(folder, edit file, bond())
+  expect file_details.metadata(first_kept, false) is some(details) and details.mode & 0o777 == 0o600
+}
+
+test "a name that a folder or a broken link has isn't free" {
+  var file = changed_file()
+  io.make_folders(first_kept)
+  file_details.make_symlink("nowhere", "data/notebook.kept-2")
+  save_notebook(folder, edit file, bond())
+  expect file.kept == ["notebook.kept-3"] and io.read("data/notebook.kept-3") == "hello".bytes
+}
+
+test "a file that can't be read is left as it is" {
+  var file = changed_file()
+  file_details.chmod(notebook_path(folder), 0o200)
+  expect save_notebook(folder, edit file, bond()) fails io.Error { reason: :denied, .. }
+  expect Fs.files["data/notebook"] == "hello".bytes and file.kept.is_empty()
+}
+
+test "a pipe in the file's place is refused, and not waited for" {
+  var file = changed_file()
+  io.remove(notebook_path(folder))
+  file_details.make_pipe(notebook_path(folder), 0o600)
+  expect save_notebook(folder, edit file, bond()) fails io.Error { reason: :not_file, .. }
+}
+
+test "whichever call fails, a changed file is kept once by the time that a retry succeeds" {
+  var file = changed_file()
+  Fs.failing_calls = [each(0..60)]
+  save_notebook(folder, edit file, bond()) catch _ {}
+  Fs.failing_calls = []
+  expect_nothing_lost()
+
+  save_notebook(folder, edit file, bond())
+  Disk.restart(each(0..4))
+  expect file.kept == ["notebook.kept-1"] and not io.exists("data/notebook.kept-2")
+  expect io.read(first_kept) == "hello".bytes and load_notebook(folder).0 == bond()
+}
+
+test "a changed file outlasts a power cut at any point of a save" {
+  var file = changed_file()
+  Disk.power_loss_after = each(0..16)
+  save_notebook(folder, edit file, bond()) catch _ {}
+  Disk.restart(each(0..10))
+  expect_nothing_lost()
 }

@@ -25,6 +25,11 @@ pub fn show(edit app: App) {
       round_screen(edit app)
     }
   }
+
+  if not app.newly_kept.is_empty() {
+    names = app.newly_kept.reversed().join(", ")
+    ui.text("The notebook had changed on disk. Kept as {names}", style: theme.bad)
+  }
 }
 
 fn editor_screen(edit app: App) {
