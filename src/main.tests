@@ -367,6 +367,13 @@ test "an imported list is used until the user goes back, and chains keep their w
   })
 }
 
+test "lines that differ only in their apostrophe are imported as one word" with scenarios {
+  on_machine(() => {
+    write_file("mine.txt", "o’clock K L K\no'clock K L K\n")
+    expect run_command("import mine.txt") == CommandResult { stdout: "Imported 1 word.\n" }
+  })
+}
+
 test "a list with a mistake is refused, and the earlier one stays" with scenarios {
   on_machine(() => {
     write_file("good.txt", "quay K")

@@ -61,3 +61,18 @@ test "a word is recalled as it looks, though its list had something invisible in
   expect user.press("7131441\r\r\r\r").contains("Complete.")
   expect user.press("{recall}cat meter rat ").contains("You recalled 3 of 3.")
 }
+
+test "a word is offered and recalled with either apostrophe, and shown with its list's" {
+  var user = Driver.new("o’clock K L K\no'clock K L K")
+  screen = user.press("757\ro'c")
+  expect screen.count("k-l-k") == 1 and screen.contains("o’clock covers 757")
+  expect user.press("\r{recall}O'CLOCK\r").contains("Right: o’clock")
+  expect user.press("woclock\r").contains("It was o’clock")
+}
+
+test "either sigma will do, but an accent counts" {
+  var user = Driver.new("μαστός M S T S\ncafé K F")
+  expect user.press("301078\rΜΑΣ").contains("μαστός covers 3010")
+  expect user.press("\r\r{recall}ΜΑΣΤΌΣ\r").contains("Right: μαστός")
+  expect user.press("cafe\r").contains("It was café")
+}
