@@ -1,0 +1,119 @@
+// Tries a small world of spellings in each place where two are compared: a list, the editor and a
+// round. The claims share the code's idea of which are the same, so this has its own.
+import ./chain { Chain }
+import ./editor { Editor }
+import ./list_file
+import ./round { Round }
+import ./samples { chain_of }
+import ./sounds { Word }
+import ./status { status }
+import ./word_list { WordList }
+
+// The marks in a group count as the same, and no others do.
+const groups: List<List<Text>> = [
+  ["'", "\u{2018}", "\u{2019}", "\u{2bc}"],
+  ["-", "\u{2010}", "\u{2011}"],
+  ["σ", "ς"],
+  ["`"],
+  ["\u{b4}"],
+  ["\u{2bb}"],
+  ["\u{2032}"],
+  ["\u{2013}"],
+  ["\u{2212}"],
+  [""],
+  ["e"],
+  ["é"],
+  ["ß"],
+  ["ss"],
+  ["i"],
+  ["i\u{307}"],
+  ["ı"],
+]
+
+// Two spellings that differ in one mark at most.
+data Pair { first: Text, second: Text, is_same: Bool }
+
+fn pairs() -> List<Pair> {
+  var found = List<Pair>()
+  for (before, after) in [("", "λ"), ("λ", "λ"), ("λ", "")] {
+    for group in groups {
+      for mark in group {
+        for other in groups.flat_map(marks => marks) {
+          found.push(Pair {
+            first: "{before}{mark}{after}",
+            second: "{before}{other}{after}",
+            is_same: group.has(other),
+          })
+        }
+      }
+    }
+  }
+
+  found
+}
+
+fn word(spelling: Str) -> Word { Word { spelling, sounds: [:l] } }
+
+// Capitals hide which sigma is meant.
+fn in_capitals(spelling: Str) -> Text {
+  spelling.replace("λ", "Λ").replace("σ", "Σ").replace("ς", "Σ").replace("i\u{307}", "İ")
+}
+
+fn typing(list: WordList, chain: Chain, typed: Str) -> Editor {
+  var editor = Editor.new(list, chain)
+  editor.typed = typed
+  editor
+}
+
+test "a list has one word for lines that count as the same, and it's the first" {
+  for pair in pairs() {
+    list = list_file.parse("{pair.first} L\n{pair.second} L\n{pair.second} L L")
+    var expected: List<Word> = [word(pair.first)]
+    if not pair.is_same { expected.push(word(pair.second)) }
+    expect list.words_for([5]) == expected and list.words_for([5, 5])[0].spelling == pair.second
+  }
+}
+
+test "a word is offered exactly when what's typed counts as its start" {
+  made = chain_of("5", [])
+  for pair in pairs() {
+    list = list_file.parse("{pair.first}|end L")
+    for typed in [pair.second, in_capitals(pair.second)] {
+      expect typing(list, made, "{typed}|").choices(list, made).size == Int(pair.is_same)
+      if pair.is_same {
+        expect typing(list, made, typed).choices(list, made)[0].word == word("{pair.first}|end")
+      }
+    }
+  }
+}
+
+test "a word is typed in full exactly when the spellings count as the same" {
+  (dead_end, elsewhere) = (chain_of("57", []), chain_of("7", []))
+  for pair in pairs() {
+    list = list_file.parse("{pair.first} L")
+    typed = in_capitals(pair.second)
+    expect typing(list, dead_end, typed).choices(list, dead_end).size == Int(pair.is_same)
+    news = status(list, elsewhere, typing(list, elsewhere, typed), [])
+    expect (news is :not_in_list(_)) == not pair.is_same
+  }
+}
+
+test "a word that's typed in full comes before a longer one" {
+  made = chain_of("5", [])
+  for pair in pairs().filter(pair => pair.is_same) {
+    list = list_file.parse("{pair.second}x L\n{pair.first} L")
+    expect typing(list, made, pair.second).choices(list, made).map(choice => choice.word)
+      == [word(pair.first), word("{pair.second}x")]
+  }
+}
+
+test "an answer is right exactly when the spellings count as the same" {
+  for pair in pairs() {
+    for typed in [pair.second, in_capitals(pair.second)] {
+      var made = chain_of("5", [word(pair.first)]), round = Round.new(made, :word)
+      round.apply(edit made, :set_typed(typed))
+      round.apply(edit made, :submit)
+      expect round.results == [pair.is_same]
+    }
+  }
+}
