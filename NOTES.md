@@ -1,7 +1,6 @@
 # Notes
 
 ## Open questions
-- **How exactly must a word be typed?** Only capitals and invisible characters are forgiven, so "o'clock" is a miss for "o’clock", "STRASSE" for "straße" and "istanbul" for "İstanbul". A looser match would suit imported lists, but would make some different words the same.
 - **How small a terminal must work?** Below 14 rows the chain is cut off before the choices are, and at 12 its digits don't show.
 
 ## Rules that must always hold
@@ -30,6 +29,7 @@
 - A blank answer isn't counted, and nor are letters in a digit round. There, Space ends an answer only once it has enough digits.
 - A link's weakness adds up the misses in its last five answers, of either kind, weighing 5 for the latest down to 1. The earliest link wins a tie.
 - Any Unicode space separates the parts of a list's line, so a word can't contain one.
+- Wherever spellings are compared, whole or by their starts, the apostrophes U+0027, U+2018, U+2019 and U+02BC count as the same, as do the hyphens U+002D, U+2010 and U+2011, and σ and ς. Of a list's lines with the same word and the same sounds, the first is used.
 - Invisible and control characters, such as a byte-order mark, a soft hyphen or a zero-width joiner, are ignored in a list and in a typed word.
 - An imported list takes the built-in one's place, and doesn't add to it.
 - An import with a bad line is refused whole, with the line's number. Words with no consonant sound, such as "eye", are skipped.

@@ -44,6 +44,8 @@ The built-in list has about 1,500 words. To use your own instead, write a word a
 
 The sounds are ARPAbet's, as in the CMU Pronouncing Dictionary: S Z T D TH DH N NG M R ER L JH CH SH ZH K G F V P B. Vowels can be left out. Give a word two lines if it has two pronunciations. `#` begins a comment.
 
+You can type a word in any capitals, and with any of the apostrophes `' ‘ ’ ʼ`, any of the hyphens `- ‐ ‑`, and σ or ς. It's still shown with the one that your list gave it. Accents, ß and İ count, so "cafe" isn't "café", "strasse" isn't "straße" and "istanbul" isn't "İstanbul".
+
 ## What's proved
 Each proof covers every input, for the calls that return. None rules out a panic.
 
@@ -63,7 +65,7 @@ These proofs stop at the choices, tiles and kind of message that are handed on t
 **Rounds**
 - A round can start exactly when the chain is complete and, for digits, each word has been recalled.
 - An answer is added to the history of the link that's being asked for, and no other.
-- A digit answer is right exactly when its digits are that link's, leading zeros and all. A word answer is right exactly when it's that link's spelling, apart from capitals, spaces at its ends and invisible characters.
+- A digit answer is right exactly when its digits are that link's, leading zeros and all. A word answer is right exactly when it's that link's spelling, apart from the differences that are ignored, such as capitals.
 - The link that's named weakest has a miss among its last five answers, and one is named whenever any link has. The earliest wins a tie.
 
 **Saving**

@@ -113,13 +113,15 @@ pub spec fn has_word(choices: [Choice], word: Word) -> Bool {
   choices.any(choice => choice.word == word)
 }
 
+spec fn begins_with(word: Word, key: Str) -> Bool { word.key().starts_with(key) }
+
 // A word is listed if it starts with what's typed, and is either at the cursor or one of the list's
 // that fits there. One that's a dead end has to be typed in full.
 pub spec fn Editor.should_list(self, list: WordList, chain: Chain, word: Word) -> Bool {
-  spelling = sounds.normal_spelling(@typed)
-  is_typed_in_full = not spelling.is_empty() and word.spelling == spelling
+  key = sounds.spelling_key(@typed)
+  is_typed_in_full = not key.is_empty() and word.key() == key
   @cursor < chain.pieces.size
-    and word.spelling.starts_with(spelling)
+    and begins_with(word, key)
     and (chain.link(@cursor)?.word == word
       or (list.holds(word)
         and chain.room(@cursor).starts_with(word.digits())
@@ -132,10 +134,10 @@ pub fn Editor.choices(self, list: WordList, chain: Chain) -> List<Choice> {
   proved require @is_about(list, chain)
   claim @are_its_choices(result, list, chain)
 
-  spelling = sounds.normal_spelling(@typed)
+  key = sounds.spelling_key(@typed)
   current = chain.link(@cursor)?.word
   var choices = List<Choice>()
-  if current is some(word) and word.spelling.starts_with(spelling) {
+  if current is some(word) and word.key().starts_with(key) {
     choices.push(Choice { word, outlook: :current })
   }
 
@@ -143,18 +145,17 @@ pub fn Editor.choices(self, list: WordList, chain: Chain) -> List<Choice> {
     invariant every choice in choices { choice.is_true(list, chain, @cursor) }
     invariant every word: Word {
       has_word(choices, word)
-        == (word.spelling.starts_with(spelling)
-          and (current == word or suggest.offers(@suggested[..at], word)))
+        == (begins_with(word, key) and (current == word or suggest.offers(@suggested[..at], word)))
     }
 
-    if offered.word.spelling.starts_with(spelling) and offered.word != current {
+    if offered.word.key().starts_with(key) and offered.word != current {
       choices.push(Choice { word: offered.word, outlook: :suggested(offered.words_left) })
     }
   }
 
-  if spelling.is_empty() { return choices }
+  if key.is_empty() { return choices }
   spec earlier = choices
-  spelled = list.words_spelled(spelling)
+  spelled = list.words_spelled(@typed)
   for at, word in spelled {
     invariant every choice in choices { choice.is_true(list, chain, @cursor) }
     invariant every other: Word {
@@ -169,7 +170,7 @@ pub fn Editor.choices(self, list: WordList, chain: Chain) -> List<Choice> {
     }
   }
 
-  choices.sort_by(choice => choice.word.spelling != spelling)
+  choices.sort_by(choice => choice.word.key() != key)
   choices
 }
 

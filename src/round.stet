@@ -52,19 +52,15 @@ fn is_right(question: Question, word: Word, typed: Str) -> Bool? {
   }
 
   claim if question is :word {
-    (result is none) == sounds.normal_spelling(typed).is_empty()
-      and (result == true)
-        == (result is not none
-          and sounds.normal_spelling(typed) == sounds.normal_spelling(word.spelling))
+    (result is none) == sounds.spelling_key(typed).is_empty()
+      and (result == true) == (result is not none and sounds.spelling_key(typed) == word.key())
   }
 
   match question {
     :word => {
-      spelling = sounds.normal_spelling(typed)
-      if spelling.is_empty() { return none }
-
-      // A word that an earlier release saved may not be in the normal form.
-      spelling == sounds.normal_spelling(word.spelling)
+      key = sounds.spelling_key(typed)
+      if key.is_empty() { return none }
+      key == word.key()
     }
     :digits => (sounds.parse_number(typed) catch _ { return none }) == word.digits()
   }

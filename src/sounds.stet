@@ -38,8 +38,29 @@ pub data Word { spelling: Text, sounds: Sounds }
 
 pub fn Word.digits(self) -> Digits { @sounds.map(sound => sound.digit) }
 
-// The form in which spellings are kept and compared, so that a word can be typed as it looks, in
-// any capitals.
+pub fn Word.key(self) -> Text { spelling_key(@spelling) }
+
+// They have the same sounds, and spellings that count as the same.
+pub fn Word.is_same_as(self, other: Word) -> Bool {
+  @sounds == other.sounds and @key() == other.key()
+}
+
+// The form in which spellings are compared, whole or by their starts, so that a word can be typed
+// as it looks, in any capitals. It's never shown.
+pub fn spelling_key(text: Str) -> Text {
+  var key = ""
+  for char in normal_spelling(text).chars { key.push_char(plain_form(char)) }
+  key
+}
+
+table plain_form(char: Char) -> Char {
+  '\u{2018}' or '\u{2019}' or '\u{2bc}' => '\''
+  '\u{2010}' or '\u{2011}'              => '-'
+  'ς'                                   => 'σ'
+  else                                  => char
+}
+
+// The form in which a list's spellings are kept and shown.
 pub fn normal_spelling(text: Str) -> Text {
   unicode.nfc(unicode.lower(unicode.trim(without_invisible(text))))
 }

@@ -39,6 +39,17 @@ test normal_spelling {
   " "            => ""
 }
 
+// A list keeps a word in its normal form, and the user types it as the list's file had it.
+test "a spelling has the same key as its normal form" (text: Text) {
+  expect spelling_key(normal_spelling(text)) == spelling_key(text)
+}
+
+test "a key changes no character of a normal spelling but the apostrophes, hyphens and sigma" {
+  chars = List.filled_by(0x20000, code => code).filter_map(code => Char.of(u32(code)))
+  changed = chars.filter(char => spelling_key("a{char}a") != normal_spelling("a{char}a"))
+  expect changed == ['\u{2bc}', 'ς', '\u{2010}', '\u{2011}', '\u{2018}', '\u{2019}']
+}
+
 test "any number reads back as it's written" (digits: Digits) {
   expect parse_number(digits_text(digits)) == digits
 }

@@ -34,7 +34,7 @@ spec fn Status.is_true(self, list: WordList, chain: Chain, at: Size, spelling: S
     :number_impossible => not can_cover(list, chain.number, 0)
     :suggested(word, left) => Choice { word, outlook: :suggested(left) }.is_true(list, chain, at)
     :dead_end(word) => Choice { word, outlook: :dead_end }.is_true(list, chain, at)
-    :not_in_list(missing) => missing == spelling
+    :not_in_list(missing) => missing == sounds.normal_spelling(spelling)
       and every word: Word { not is_listed_as(list, word, spelling) }
     :other_digits(word, here) => is_listed_as(list, word, spelling)
       and here == rest[..min(word.sounds.size, rest.size)]
@@ -56,12 +56,12 @@ spec fn Status.is_true(self, list: WordList, chain: Chain, at: Size, spelling: S
 }
 
 spec fn is_listed_as(list: WordList, word: Word, spelling: Str) -> Bool {
-  list.holds(word) and word.spelling == spelling
+  list.holds(word) and word.key() == sounds.spelling_key(spelling)
 }
 
 pub fn status(list: WordList, chain: Chain, editor: Editor, choices: [Choice]) -> Status {
   proved require editor.is_about(list, chain) and editor.are_its_choices(choices, list, chain)
-  claim result.is_true(list, chain, editor.cursor, sounds.normal_spelling(editor.typed))
+  claim result.is_true(list, chain, editor.cursor, editor.typed)
 
   // It's about the word that Enter would place, whenever that's a new one.
   claim if editor.chosen(choices) is some(choice) and choice.outlook is not :current {
@@ -72,12 +72,14 @@ pub fn status(list: WordList, chain: Chain, editor: Editor, choices: [Choice]) -
   claim (result is :complete | :on_track(_) | :stuck | :number_impossible)
     == match editor.chosen(choices) {
       some(choice) => choice.outlook is :current
-      none => sounds.normal_spelling(editor.typed).is_empty()
+      none => sounds.spelling_key(editor.typed).is_empty()
     }
 
   chosen = editor.chosen(choices) else {
-    spelling = sounds.normal_spelling(editor.typed)
-    if not spelling.is_empty() { return why_unusable(list, chain, editor.cursor, spelling) }
+    if not sounds.spelling_key(editor.typed).is_empty() {
+      return why_unusable(list, chain, editor.cursor, editor.typed)
+    }
+
     proof suggest.a_gap_that_can_be_finished_has_a_word(list, chain, editor.cursor)
     return if chain.pieces.size == 1 { :number_impossible } else { :stuck }
   }
@@ -100,7 +102,7 @@ fn why_unusable(list: WordList, chain: Chain, at: Size, spelling: Str) -> Status
   claim result.is_true(list, chain, at, spelling)
 
   spelled = list.words_spelled(spelling)
-  first = spelled.first() else return :not_in_list(spelling)
+  first = spelled.first() else return :not_in_list(sounds.normal_spelling(spelling))
 
   // It's only worth removing the next word if this one matches the digits under that too.
   rest = chain.digits_from(at)

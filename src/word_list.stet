@@ -1,13 +1,29 @@
-// The words that a user can choose from, looked up by their digits.
+// The words that a user can choose from, looked up by their digits or their spelling.
 import ./sounds { Digit, Word }
 
 pub type WordList {
   by_digits: Map<List<Digit>, List<Word>> = Map(),
+  // The same words, by the keys of their spellings.
+  by_key: Map<Text, List<Word>> = Map(),
   // The most digits that one word covers.
   pub readonly longest: Size = 0,
 }
   claim every digits, words in @by_digits {
     digits.size <= @longest and words.size > 0 and every word in words { word.digits() == digits }
+  }
+  claim every key: Text, word: Word {
+    (@by_key.get(key) is some(ways) and ways.has(word))
+      == (@by_digits.get(word.digits()) is some(words) and words.has(word) and word.key() == key)
+  }
+  // Proofs about a listed word's key need to know that it can be worked out.
+  claim every _, words in @by_digits {
+    every word in words { word.key() returns _ }
+  }
+  // No word is there in two spellings.
+  claim every _, words in @by_key {
+    every one in words, other in words {
+      if one.sounds == other.sounds { one == other }
+    }
   }
 
 pub fn WordList.new() -> WordList { WordList {} }
@@ -16,11 +32,18 @@ pub spec fn WordList.holds(self, word: Word) -> Bool {
   @by_digits.get(word.digits()) is some(words) and words.has(word)
 }
 
-// A word that's already there, with the same sounds, isn't added again.
+// A word that's already there, with the same sounds, isn't added again, so it keeps its spelling.
 pub fn WordList.add(edit self, word: Word) {
-  claim every other: Word { @holds(other) == (other == word or (old self).holds(other)) }
+  claim if any earlier: Word { (old self).holds(earlier) and earlier.is_same_as(word) } {
+    every other: Word { @holds(other) == (old self).holds(other) }
+  } else {
+    every other: Word { @holds(other) == (other == word or (old self).holds(other)) }
+  }
 
-  @by_digits.get_or_insert(word.digits(), []).push_unique(word)
+  edit spelled = @by_key.get_or_insert(word.key(), [])
+  if spelled.any(way => way.sounds == word.sounds) { return }
+  spelled.push(word)
+  @by_digits.get_or_insert(word.digits(), []).push(word)
   @longest = max(@longest, word.sounds.size)
 }
 
@@ -37,29 +60,13 @@ pub fn WordList.words_for(self, digits: [Digit]) -> [Word] {
   @by_digits.get(digits) else []
 }
 
-// Returns each way in which the list pronounces a spelling.
+// Returns each way in which the list pronounces a spelling, in the order that it first has their
+// digits.
 pub fn WordList.words_spelled(self, spelling: Str) -> List<Word> {
   claim every word: Word {
-    result.has(word) == (@holds(word) and word.spelling == spelling)
+    result.has(word) == (@holds(word) and word.key() == sounds.spelling_key(spelling))
   }
 
-  var found = List<Word>()
-  for _, words in @by_digits {
-    invariant every word: Word {
-      found.has(word)
-        == (@holds(word) and word.spelling == spelling and not _rest.has(word.digits()))
-    }
-
-    spec earlier = found
-    for at, next in words {
-      invariant every word: Word {
-        found.has(word)
-          == (earlier.has(word) or (words[..at].has(word) and word.spelling == spelling))
-      }
-
-      if next.spelling == spelling { found.push(next) }
-    }
-  }
-
-  found
+  ways = @by_key.get(sounds.spelling_key(spelling)) else return []
+  ways.sorted_by(way => @by_digits.position(way.digits()) else panic("it's in both maps"))
 }
