@@ -20,9 +20,9 @@ const words = "meter M T R\nmotor M T R\nmat M T\near R\nrat R T\ntulip T L P\nn
 
 pub data Driver { app: App, session: ui.Session }
 
-pub fn Driver.new(list_text: Str = words) -> Driver {
+pub fn Driver.new(list_text: Str = words, notebook: Notebook = Notebook {}) -> Driver {
   Driver {
-    app: App.new(list_file.parse(list_text), Notebook {}),
+    app: App.new(list_file.parse(list_text), notebook),
     session: ui.Session.new((80, 24)),
   }
 }

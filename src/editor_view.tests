@@ -1,4 +1,7 @@
 import ./driver { Driver, delete, down, escape, home, left, right, undo }
+import ./chain { Answer }
+import ./notebook { Entry, Notebook }
+import ./samples { chain_of }
 
 // Returns the color in which some text is first drawn.
 fn color_of(edit user: Driver, text: Str) -> tui.Color? {
@@ -94,4 +97,14 @@ test "a word that's said in two ways is explained by the way that matches" {
   var user = Driver.new("often F N\noften(2) F T N\nfoot F T\nhen N")
   expect user.press("812\rfoot hen {home}often").contains("often is 812, which runs into hen.")
   expect user.press("{escape}{escape}n81\roften").contains("often is 812, which runs past the end")
+}
+
+test "a word that was saved with a soft hyphen is listed once, and keeps its history if retyped" {
+  var made = chain_of("71", [Word { spelling: "ca\u{ad}t", sounds: [:k, :t] }])
+  made.record(0, Answer { question: :word, is_right: true })
+  var user = Driver.new("cat K T", Notebook { entries: [Entry { name: "", chain: made }] })
+  screen = user.press("\r")
+  expect screen.count("k-t") == 1 and screen.contains("in the chain now")
+  expect user.press("cat\r").contains("Recalled 1 of 1 time.") and user.app.entry().chain == made
+  expect user.press("{escape}d").contains("Recall the digits")
 }
