@@ -44,6 +44,11 @@ pub fn Chain.link(self, at: Size) -> read Link? {
   if @pieces.get(at) is some(:link(link)) { link } else { none }
 }
 
+// Whether the word at this piece counts as the same as this one.
+pub fn Chain.has_word(self, at: Size, word: Word) -> Bool {
+  @link(at) is some(link) and link.word.is_same_as(word)
+}
+
 // The position in the number of a piece's first digit.
 pub spec fn Chain.start_of(self, at: Int) -> Int {
   spelled(@pieces[..at.clamp(0, @pieces.size)]).size
@@ -115,11 +120,11 @@ pub fn Chain.place(edit self, at: Size, word: Word) {
   claim @number == old @number
   claim succeeds == (old self).room(at).starts_with(word.digits())
   claim if fails { @pieces == old @pieces }
-  claim if succeeds { @link(at) is some(link) and link.word == word }
+  claim if succeeds { @has_word(at, word) }
 
   // The word that's already there keeps its history. Any other starts with none.
-  claim if (old self).link(at)?.word == word { succeeds and self == old self }
-  claim if succeeds and (old self).link(at)?.word != word {
+  claim if (old self).has_word(at, word) { succeeds and self == old self }
+  claim if succeeds and not (old self).has_word(at, word) {
     @link(at) == Link { word, history: [] } and @pieces == (old self).pieces_with(at, word)
   }
 

@@ -134,6 +134,11 @@ pub fn Editor.choices(self, list: WordList, chain: Chain) -> List<Choice> {
   proved require @is_about(list, chain)
   claim @are_its_choices(result, list, chain)
 
+  // No word is listed in two spellings.
+  claim every one in result, other in result {
+    if one.word.is_same_as(other.word) { one.word == other.word }
+  }
+
   key = sounds.spelling_key(@typed)
   current = chain.link(@cursor)?.word
   var choices = List<Choice>()

@@ -1,11 +1,11 @@
 // Tries a small world of spellings in each place where two are compared: a list, the editor and a
 // round. The claims share the code's idea of which are the same, so this has its own.
-import ./chain { Chain }
+import ./chain { Answer, Chain }
 import ./editor { Editor }
 import ./list_file
 import ./round { Round }
 import ./samples { chain_of }
-import ./sounds { Word }
+import ./sounds { Sound, Word }
 import ./status { status }
 import ./word_list { WordList }
 
@@ -114,6 +114,32 @@ test "an answer is right exactly when the spellings count as the same" {
       round.apply(edit made, :set_typed(typed))
       round.apply(edit made, :submit)
       expect round.results == [pair.is_same]
+    }
+  }
+}
+
+test "a link keeps its history exactly when the chosen word counts as the one that's there" {
+  for pair in pairs() {
+    // An earlier release may have saved it with something invisible in it.
+    for saved in [pair.first, "\u{feff}{pair.first}\u{ad}"] {
+      for heard in [Sound.t, Sound.d] {
+        list = list_file.parse("{pair.second} {heard.name}")
+        is_same = pair.is_same and heard is :t
+
+        // On 17 the list's word is a dead end.
+        for number in ["1", "17"] {
+          var made = chain_of(number, [Word { spelling: saved, sounds: [:t] }])
+          made.record(0, Answer { question: :word, is_right: true })
+          before = made
+          var editor = Editor.at(list, made, 0)
+          editor.typed = pair.second
+          choices = editor.choices(list, made)
+          expect choices.any(choice => choice.outlook is not :current) == not is_same
+          editor.highlighted = choices.find_where(choice => choice.outlook is not :current) else 0
+          editor.apply(list, edit made, :place)
+          expect if is_same { made == before } else { made.link(0)?.history.size == 0 }
+        }
+      }
     }
   }
 }
