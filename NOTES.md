@@ -11,6 +11,7 @@
 5. An answer counts for the link that I was asked about, and the weakest link is one that I really missed.
 6. My chains and my practice are there when I come back, and a file that can't be read is never overwritten.
 7. A save never destroys a notebook that something else had put there before it.
+8. Spellings that count as the same are one word everywhere, and choosing that word again keeps its history.
 
 ## Other rules
 - The sounds are the usual Major system's, with "th" as 1 and "ng" as 2, so "ring" is 42 and "sink" is 027.
@@ -21,7 +22,7 @@
 - A typed word that doesn't fit is only said to run into the next word if it matches the digits under that word too. Of several pronunciations, the message goes by one that matches, if any does.
 - A replacement never moves the other words. A shorter word leaves a gap to fill, and a longer one is refused until the word in its way has been removed.
 - A replaced or removed word's history is dropped, and only an undo straight away brings it back. Placing that word again starts afresh.
-- A new word starts with no history. Choosing the word that's already there changes nothing.
+- A new word starts with no history. A word with the same sounds as the one that's already there, and a spelling that counts as the same, is that word. It's listed once, as the chain spells it, and choosing it changes nothing.
 - Undo takes back one change, and only until the chain's screen is left.
 - A round needs a complete chain, and asks for every link in order. Answers count even if it's stopped early.
 - Digit rounds open once each word of the chain has been recalled at least once.

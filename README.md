@@ -51,11 +51,11 @@ Each proof covers every input, for the calls that return. None rules out a panic
 
 **Numbers and chains**
 - A new chain is for exactly the digits that were typed, including leading zeros, and the sounds of a completed chain's words decode to exactly those digits. That goes by the sounds that the list gives.
-- Placing, replacing or removing a word leaves every other word on its own digits, with its history. A new word starts with no history, and choosing the word that's already there changes nothing.
+- Placing, replacing or removing a word leaves every other word on its own digits, with its history. A new word starts with no history, and choosing the word that's already there changes nothing, in any spelling that counts as the same.
 - Undo brings back the chain as it was before the last change. Nothing that's done to one number changes another.
 
 **What the editor shows,** of the chain as it now is, after any run of placing, removing and undoing
-- The choices are exactly the words that start with what's typed and are either at the cursor, or in the list, fit, and give a chain that the list can finish. A word that fits but doesn't give one is listed only when it's typed in full, and exactly those are called dead ends.
+- The choices are exactly the words that start with what's typed and are either at the cursor, or are other words from the list that fit and give a chain that the list can finish. A word that fits but doesn't give one is listed only when it's typed in full, and exactly those are called dead ends. No word is listed in two spellings that count as the same.
 - The count beside a suggestion is the fewest words that finish the chain after it.
 - A gap is marked × exactly when no run of the list's words covers it, in a word's preview too. The preview is green exactly when the chain could then be finished, and placing the chosen word gives the chain that was previewed.
 - The message that's picked is true: that the chain is complete, that it can or can't be finished, or why the typed word can't be placed, however it's pronounced.

@@ -114,13 +114,13 @@ spec fn gap_after(room: List<Digit>, word: Word) -> [Piece] {
 }
 
 // Puts a word at the start of a gap, or in place of another word. What it doesn't cover becomes a
-// gap. Putting a word in its own place changes nothing, so it keeps its history.
+// gap. A word that counts as the one that's there changes nothing, so that keeps its history.
 pub fn Chain.place(edit self, at: Size, word: Word) {
   require at < @pieces.size
   claim @number == old @number
   claim succeeds == (old self).room(at).starts_with(word.digits())
   claim if fails { @pieces == old @pieces }
-  claim if succeeds { @has_word(at, word) }
+  claim if succeeds { @link(at)?.word == word or (old self).has_word(at, word) }
 
   // The word that's already there keeps its history. Any other starts with none.
   claim if (old self).has_word(at, word) { succeeds and self == old self }
@@ -142,7 +142,7 @@ pub fn Chain.place(edit self, at: Size, word: Word) {
   room = @room(at)
   if not room.starts_with(word.digits()) { fail DoesNotFit {} }
   proof piece_begins_at_its_start(@pieces, at)
-  if @link(at) is some(link) and link.word == word { return }
+  if @has_word(at, word) { return }
 
   var placed: List<Piece> = [:link(Link { word })]
   if word.sounds.size < room.size { placed.push(:gap(copy room[word.sounds.size..])) }

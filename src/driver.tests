@@ -21,10 +21,7 @@ const words = "meter M T R\nmotor M T R\nmat M T\near R\nrat R T\ntulip T L P\nn
 pub data Driver { app: App, session: ui.Session }
 
 pub fn Driver.new(list_text: Str = words, notebook: Notebook = Notebook {}) -> Driver {
-  Driver {
-    app: App.new(list_file.parse(list_text), notebook),
-    session: ui.Session.new((80, 24)),
-  }
+  Driver { app: App.new(list_file.parse(list_text), notebook), session: ui.Session.new((80, 24)) }
 }
 
 pub fn Driver.frame(edit self) -> Frame {

@@ -46,8 +46,8 @@ pub spec fn Editor.is_about(self, list: WordList, chain: Chain) -> Bool {
     and if @previous is some(before) { before.value.0.number == chain.number }
 }
 
-// The word is the one at this piece, or else it fits there and its outlook is true of the chain
-// that placing it would give.
+// The word is the one at this piece, or else it's a different word that fits there, and its outlook
+// is true of the chain that placing it would give.
 pub spec fn Choice.is_true(self, list: WordList, chain: Chain, at: Size) -> Bool {
   is_current = chain.link(at)?.word == @word
   if @outlook is :current or is_current { return @outlook is :current and is_current }
@@ -55,6 +55,7 @@ pub spec fn Choice.is_true(self, list: WordList, chain: Chain, at: Size) -> Bool
   after = chain.pieces_with(at, @word)
   at < chain.pieces.size
     and list.holds(@word)
+    and not chain.has_word(at, @word)
     and chain.room(at).starts_with(@word.digits())
     and (@outlook is :suggested(_)) == can_finish_all(list, after)
     and (@outlook is :suggested(0)) == has_no_gap(after)
@@ -115,8 +116,8 @@ pub spec fn has_word(choices: [Choice], word: Word) -> Bool {
 
 spec fn begins_with(word: Word, key: Str) -> Bool { word.key().starts_with(key) }
 
-// A word is listed if it starts with what's typed, and is either at the cursor or one of the list's
-// that fits there. One that's a dead end has to be typed in full.
+// A word is listed if it starts with what's typed, and is either at the cursor or a different one
+// from the list that fits there. One that's a dead end has to be typed in full.
 pub spec fn Editor.should_list(self, list: WordList, chain: Chain, word: Word) -> Bool {
   key = sounds.spelling_key(@typed)
   is_typed_in_full = not key.is_empty() and word.key() == key
@@ -124,6 +125,7 @@ pub spec fn Editor.should_list(self, list: WordList, chain: Chain, word: Word) -
     and begins_with(word, key)
     and (chain.link(@cursor)?.word == word
       or (list.holds(word)
+        and not chain.has_word(@cursor, word)
         and chain.room(@cursor).starts_with(word.digits())
         and (is_typed_in_full or can_finish_all(list, chain.pieces_with(@cursor, word)))))
 }
@@ -137,6 +139,8 @@ pub fn Editor.choices(self, list: WordList, chain: Chain) -> List<Choice> {
   // No word is listed in two spellings.
   claim every one in result, other in result {
     if one.word.is_same_as(other.word) { one.word == other.word }
+  } by {
+    word_list.a_word_has_one_spelling(list, one.word, other.word)
   }
 
   key = sounds.spelling_key(@typed)
@@ -150,10 +154,12 @@ pub fn Editor.choices(self, list: WordList, chain: Chain) -> List<Choice> {
     invariant every choice in choices { choice.is_true(list, chain, @cursor) }
     invariant every word: Word {
       has_word(choices, word)
-        == (begins_with(word, key) and (current == word or suggest.offers(@suggested[..at], word)))
+        == (begins_with(word, key)
+          and (current == word
+            or (suggest.offers(@suggested[..at], word) and not chain.has_word(@cursor, word))))
     }
 
-    if offered.word.key().starts_with(key) and offered.word != current {
+    if offered.word.key().starts_with(key) and not chain.has_word(@cursor, offered.word) {
       choices.push(Choice { word: offered.word, outlook: :suggested(offered.words_left) })
     }
   }
@@ -166,13 +172,14 @@ pub fn Editor.choices(self, list: WordList, chain: Chain) -> List<Choice> {
     invariant every other: Word {
       has_word(choices, other)
         == (has_word(earlier, other)
-          or (spelled[..at].has(other) and chain.room(@cursor).starts_with(other.digits())))
+          or (spelled[..at].has(other)
+            and not chain.has_word(@cursor, other)
+            and chain.room(@cursor).starts_with(other.digits())))
     }
 
     fits = chain.room(@cursor).starts_with(word.digits())
-    if fits and not choices.any(choice => choice.word == word) {
-      choices.push(Choice { word, outlook: :dead_end })
-    }
+    is_listed = chain.has_word(@cursor, word) or choices.any(choice => choice.word == word)
+    if fits and not is_listed { choices.push(Choice { word, outlook: :dead_end }) }
   }
 
   choices.sort_by(choice => choice.word.key() != key)

@@ -70,3 +70,11 @@ pub fn WordList.words_spelled(self, spelling: Str) -> List<Word> {
   ways = @by_key.get(sounds.spelling_key(spelling)) else return []
   ways.sorted_by(way => @by_digits.position(way.digits()) else panic("it's in both maps"))
 }
+
+pub proof fn a_word_has_one_spelling(list: WordList, one: Word, other: Word) {
+  claim if list.holds(one) and list.holds(other) and one.is_same_as(other) { one == other }
+
+  if list.holds(one) and list.holds(other) and one.is_same_as(other) {
+    prove list.by_key.get(one.key()) is some(ways) and ways.has(one) and ways.has(other)
+  }
+}
