@@ -1,7 +1,7 @@
 // The editor in windows that are too small for all of it.
-import ./driver { Driver }
-import ./list_file
 import ./app { App }
+import ./driver { Driver, down, home, left }
+import ./list_file
 import ./notebook { Notebook }
 
 fn typing_tulip(size: (Int, Int)) -> Text {
@@ -14,10 +14,7 @@ fn typing_tulip(size: (Int, Int)) -> Text {
 test "twelve rows show the link, the message, what's typed and the chosen word" {
   screen = typing_tulip((each(40, 80), 12))
   expect ["╭╌ tulip ╌╮", "╎ 1  5  9 ╎", "╰╌t╌╌l╌╌p╌╯"].all(row => screen.contains(row))
-  expect screen.words()
-    .list()
-    .join(" ")
-    .contains("tulip covers 159. The rest can be finished in 1 word.")
+  expect unwrapped(screen).contains("tulip covers 159. The rest can be finished in 1 word.")
   expect screen.contains("Word: tu\n  tulip ")
 }
 
@@ -42,4 +39,81 @@ test "a window with just enough room shows everything" {
      enter place  ←→ move  del remove
      ctrl-z undo  ctrl-r recall  esc back
     """
+}
+
+// After the keys, `link` has a part of each row of the link at the cursor, `texts` may be wrapped,
+// and `other` is the sounds of a choice that isn't the chosen one.
+data Scene { keys: Text, link: [Str; 3], texts: List<Str>, chosen: Str? = none, other: Str? = none }
+
+const stuck = "This list can't cover the digits marked ×. Replace or remove a word beside them."
+
+fn scenes() -> List<Scene> {
+  long_chain = "{"314".repeat(12)}8\r{"meter ".repeat(12)}{left}"
+  long_word = "x".repeat(20)
+  [
+    Scene {
+      keys: "314\rm{down}{down}",
+      link: [" mat ", "╎ 3  1 ╎", "m╌╌t"],
+      texts: ["mat covers 31. The rest can be finished in 1 word.", "Word: m"],
+      chosen: "mat",
+      other: "m-t-r",
+    },
+    Scene {
+      keys: "{long_chain}met",
+      link: ["━ meter ━", "┃ 3  1  4 ┃", "m━━t━━r"],
+      texts: [stuck, "Replace with: met"],
+      chosen: "meter",
+    },
+    Scene {
+      keys: "{long_chain}\x12",
+      link: ["━ meter ━", "┃ 3  1  4 ┃", "m━━t━━r"],
+      texts: [stuck, "Cover every digit with a word first."],
+      chosen: "meter",
+    },
+    Scene {
+      keys: "314\rmat ear {home}meter",
+      link: [" mat ", "┃ 3  1 ┃", "m━━t"],
+      texts: ["meter is 314, which runs into ear. Remove that word first.", "Replace with: meter"],
+    },
+    Scene {
+      keys: "314\r{long_word}",
+      link: ["▼", "3 1 4", "· · ·"],
+      texts: [
+        "isn't in the list, and no suggestion starts that way.",
+        "Word: xxxxxxxxxxxxxxxxxxxx",
+      ],
+    },
+  ]
+}
+
+fn unwrapped(text: Str) -> Text { text.words().list().join(" ") }
+
+fn expect_essentials(screen: Str, scene: Scene) {
+  lines = screen.lines()
+  top = lines.find_where(line => line.contains(scene.link[0])) else panic("no link in {screen}")
+  for row in 0..3 { expect lines[top + row].contains(scene.link[row]) }
+  for text in scene.texts { expect unwrapped(screen).contains(text) }
+  if scene.chosen is some(word) { expect lines.any(line => line.starts_with("  {word} ")) }
+}
+
+test "from 40 by 12 up, the essentials are shown, and the rest is given up in order" {
+  set_time_limit(120s)
+  scene = scenes()[each(0..5)]
+  has_kept = each(false, true)
+  var user = Driver.new()
+  _ = user.press(scene.keys)
+  if has_kept { user.app.newly_kept.push("notebook.kept-1") }
+  for columns in 40..=90 {
+    for rows in 12..=24 {
+      user.session.resize((columns, rows))
+      screen = user.press("")
+      expect_essentials(screen, scene)
+      expect screen.contains("notebook.kept-1") == has_kept
+
+      has_key = screen.contains("0 s,z") and screen.contains("p,b")
+      has_hints = unwrapped(screen).contains("esc back") or screen.contains("Cover every digit")
+      if scene.other is some(sounds) and screen.contains(sounds) { expect has_key }
+      if has_key { expect has_hints }
+    }
+  }
 }
