@@ -1,7 +1,7 @@
 # Notes
 
 ## Open questions
-- **How small a terminal must work?** Below 14 rows the chain is cut off before the choices are, and at 12 its digits don't show.
+None.
 
 ## Rules that must always hold
 1. A completed chain decodes to exactly the digits that I entered, including leading zeros.
@@ -24,6 +24,8 @@
 - A replaced or removed word's history is dropped, and only an undo straight away brings it back. Placing that word again starts afresh.
 - A new word starts with no history. A word with the same sounds as the one that's already there, and a spelling that counts as the same, is that word. It's listed once, as the chain spells it, and choosing it changes nothing.
 - Undo takes back one change, and only until the chain's screen is left.
+- From 40 columns by 12 rows up, the editor shows all three rows of the link at the cursor, the message, what's typed and the chosen word. To make room it gives up the other choices first, then the key to the sounds, then the key hints, and after those its separator, the link's history and the heading. Only a message that still doesn't fit is cut short.
+- The warnings about saving leave nine rows for the rest of the screen, and are cut short if they need more. "Not saved" always shows.
 - A round needs a complete chain, and asks for every link in order. Answers count even if it's stopped early.
 - Digit rounds open once each word of the chain has been recalled at least once.
 - A word round shows the link's digits and wants that very word, in any capitals, so "night" is a miss for "knight". A digit round shows only how many digits the link has.

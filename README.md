@@ -17,7 +17,7 @@ Vowels, h, w and y are free, and it's the sound that counts, so "knight" is 21.
     stet release -o out/chain
     out/chain
 
-It needs a terminal of 80 columns by 14 rows or more. Type `31415926` and Enter, and then `meter tulip notch` and Enter. Ctrl-R starts a round. The word that you're choosing is green if the rest can be finished and red if it can't, and digits that the list can't cover are marked ×.
+It needs a terminal of 40 columns by 12 rows or more, and looks best from 80 by 24. Type `31415926` and Enter, and then `meter tulip notch` and Enter. Ctrl-R starts a round. The word that you're choosing is green if the rest can be finished and red if it can't, and digits that the list can't cover are marked ×.
 
 | Screen | Keys |
 |-|-|
@@ -74,7 +74,7 @@ These proofs stop at the choices, tiles and kind of message that are handed on t
 - A save only writes after it has looked at the file, and found it missing, or holding what this run knows of, or has made a copy of what it found. Bytes only become known by being loaded, copied or given to a save, and after a save succeeds only its own are known.
 
 ## What's only tested
-- Which key does what, the wording of the messages, and the drawing. The editor's screen is compared with a plain model after each of many generated edits.
+- Which key does what, the wording of the messages, and the drawing. The editor's screen is compared with a plain model after each of many generated edits, and tried at each size from 40 by 12 to 90 by 24.
 - The digit that each sound stands for, which punctuation a number may have, which differences in a spelling are ignored, and reading a word list.
 - The order of the choices, where the cursor goes, and how misses are weighed.
 - That a save happens soon after each change and at exit, with a full disk, a power loss and two copies at once, and that a notebook from the first release still loads.

@@ -18,14 +18,16 @@ pub const escape = "\x1b"
 
 const words = "meter M T R\nmotor M T R\nmat M T\near R\nrat R T\ntulip T L P\nnotch N CH"
 
-pub data Driver { app: App, session: ui.Session }
+pub data Driver { app: App, session: ui.Session, save_problem: Text = "" }
 
 pub fn Driver.new(list_text: Str = words, notebook: Notebook = Notebook {}) -> Driver {
   Driver { app: App.new(list_file.parse(list_text), notebook), session: ui.Session.new((80, 24)) }
 }
 
 pub fn Driver.frame(edit self) -> Frame {
-  @session.render((edit provider) => with ui.View = edit provider { view.show(edit @app) })
+  @session.render((edit provider) => with ui.View = edit provider {
+    view.show(edit @app, @save_problem)
+  })
 }
 
 // Types the keys, and returns the text that's then on the screen.

@@ -2,8 +2,11 @@
 import extra/term_ui as ui
 import extra/tui { Run, Style }
 import ./app { App }
+import ./bars
 import ./chain { Chain, Link, Piece }
 import ./editor { Action, Choice, Editor }
+import ./layout
+import ./notebook { Entry }
 import ./practice
 import ./sounds { Sound, Word, digits_text }
 import ./status { Status, status }
@@ -12,27 +15,52 @@ import ./suggest
 import ./theme
 import ./word_list { WordList }
 
-pub fn show(edit app: App) {
+const key_hints = "enter place  ←→ move  del remove  ctrl-z undo  ctrl-r recall  esc back"
+
+pub fn show(edit app: App, columns: Size, rows: Size) {
   ui.intercept_keys(event => handle_key(edit app, event))
 
   :editor(editor) = app.screen else return
-  actions = draw(app.list.value, app.entry().chain, editor)
+  actions = draw(app.list.value, app.entry(), editor, app.notice, columns, rows)
   for action in actions { app.edit_chain(action) }
 }
 
 // Returns what the user did with the input and the list of choices.
-fn draw(list: WordList, chain: Chain, editor: Editor) -> List<Action> {
-  proved require editor.is_about(list, chain)
+fn draw(
+  list: WordList,
+  entry: Entry,
+  editor: Editor,
+  notice: Str,
+  columns: Size,
+  rows: Size,
+) -> List<Action> {
+  proved require editor.is_about(list, entry.chain)
 
+  chain = entry.chain
   choices = editor.choices(list, chain)
   choice = editor.chosen(choices)
+  (message, style) = worded(status(list, chain, editor, choices))
+  key = sound_key()
+
+  // A notice takes the place of the hints, and the key has a separator above it.
+  shown = layout.editor(
+    rows,
+    message: layout.text_rows(message, columns),
+    notice: layout.text_rows(notice, columns),
+    hints: if notice.is_empty() { layout.text_rows(key_hints, columns) } else { 0 },
+    key: layout.rows_of(key, columns) + 1,
+  )
+
+  if shown.has_heading { bars.heading(entry.title(), entry.progress()) }
   ui.canvas(
     (edit frame) => strip.draw(edit frame, tiles(list, chain, editor, choice), editor.cursor)
   )
-  (message, style) = worded(status(list, chain, editor, choices))
-  ui.text(message, style: style)
-  if chain.link(editor.cursor) is some(link) { history_line(link) } else { ui.label("") }
-  ui.separator()
+  ui.column(height: :fixed(shown.message_rows), () => ui.text(message, style: style))
+  if shown.has_history {
+    if chain.link(editor.cursor) is some(link) { history_line(link) } else { ui.label("") }
+  }
+
+  if shown.has_separator { ui.separator() }
 
   var typed = copy editor.typed, is_entered = false
   ui.row(gap: 1, () => {
@@ -48,12 +76,16 @@ fn draw(list: WordList, chain: Chain, editor: Editor) -> List<Action> {
     choices.size,
     editor.highlighted,
     takes_focus: false,
-    height: :percent(25),
+    height: :fixed(shown.choice_rows),
     at => choice_row(choices[at]),
   )
 
-  ui.separator()
-  sound_key()
+  if shown.has_key {
+    ui.separator()
+    ui.styled_text(key)
+  }
+
+  if shown.has_hints or not notice.is_empty() { bars.footer(notice, key_hints) }
   if ui.has_changed("typed", typed) { highlighted = 0 }
   var actions: List<Action> = [:set_typed(typed), :highlight(highlighted)]
   if is_entered { actions.push(:place) }
@@ -210,7 +242,7 @@ fn choice_row(choice: Choice) {
   })
 }
 
-fn sound_key() {
+fn sound_key() -> List<Run> {
   var runs = List<Run>()
   for digit in 0..=9 {
     var labels = Sound.all.filter(sound => sound.digit == digit).map(sound => sound.label)
@@ -219,5 +251,5 @@ fn sound_key() {
     runs.push(Run { text: "{labels.join(",")}  " })
   }
 
-  ui.styled_text(runs)
+  runs
 }

@@ -10,7 +10,6 @@ import ./app { App }
 import ./list_file
 import ./notebook { Notebook }
 import ./storage { NotebookFile }
-import ./theme
 import ./view
 
 // The lock is taken before the notebook is read, and nothing is saved unless it could be read.
@@ -52,7 +51,7 @@ Failure is Shown {
 
 // `saved` is the notebook as it was loaded or last saved. It's none after a save has failed, since
 // one can fail before or after it replaces the file.
-type State { app: App, file: NotebookFile, saved: Frozen<Notebook>?, save_problem: Text? = none }
+type State { app: App, file: NotebookFile, saved: Frozen<Notebook>?, save_problem: Text = "" }
 
 fn State.file_holds(self, notebook: Notebook) -> Bool {
   @saved is some(held) and notebook == held.value
@@ -83,9 +82,8 @@ fn save(folder: Path, edit state: State) {
 // After a failure the user can go on working, and the save is tried again until it succeeds.
 fn autosave(folder: Path, edit state: State) {
   if state.is_saved() { return }
-  if state.save_problem is some(problem) { ui.text(problem, style: theme.bad) }
   if ui.every("save", save_delay) {
-    state.save_problem = none
+    state.save_problem.clear()
     earlier = state.file.kept.size
     save(folder, edit state) catch e { state.save_problem = "Not saved: {e}" }
     state.app.newly_kept.extend(state.file.kept[earlier..])
@@ -132,7 +130,7 @@ fn report_kept(folder: Path, file: NotebookFile) {
 fn run_and_save(folder: Path, edit state: State) -> ui.Ending {
   (ending, received) = terminal.full_screen(time_to_stop, screen => with ScreenIo = screen.io() {
     ui.run(edit state, screen_options, (edit draft, edit provider) => with ui.View = edit provider {
-      view.show(edit draft.app)
+      view.show(edit draft.app, draft.save_problem)
       autosave(folder, edit draft)
     })
   }) catch e {

@@ -99,16 +99,21 @@ fn expect_essentials(screen: Str, scene: Scene) {
 test "from 40 by 12 up, the essentials are shown, and the rest is given up in order" {
   set_time_limit(120s)
   scene = scenes()[each(0..5)]
-  has_kept = each(false, true)
+  (has_kept, has_failed) = (each(false, true), each(false, true))
   var user = Driver.new()
   _ = user.press(scene.keys)
   if has_kept { user.app.newly_kept.push("notebook.kept-1") }
+  if has_failed {
+    user.save_problem = "Not saved: {"folder/".repeat(20)}notebook: it's full"
+  }
+
   for columns in 40..=90 {
     for rows in 12..=24 {
       user.session.resize((columns, rows))
       screen = user.press("")
       expect_essentials(screen, scene)
       expect screen.contains("notebook.kept-1") == has_kept
+      expect screen.contains("Not saved") == has_failed
 
       has_key = screen.contains("0 s,z") and screen.contains("p,b")
       has_hints = unwrapped(screen).contains("esc back") or screen.contains("Cover every digit")
@@ -116,4 +121,19 @@ test "from 40 by 12 up, the essentials are shown, and the rest is given up in or
       if has_key { expect has_hints }
     }
   }
+}
+
+test "no more is given up than has to be" {
+  expect ["0 s,z", "esc back"].all(text => typing_tulip((80, 12)).contains(text))
+  expect typing_tulip((40, 12)).contains("esc back") and typing_tulip((40, 15)).contains("0 s,z")
+}
+
+test "a flood of warnings, or of typing, doesn't hide the chain" {
+  var user = Driver.new()
+  user.session.resize((40, 12))
+  _ = user.press("314\r")
+  user.app.newly_kept = List.filled_by(50, at => "notebook.kept-{at + 1}")
+  user.save_problem = "Not saved: the disk is full"
+  screen = user.press("{"x".repeat(500)}yz")
+  expect ["▼", "3 1 4", "· · ·", "xyz", "kept-50", "Not saved"].all(text => screen.contains(text))
 }

@@ -6,7 +6,7 @@
 import extra/tui { Frame, Style }
 import ./sounds { Sound, Word, digits_text }
 
-const line_height = 3
+pub const line_height = 3
 const columns_per_link_digit = 3
 const columns_per_gap_digit = 2
 

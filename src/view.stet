@@ -3,41 +3,60 @@
 // `if ui.is_pressed(…)`.
 import extra/term_ui as ui
 import ./app { App }
+import ./bars { footer, heading }
 import ./editor_view
 import ./home_view
+import ./layout
 import ./round { Round }
 import ./round_view
 import ./theme
 
-pub fn show(edit app: App) {
+pub fn show(edit app: App, save_problem: Str) {
   // A notice lasts until the next key.
   ui.intercept_keys(_ => {
     app.notice.clear()
     false
   })
 
+  ui.with_size((columns, rows) => {
+    kept = kept_warning(app.newly_kept)
+    (kept_rows, problem_rows) = layout.warnings(
+      rows,
+      layout.text_rows(kept, columns),
+      layout.text_rows(save_problem, columns),
+    )
+    screen(edit app, columns, max(rows - kept_rows - problem_rows, 0))
+    warning(kept, kept_rows)
+    warning(save_problem, problem_rows)
+  })
+}
+
+// The latest comes first, in case there's no room for them all.
+fn kept_warning(names: [Text]) -> Text {
+  if names.is_empty() { return "" }
+  "The notebook had changed on disk. Kept as {names.reversed().join(", ")}"
+}
+
+fn warning(text: Str, rows: Size) {
+  if rows > 0 {
+    ui.column(height: :fixed(rows), () => ui.text(text, style: theme.bad))
+  }
+}
+
+fn screen(edit app: App, columns: Size, rows: Size) {
   match app.screen {
     :home | :new_number(_) | :confirm_delete => home_view.show(edit app)
-    :editor(_) => editor_screen(edit app)
+    :editor(_) => editor_screen(edit app, columns, rows)
     :round(round) => if round.is_over(app.entry().chain) {
       summary_screen(edit app, round)
     } else {
       round_screen(edit app)
     }
   }
-
-  if not app.newly_kept.is_empty() {
-    names = app.newly_kept.reversed().join(", ")
-    ui.text("The notebook had changed on disk. Kept as {names}", style: theme.bad)
-  }
 }
 
-fn editor_screen(edit app: App) {
-  ui.column(padding: (1, 0), () => {
-    heading(app.entry().title(), app.entry().progress())
-    editor_view.show(edit app)
-    footer(app, "enter place  ←→ move  del remove  ctrl-z undo  ctrl-r recall  esc back")
-  })
+fn editor_screen(edit app: App, columns: Size, rows: Size) {
+  ui.column(padding: (1, 0), () => editor_view.show(edit app, max(columns - 2, 0), rows))
 
   if ui.is_pressed(:char('r'), mods: :ctrl) { app.start_round(:word) }
   if ui.is_pressed(:escape) { app.go_home() }
@@ -55,7 +74,7 @@ fn round_screen(edit app: App) {
     }
 
     round_view.ask(edit app)
-    footer(app, "enter answer  tab show me  esc stop")
+    footer(app.notice, "enter answer  tab show me  esc stop")
   })
 
   if ui.is_pressed(:escape) { app.go_home() }
@@ -65,26 +84,11 @@ fn summary_screen(edit app: App, round: Round) {
   ui.column(padding: (1, 0), () => {
     heading(app.entry().title(), app.entry().progress())
     round_view.summary(app.entry().chain, round)
-    footer(app, "w recall words  d recall digits  e edit the chain  esc back")
+    footer(app.notice, "w recall words  d recall digits  e edit the chain  esc back")
   })
 
   if ui.is_pressed(:char('w')) { app.start_round(:word) }
   if ui.is_pressed(:char('d')) { app.start_round(:digits) }
   if ui.is_pressed(:char('e')) { app.open_editor() }
   if ui.is_pressed(:escape) { app.go_home() }
-}
-
-fn footer(app: App, keys: Str) {
-  if app.notice.is_empty() {
-    ui.text(keys, style: theme.muted)
-  } else {
-    ui.text(app.notice, style: theme.bad)
-  }
-}
-
-fn heading(title: Str, detail: Str) {
-  ui.row(gap: 2, () => {
-    ui.label(title, style: theme.strong, width: :fill)
-    ui.label(detail, style: theme.muted)
-  })
 }
