@@ -48,6 +48,9 @@ pub fn Word.is_same_as(self, other: Word) -> Bool {
 // The form in which spellings are compared, whole or by their starts, so that a word can be typed
 // as it looks, in any capitals. It's never shown.
 pub fn spelling_key(text: Str) -> Text {
+  // Most words are plain, and the editor needs the key of every suggestion at each key press.
+  if text.bytes.all(byte => byte is 'a'..='z' | '0'..='9') { return text }
+
   var key = ""
   for char in normal_spelling(text).chars { key.push_char(plain_form(char)) }
   key
