@@ -197,6 +197,21 @@ test "a file that's kept by the last save is printed, however the program is end
   })
 }
 
+test "a signal in the middle of a save neither loses nor repeats the kept file" with scenarios {
+  on_machine(() => {
+    first = start_on_pi()
+    write_file(notebook_file, backup())
+    set_disk_fault(:slow(100ms))
+    first.type_text("tulip ")
+    scenarios.wait(150ms + 100ms * each(0..5))
+    first.signal(:term)
+    expect first.wait_for_exit(5s) == 143
+    expect kept_contents() == [backup()] and first.stderr().count("notebook.kept-") == 1
+    set_disk_fault(:ok)
+    press(start(), "", "2 digits to cover")
+  })
+}
+
 test "a kept file is printed even if the last save fails" with scenarios {
   on_machine(() => {
     first = start_on_pi()
