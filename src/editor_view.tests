@@ -108,3 +108,12 @@ test "a word that was saved with a soft hyphen is listed once, and keeps its his
   expect user.press("cat\r").contains("Recalled 1 of 1 time.") and user.app.entry().chain == made
   expect user.press("{escape}d").contains("Recall the digits")
 }
+
+test "a word with TH for the list's DH is listed once, and keeps its history if retyped" {
+  var made = chain_of("814", [Word { spelling: "feather", sounds: [:f, :th, :r] }])
+  made.record(0, Answer { question: :word, is_right: true })
+  var user = Driver.new("feather F DH R", Notebook { entries: [Entry { name: "", chain: made }] })
+  expect user.press("\r").count("f-th-r") == 1
+  expect user.press("feather{down}\r").contains("Recalled 1 of 1 time.")
+  expect user.app.entry().chain == made
+}

@@ -16,6 +16,11 @@ test "a word can have several pronunciations" {
   expect digits_in("(2) T\nme(h) M", "(2)") == ["1"] and digits_in("me(h) M", "me(h)") == ["3"]
 }
 
+test "of lines that differ only in TH and DH, the first is used" {
+  expect parse("with W IH1 DH\nwith(2) W IH1 TH").words_for([1])
+    == [Word { spelling: "with", sounds: [:dh] }]
+}
+
 test "comments, blank lines and words that cover no digits are skipped" {
   list = parse("\u{feff};;; A list\r\n\r\n# More\r\neye AY1\r\njaw\tJ # a bone\r\n")
   expect list.size() == 1 and list.words_for([6]) == [Word { spelling: "jaw", sounds: [:jh] }]

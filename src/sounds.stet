@@ -40,9 +40,16 @@ pub fn Word.digits(self) -> Digits { @sounds.map(sound => sound.digit) }
 
 pub fn Word.key(self) -> Text { spelling_key(@spelling) }
 
-// They have the same sounds, and spellings that count as the same.
+// The form in which sounds are compared. TH and DH are shown alike, so they count as the same.
+pub fn Word.sound_key(self) -> List<Sound> {
+  @sounds.map(sound => if sound is :dh { Sound.th } else { sound })
+}
+
+// Their sounds count as the same, and so do their spellings.
 pub fn Word.is_same_as(self, other: Word) -> Bool {
-  @sounds == other.sounds and @key() == other.key()
+  claim if result { @digits() == other.digits() }
+
+  @sound_key() == other.sound_key() and @key() == other.key()
 }
 
 // The form in which spellings are compared, whole or by their starts, so that a word can be typed

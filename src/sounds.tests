@@ -10,6 +10,12 @@ test "a word's digits come from its sounds, and not from its letters" {
   expect Word { spelling: "knight", sounds: [:n, :t] }.digits() == [2, 1]
 }
 
+test "two sounds count as the same exactly when they're shown alike" {
+  (one, other) = (each(Sound.all), each(Sound.all))
+  word = Word { spelling: "word", sounds: [:f, one] }
+  expect word.is_same_as(Word { ..word, sounds: [:f, other] }) == (one.label == other.label)
+}
+
 test "a number keeps its leading zeros, and loses its punctuation" {
   expect parse_number("007") == [0, 0, 7]
   expect parse_number("0.00") == [0, 0, 0]

@@ -22,7 +22,7 @@ pub type WordList {
   // No word is there in two spellings.
   claim every _, words in @by_key {
     every one in words, other in words {
-      if one.sounds == other.sounds { one == other }
+      if one.sound_key() == other.sound_key() { one == other }
     }
   }
 
@@ -41,7 +41,7 @@ pub fn WordList.add(edit self, word: Word) {
   }
 
   edit spelled = @by_key.get_or_insert(word.key(), [])
-  if spelled.any(way => way.sounds == word.sounds) { return }
+  if spelled.any(way => way.sound_key() == word.sound_key()) { return }
   spelled.push(word)
   @by_digits.get_or_insert(word.digits(), []).push(word)
   @longest = max(@longest, word.sounds.size)
