@@ -1,15 +1,17 @@
-// The user's numbers, each with its chain.
+// The user's numbers, each with its chain, and their own words.
 import bytes { Bytes }
 import ./chain { Chain, Question }
 import ./practice
-import ./sounds { digits_text }
+import ./sounds { Word, digits_text }
 
 // An unnamed number is known by this many of its first digits.
 const title_digits = 12
 
 pub data Entry { name: Text, chain: Chain }
 
-pub data Notebook { entries: List<Entry> = [] }
+// `my_words` is in the order that they were added. There may be a dictionary's worth, so it's
+// shared between the copies of the notebook that each key press makes.
+pub data Notebook { entries: List<Entry> = [], my_words: Frozen<List<Word>> = Frozen.of([]) }
 
 pub Notebook is Bytes { is_saved = true }
 

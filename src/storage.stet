@@ -41,7 +41,7 @@ pub fn load_notebook(folder: Path) -> (Notebook, NotebookFile) {
   // Only a file that isn't there counts as an empty notebook.
   claim if succeeds {
     (any io.read(_, _) returned contents { bytes.try_decode<Notebook>(contents) == result.0 })
-      or (io.read failed io.Error { reason: :missing, .. } and result.0.entries.is_empty())
+      or (io.read failed io.Error { reason: :missing, .. } and result.0 == Notebook {})
   }
 
   // What was saved reads back, whatever the notebook.

@@ -9,6 +9,7 @@ test "a notebook reads back as it was saved" (
   name: Text,
   links: List<(Word, List<Answer>)>,
   rest: Digits,
+  mine: List<Word>,
 ) {
   var made = Chain.new(links.flat_map(((word, _)) => word.digits()) + rest)
   for at, (word, history) in links {
@@ -18,6 +19,7 @@ test "a notebook reads back as it was saved" (
 
   saved = Notebook {
     entries: [Entry { name, chain: made }, Entry { name: "", chain: Chain.new(rest) }],
+    my_words: Frozen.of(mine),
   }
 
   expect bytes.try_decode<Notebook>(bytes.encode(saved)) == saved
@@ -65,7 +67,10 @@ test "a notebook from the first release reads back, and is written the same way"
 
   saved = codec.from_hex(first_release_hex.replace("\n", "")) else panic("it's hex")
   expect bytes.try_decode<Notebook>(saved) == notebook
-  expect bytes.encode(notebook) == saved
+
+  // Only the notebook's own header has grown, by the name of `my_words` and its empty list.
+  header: List<u8> = [0x82, 0x6c, 0xd9, 0xab, 0xed, 0x60]
+  expect bytes.encode(notebook) == header + saved[3..]
 }
 
 const folder: Path = "data"

@@ -32,9 +32,22 @@ pub spec fn WordList.holds(self, word: Word) -> Bool {
   @by_digits.get(word.digits()) is some(words) and words.has(word)
 }
 
+// Returns the list's word that counts as the same as this one.
+pub fn WordList.find(self, word: Word) -> Word? {
+  claim if result is some(found) { @holds(found) and found.is_same_as(word) }
+  claim (result is not none) == @has_same(word)
+
+  ways = try @by_key.get(word.key())
+  ways.first_where(way => way.sound_key() == word.sound_key())
+}
+
+pub spec fn WordList.has_same(self, word: Word) -> Bool {
+  any listed: Word { @holds(listed) and listed.is_same_as(word) }
+}
+
 // A word that's already there, with the same sounds, isn't added again, so it keeps its spelling.
 pub fn WordList.add(edit self, word: Word) {
-  claim if any earlier: Word { (old self).holds(earlier) and earlier.is_same_as(word) } {
+  claim if (old self).has_same(word) {
     every other: Word { @holds(other) == (old self).holds(other) }
   } else {
     every other: Word { @holds(other) == (other == word or (old self).holds(other)) }
