@@ -46,7 +46,7 @@
 - The form starts in the sounds if there's a spelling already, and Tab changes fields. It goes by the sounds alone to say whether they fit and whether the chain could be finished. A refusal is shown until the typing changes.
 - A word that counts as one that's already mine is placed as I first gave it. A listed word can be made mine too.
 - From 40 by 12 up, the form gives up only the key to the sounds. Digits or typing that are too long for their row are cut short.
-- `chain add` refuses a file with no usable word, as an import does, and writes nothing if no word is new. `chain mine` works while the trainer runs, and prints what's been saved. If a spelling from a file wouldn't read back as it is, it's printed in a way that does, as in "often(2)(1)".
+- `chain add` refuses a file with no usable word, as an import does. `chain mine` works while the trainer runs, and prints what's been saved. If a spelling from a file wouldn't read back as it is, it's printed in a way that does, as in "often(2)(1)".
 - Only one copy of the trainer or of `chain add` runs at a time. If a save fails, the screen says so and it's tried again until one succeeds, even if the change has been undone. Quitting with unsaved work doesn't ask first. It says on the way out that the work was lost, and exits with 1.
 - Before each save, the file is kept if it holds anything but what this run last read from it, or wrote or has since tried to write. So an older notebook that the trainer itself wrote is kept too. If the file can't be read or kept, that's a failed save. A missing file is simply saved again, and with nothing to save the file is left alone.
 - The screen names each file that's been kept since it was opened, the latest first. A dialog or a form counts as part of the screen that opened it, and a summary as part of its round. Keeping a file doesn't affect the exit status.

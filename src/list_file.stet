@@ -28,6 +28,7 @@ const free_sounds: List<Text> = [
 ]
 
 const stress_marks = ascii_set("012")
+const comment_start = ";;;"
 
 const built_in_file: [u8] = embed "words.txt"
 
@@ -37,18 +38,35 @@ pub fn built_in() -> WordList {
 
 pub fn parse(contents: [u8]) -> WordList {
   var list = WordList.new()
+  each_word(contents, word => list.add(word))
+  list
+}
+
+// Goes through the words in the file's order. It may fail after it has handled some.
+pub fn each_word(contents: [u8], handle: fn(Word)) {
+  var has_words = false
   for index, bytes in contents.split('\n').list() {
     line = bytes.utf8() else fail ListError.not_utf8(index + 1)
-    if parse_line(sounds.without_invisible(line), index + 1) is some(word) { list.add(word) }
+    if parse_line(sounds.without_invisible(line), index + 1) is some(word) {
+      handle(word)
+      has_words = true
+    }
   }
 
-  if list.size() == 0 { fail ListError.no_words }
-  list
+  if not has_words { fail ListError.no_words }
+}
+
+// Returns a line that reads back as this word, even if it looks like a comment or a variant.
+pub fn line_of(word: Word) -> Text {
+  indent = if word.spelling.starts_with(comment_start) { " " } else { "" }
+  variant = if without_variant(word.spelling) == word.spelling { "" } else { "(1)" }
+  names = word.sounds.map(sound => sound.name.upper_ascii())
+  "{indent}{word.spelling}{variant} {names.join(" ")}"
 }
 
 // Returns none for a comment, a blank line, or a word such as "eye" that covers no digits.
 fn parse_line(line: Str, line_number: Int) -> Word? {
-  if line.starts_with(";;;") { return none }
+  if line.starts_with(comment_start) { return none }
   fields = unicode.words(line.cut('#').0)
   heading = try fields.first()
   if fields.size == 1 { fail ListError.no_sounds(line_number) }

@@ -83,3 +83,24 @@ test "the built-in list goes by sound" {
     expect list.words_spelled(spelling).map(word => digits_text(word.digits())) == [digits]
   }
 }
+
+fn expect_lines_read_back(contents: Str) {
+  var words = List<Word>()
+  each_word(contents, word => words.push(word)) catch _ { return }
+  for word in words {
+    expect parse(line_of(word)).words_for(word.digits()) == [word]
+  }
+}
+
+test "any word from a file reads back from its line" (heading: Text, heard: sounds.Sounds) {
+  expect_lines_read_back("{heading} {heard.map(sound => sound.name).join(" ")}")
+}
+
+test "a word that looks like a comment or a variant reads back from its line" {
+  parts = ["", " ", "A", ";;", ";", "\u{37e}", "(2)", "(", ")", "\u{ad}", "\u{301}", "İ", "Σ"]
+  for first in parts {
+    for second in parts {
+      for third in parts { expect_lines_read_back("{first}{second}{third} DH") }
+    }
+  }
+}

@@ -1,6 +1,7 @@
-// chain [import FILE | built-in]
+// chain [import FILE | built-in | add FILE | mine]
 //
 // A trainer for remembering long numbers as chains of words.
+import backoff
 import cli
 import io
 import screen_io { ScreenIo }
@@ -8,7 +9,9 @@ import terminal
 import extra/term_ui as ui
 import ./app { App }
 import ./list_file
+import ./my_words { MyWords }
 import ./notebook { Notebook }
+import ./sounds { Word }
 import ./storage { NotebookFile }
 import ./view
 
@@ -31,6 +34,8 @@ data Options { command: Command? }
 type Command =
   | import(file: cli.File)  // use the words in FILE, with a line such as "tomato T M T" for each
   | built_in                // go back to the built-in words
+  | add(file: cli.File)     // add the words in FILE to your own, which count with any list
+  | mine                    // print your own words
 
 Options is cli.Cli { command as "COMMAND" }
 
@@ -38,6 +43,9 @@ Options is cli.Cli { command as "COMMAND" }
 const time_to_stop = 5s
 
 const save_delay = 200ms
+
+// Nobody quits `chain add`, so it gives up on a save by itself, after about three seconds.
+const save_attempts = 20
 
 // No key uses Alt, so a key that quickly follows Esc is a key of its own. With the mouse off, a
 // number can be selected and copied as usual.
@@ -90,19 +98,21 @@ fn autosave(folder: Path, edit state: State) {
   }
 }
 
-fn train(folder: Path) -> ui.Ending {
-  // A second copy would save over the first one's work.
-  _lock = io.lock("{folder}/", 0s) catch io.Error { reason: :busy, .. } {
+// A second copy would save over the first one's work.
+fn lock(folder: Path) -> io.Lock {
+  io.lock("{folder}/", 0s) catch io.Error { reason: :busy, .. } {
     fail Failure { message: "it's already running, so close that copy first" }
   }
+}
 
-  (notebook, file) = storage.load_notebook(folder) catch storage.Damaged(_) {
-    path = storage.notebook_path(folder)
-    fail Failure {
-      message: "{path} is damaged or from a newer version. Move it away to start afresh",
-    }
-  }
+fn damaged(folder: Path) -> Failure {
+  path = storage.notebook_path(folder)
+  Failure { message: "{path} is damaged or from a newer version. Move it away to start afresh" }
+}
 
+fn train(folder: Path) -> ui.Ending {
+  _lock = lock(folder)
+  (notebook, file) = storage.load_notebook(folder) catch storage.Damaged(_) { fail damaged(folder) }
   list = storage.load_list(folder) catch list_file.ListError(problem) {
     fail Failure {
       message: "the imported list is damaged: {problem}. Import it again, or run `chain built-in`",
@@ -111,16 +121,16 @@ fn train(folder: Path) -> ui.Ending {
 
   var state = State { app: App.new(list, notebook), file, saved: Frozen.of(notebook) }
   ending = run_and_save(folder, edit state) catch e {
-    report_kept(folder, state.file)
+    report_kept(folder, state.file.kept)
     fail e
   }
 
-  report_kept(folder, state.file)
+  report_kept(folder, state.file.kept)
   ending
 }
 
-fn report_kept(folder: Path, file: NotebookFile) {
-  for name in file.kept {
+fn report_kept(folder: Path, names: [Text]) {
+  for name in names {
     io.print_error(
       "chain: the notebook had changed on disk, and was kept as {folder.display()}/{name}"
     )
@@ -154,6 +164,58 @@ fn import_list(folder: Path, file: Path) {
   Console.print("Imported {list.size().with_noun("word", "words")}.")
 }
 
+fn add_words(folder: Path, source: Path) {
+  // It only adds words after those that I have, and leaves the chains alone.
+  claim before storage.save_notebook(_, _, written) {
+    any storage.load_notebook(_) returned loaded {
+      written.entries == loaded.0.entries
+        and written.my_words.value.starts_with(loaded.0.my_words.value)
+    }
+  }
+
+  // A pipe can take any time to read, so the lock comes afterwards.
+  var words = List<Word>()
+  list_file.each_word(
+    io.read(source),
+    word => words.push(word),
+  ) catch list_file.ListError(problem) {
+    fail Failure { message: "can't add {source}: {problem}" }
+  }
+
+  _lock = lock(folder)
+  (notebook, file) = storage.load_notebook(folder) catch storage.Damaged(_) { fail damaged(folder) }
+  var mine = MyWords.new(notebook.my_words.value)
+  for word in words { _ = mine.add(word) }
+  added = mine.in_order.size - notebook.my_words.value.size
+
+  // It saves even if nothing is new, in case the run that added them failed before its last sync.
+  save_with_retries(folder, file, Notebook { ..notebook, my_words: Frozen.of(mine.in_order) })
+  Console.print("Added {added.with_noun("word", "words")}.")
+}
+
+fn save_with_retries(folder: Path, take file: NotebookFile, notebook: Notebook) {
+  claim if succeeds {
+    any storage.save_notebook(_, _, written) returned _ { written == notebook }
+  }
+
+  var retries = backoff.Backoff.new(save_attempts, save_delay, max_delay: save_delay)
+  loop {
+    earlier = file.kept.size
+    storage.save_notebook(folder, edit file, notebook) catch e {
+      report_kept(folder, file.kept[earlier..])
+      if retries.wait() { continue }
+      fail Failure { message: "the words weren't saved: {e}" }
+    }
+
+    return report_kept(folder, file.kept[earlier..])
+  }
+}
+
+fn print_my_words(folder: Path) {
+  words = storage.load_my_words(folder) catch storage.Damaged(_) { fail damaged(folder) }
+  for word in words { Console.print(list_file.line_of(word)) }
+}
+
 fn run(command: Command?) -> u8 {
   folder = storage.open_folder()
   match command {
@@ -163,6 +225,8 @@ fn run(command: Command?) -> u8 {
       storage.forget_list(folder)
       Console.print("Using the built-in words.")
     }
+    some(:add(file)) => add_words(folder, file.path())
+    some(:mine) => print_my_words(folder)
   }
 
   0

@@ -428,3 +428,118 @@ test "two changes of list at once act as if one came first" with scenarios {
     check_concurrent("import a.txt", each("import b.txt", "built-in"))
   })
 }
+
+fn add(lines: Str) -> CommandResult {
+  write_file("words.txt", lines)
+  run_command("add words.txt")
+}
+
+fn expect_mine(lines: Str) {
+  expect run_command("mine") == CommandResult { stdout: lines }
+}
+
+test "only new words are added, and they're printed in order as lines that read back"
+    with scenarios {
+  on_machine(() => {
+    lines = "nudge N JH\nhinge N JH\nNUDGE N AH1 JH\n"
+    expect add(lines) == CommandResult { stdout: "Added 2 words.\n" }
+    expect add(lines) == CommandResult { stdout: "Added 0 words.\n" }
+    expect_mine("nudge N JH\nhinge N JH\n")
+
+    expect add("eye AY1\nother AH1 DH ER0\nother TH R").stdout == "Added 1 word.\n"
+    expect add("nudge N CH").stdout == "Added 1 word.\n"
+    printed = "nudge N JH\nhinge N JH\nother DH R\nnudge N CH\n"
+    expect_mine(printed)
+    scenarios.remove_file(notebook_file)
+    expect add(printed).stdout == "Added 4 words.\n"
+    expect_mine(printed)
+  })
+}
+
+test "a bad line or a running trainer refuses all of a file's words" with scenarios {
+  on_machine(() => {
+    expect add("frodo F R D\nyoda Q") == CommandResult {
+      exit_code: 1,
+      stderr: "chain: can't add words.txt: line 2 has an unknown sound, Q\n",
+    }
+
+    expect add("eye AY1").exit_code == 1 and run_command("add missing.txt").exit_code == 1
+    program = start_on_pi()
+    result = add("frodo F R D")
+    expect result.exit_code == 1 and result.stderr.contains("already running")
+    quit(program)
+    expect_mine("")
+  })
+}
+
+test "a damaged notebook is neither added to nor printed" with scenarios {
+  on_machine(() => {
+    write_file(notebook_file, "shopping list")
+    for result in [add("frodo F R D"), run_command("mine")] {
+      expect result.exit_code == 1 and result.stderr.contains("is damaged") and result.stdout == ""
+    }
+
+    expect read_file(notebook_file) == "shopping list"
+  })
+}
+
+test "added words and the trainer's chains leave each other alone" with scenarios {
+  on_machine(() => {
+    quit(start_on_pi())
+    expect add("frodo F R D").exit_code == 0
+    program = start()
+    press(program, "\rtulip ", "2 digits to cover")
+    expect_mine("frodo F R D\n")
+    quit(program)
+    expect_mine("frodo F R D\n")
+  })
+}
+
+test "words are added completely or not at all" with scenarios {
+  on_machine(() => {
+    expect add("frodo F R D").exit_code == 0
+    write_file("more.txt", "nudge N JH\nhinge N JH")
+    check_all_or_nothing("add more.txt")
+  })
+}
+
+test "an add is retried for a while, and keeps a notebook that changed meanwhile" with scenarios {
+  on_machine(() => {
+    expect add("nudge N JH").exit_code == 0
+    write_file("words.txt", "frodo F R D")
+    set_disk_fault(:full)
+    adding = start_command("add words.txt")
+    scenarios.wait(1s)
+    set_disk_fault(:ok)
+    write_file(notebook_file, backup())
+    if each(true, false) {
+      expect adding.wait_for_exit(5s) == 0 and adding.stdout() == "Added 1 word.\n"
+      expect_mine("nudge N JH\nfrodo F R D\n")
+    } else {
+      set_disk_fault(:error_after(2))
+      expect adding.wait_for_exit(5s) == 1 and adding.stdout() == ""
+      expect adding.stderr().contains("weren't saved")
+    }
+
+    expect kept_contents() == [backup()] and adding.stderr().count(kept_file(1)) == 1
+  })
+}
+
+test "of several adds at once, each is either saved or refused" with scenarios {
+  on_machine(() => {
+    names = ["a", "b", "c"]
+    for name in names { write_file("{name}.txt", "{name} K") }
+    set_disk_fault(:slow(10ms))
+    runs = names.map(name => start_command("add {name}.txt"))
+    scenarios.wait(2s)
+    mine = run_command("mine").stdout
+    expect not mine.is_empty() and kept_contents().is_empty()
+    for at, adding in runs {
+      if mine.contains("{names[at]} K") {
+        expect adding.exit_code() == 0
+      } else {
+        expect adding.exit_code() == 1 and adding.stderr().contains("already running")
+      }
+    }
+  })
+}

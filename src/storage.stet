@@ -5,6 +5,7 @@ import io
 import settings
 import ./list_file
 import ./notebook { Notebook }
+import ./sounds { Word }
 import ./word_list { WordList }
 
 pub data Damaged {}
@@ -63,6 +64,20 @@ pub fn load_notebook(folder: Path) -> (Notebook, NotebookFile) {
 
   notebook = bytes.try_decode<Notebook>(contents) else fail Damaged {}
   (notebook, NotebookFile { known: [Frozen.of(contents)] })
+}
+
+// This needs no lock, since a save replaces the file whole.
+pub fn load_my_words(folder: Path) -> List<Word> {
+  claim before io.read(path, _) { path == notebook_path(folder) }
+  claim every saved: Notebook {
+    if any io.read(_, _) returned contents { bytes.spells(contents, saved) } {
+      succeeds and result == saved.my_words.value
+    }
+  }
+
+  contents = io.read(notebook_path(folder)) catch io.Error { reason: :missing, .. } { return [] }
+  notebook = bytes.try_decode<Notebook>(contents) else fail Damaged {}
+  notebook.my_words.value
 }
 
 // A number that's worth remembering may well be a secret, so only its owner can read the file.
