@@ -6,6 +6,7 @@ import ./notebook { Entry, Notebook }
 import ./practice
 import ./round { Round }
 import ./sounds
+import ./vocabulary { Vocabulary }
 import ./word_list { WordList }
 
 pub data NumberForm { number: Text = "", name: Text = "", problem: Text = "" }
@@ -16,13 +17,15 @@ pub type Screen = home | new_number(NumberForm) | confirm_delete | editor(Editor
 // about. `notice` says why a round didn't start. `newly_kept` names the files in which a changed
 // notebook has been kept since this screen was opened.
 pub type App {
-  pub readonly list: Frozen<WordList>,
+  pub readonly list: Frozen<Vocabulary>,
   pub readonly notebook: Notebook,
   pub readonly selected: Size = 0,
   pub readonly screen: Screen = :home,
   pub notice: Text = "",
   pub newly_kept: List<Text> = [],
 }
+  // The words of mine that count are those in the notebook as it is now.
+  claim @list.mine.in_order == @notebook.my_words.value
   // The editor or the round that's open is about the selected chain as it is now.
   claim match @screen {
     :editor(open) => @selected < @notebook.entries.size
@@ -47,7 +50,7 @@ pub fn App.new(take list: WordList, notebook: Notebook) -> App {
   claim result.notebook == notebook
 
   App {
-    list: Frozen.of(list),
+    list: Frozen.of(Vocabulary.new(list, notebook.my_words.value)),
     notebook,
     screen: if notebook.entries.is_empty() { :new_number(NumberForm {}) } else { :home },
   }

@@ -37,3 +37,15 @@ pub fn Driver.press(edit self, keys: Str) -> Text {
 }
 
 pub fn Driver.outline(self) -> Text { samples.outline(@app.entry().chain) }
+
+// Returns the editor's choices on a screen, as in "frodo mine" or "fruit".
+pub fn listed(screen: Str) -> List<Text> {
+  lines = screen.lines()
+  input = lines.find_where(line => line.starts_with(" Word:") or line.starts_with(" Replace with:"))
+  rows = lines[(input else panic("no editor in {screen}")) + 1..]
+  rows
+    .filter(row => row.starts_with("  ") and not row.is_blank())
+    .map(row => unwrapped(row.first_bytes(20)))
+}
+
+pub fn unwrapped(text: Str) -> Text { text.words().list().join(" ") }

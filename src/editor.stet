@@ -3,7 +3,7 @@ import ./chain { Chain }
 import ./practice
 import ./sounds { Word }
 import ./suggest { Suggestion, can_finish, can_finish_all, has_no_gap }
-import ./word_list { WordList }
+import ./vocabulary { Vocabulary }
 
 pub type Outlook =
   // The word is already at the cursor.
@@ -39,7 +39,7 @@ pub type Editor {
 
 // What's been worked out is true of this list and this chain. Every method needs that and keeps it,
 // so no run of changes can leave the screen out of date.
-pub spec fn Editor.is_about(self, list: WordList, chain: Chain) -> Bool {
+pub spec fn Editor.is_about(self, list: Vocabulary, chain: Chain) -> Bool {
   suggest.are_right(@suggested, list, chain, @cursor)
     and @is_stuck.size == chain.pieces.size
     and every at in 0..chain.pieces.size { @is_stuck[at] == not can_finish(list, chain.pieces[at]) }
@@ -48,7 +48,7 @@ pub spec fn Editor.is_about(self, list: WordList, chain: Chain) -> Bool {
 
 // The word is the one at this piece, or else it's a different word that fits there, and its outlook
 // is true of the chain that placing it would give.
-pub spec fn Choice.is_true(self, list: WordList, chain: Chain, at: Size) -> Bool {
+pub spec fn Choice.is_true(self, list: Vocabulary, chain: Chain, at: Size) -> Bool {
   is_current = chain.link(at)?.word == @word
   if @outlook is :current or is_current { return @outlook is :current and is_current }
 
@@ -63,13 +63,13 @@ pub spec fn Choice.is_true(self, list: WordList, chain: Chain, at: Size) -> Bool
 }
 
 // Starts where there's work to do, which is the first gap or else the weakest link.
-pub fn Editor.new(list: WordList, chain: Chain) -> Editor {
+pub fn Editor.new(list: Vocabulary, chain: Chain) -> Editor {
   claim result.is_about(list, chain)
 
   Editor.at(list, chain, next_gap(chain, 0) else practice.weakest(chain) else 0)
 }
 
-pub fn Editor.at(list: WordList, chain: Chain, cursor: Size) -> Editor {
+pub fn Editor.at(list: Vocabulary, chain: Chain, cursor: Size) -> Editor {
   claim result.is_about(list, chain) and result.cursor == cursor and result.previous is none
 
   Editor {
@@ -87,7 +87,7 @@ fn next_gap(chain: Chain, start: Size) -> Size? {
 }
 
 // A move past either end stops there.
-fn Editor.move_to(edit self, list: WordList, chain: Chain, at: Int) {
+fn Editor.move_to(edit self, list: Vocabulary, chain: Chain, at: Int) {
   proved require if @previous is some(before) { before.value.0.number == chain.number }
   claim @is_about(list, chain) and @previous == old @previous
 
@@ -97,7 +97,7 @@ fn Editor.move_to(edit self, list: WordList, chain: Chain, at: Int) {
   }
 }
 
-fn Editor.move_to_next_gap(edit self, list: WordList, chain: Chain) {
+fn Editor.move_to_next_gap(edit self, list: Vocabulary, chain: Chain) {
   proved require if @previous is some(before) { before.value.0.number == chain.number }
   claim @is_about(list, chain) and @previous == old @previous
 
@@ -105,7 +105,12 @@ fn Editor.move_to_next_gap(edit self, list: WordList, chain: Chain) {
 }
 
 // Exactly the words that should be listed are, and what's said of each is true.
-pub spec fn Editor.are_its_choices(self, choices: [Choice], list: WordList, chain: Chain) -> Bool {
+pub spec fn Editor.are_its_choices(
+  self,
+  choices: [Choice],
+  list: Vocabulary,
+  chain: Chain,
+) -> Bool {
   every choice in choices { choice.is_true(list, chain, @cursor) }
     and every word: Word { has_word(choices, word) == @should_list(list, chain, word) }
 }
@@ -118,7 +123,7 @@ spec fn begins_with(word: Word, key: Str) -> Bool { word.key().starts_with(key) 
 
 // A word is listed if it starts with what's typed, and is either at the cursor or a different one
 // from the list that fits there. One that's a dead end has to be typed in full.
-pub spec fn Editor.should_list(self, list: WordList, chain: Chain, word: Word) -> Bool {
+pub spec fn Editor.should_list(self, list: Vocabulary, chain: Chain, word: Word) -> Bool {
   key = sounds.spelling_key(@typed)
   is_typed_in_full = not key.is_empty() and word.key() == key
   @cursor < chain.pieces.size
@@ -132,7 +137,7 @@ pub spec fn Editor.should_list(self, list: WordList, chain: Chain, word: Word) -
 
 // Returns the words that Enter could place. The first is the one that's typed in full, or with
 // nothing typed the one at the cursor, so that a stray Enter doesn't replace it.
-pub fn Editor.choices(self, list: WordList, chain: Chain) -> List<Choice> {
+pub fn Editor.choices(self, list: Vocabulary, chain: Chain) -> List<Choice> {
   proved require @is_about(list, chain)
   claim @are_its_choices(result, list, chain)
 
@@ -140,7 +145,7 @@ pub fn Editor.choices(self, list: WordList, chain: Chain) -> List<Choice> {
   claim every one in result, other in result {
     if one.word.is_same_as(other.word) { one.word == other.word }
   } by {
-    word_list.a_word_has_one_spelling(list, one.word, other.word)
+    vocabulary.a_word_has_one_spelling(list, one.word, other.word)
   }
 
   key = sounds.spelling_key(@typed)
@@ -196,7 +201,7 @@ pub fn Editor.chosen(self, choices: [Choice]) -> Choice? {
 }
 
 // Places the highlighted choice, if there is one, and goes on to the next gap.
-fn Editor.place(edit self, list: WordList, edit chain: Chain) {
+fn Editor.place(edit self, list: Vocabulary, edit chain: Chain) {
   proved require @is_about(list, chain)
   claim @is_about(list, chain) and chain.number == old chain.number
   claim @can_go_back(old self, old chain, chain)
@@ -210,7 +215,7 @@ fn Editor.place(edit self, list: WordList, edit chain: Chain) {
   @move_to_next_gap(list, chain)
 }
 
-fn Editor.remove(edit self, list: WordList, edit chain: Chain) {
+fn Editor.remove(edit self, list: Vocabulary, edit chain: Chain) {
   proved require @is_about(list, chain)
   claim @is_about(list, chain) and chain.number == old chain.number
   claim @can_go_back(old self, old chain, chain)
@@ -224,7 +229,7 @@ fn Editor.remove(edit self, list: WordList, edit chain: Chain) {
 }
 
 // Takes back the last change, which also brings back the history of a word that it dropped.
-fn Editor.undo(edit self, list: WordList, edit chain: Chain) {
+fn Editor.undo(edit self, list: Vocabulary, edit chain: Chain) {
   proved require @is_about(list, chain)
   claim @is_about(list, chain) and chain.number == old chain.number
   claim @previous is none
@@ -235,7 +240,7 @@ fn Editor.undo(edit self, list: WordList, edit chain: Chain) {
   @move_to(list, chain, previous.value.1)
 }
 
-pub fn Editor.apply(edit self, list: WordList, edit chain: Chain, action: Action) {
+pub fn Editor.apply(edit self, list: Vocabulary, edit chain: Chain, action: Action) {
   proved require @is_about(list, chain)
   claim @is_about(list, chain) and chain.number == old chain.number
   claim (old self).leads_to(list, old chain, action, chain)
@@ -258,7 +263,13 @@ pub fn Editor.apply(edit self, list: WordList, edit chain: Chain, action: Action
 }
 
 // What each action does to the chain.
-pub spec fn Editor.leads_to(self, list: WordList, was: Chain, action: Action, now: Chain) -> Bool {
+pub spec fn Editor.leads_to(
+  self,
+  list: Vocabulary,
+  was: Chain,
+  action: Action,
+  now: Chain,
+) -> Bool {
   match action {
     :place => @is_about(list, was) and match @chosen(@choices(list, was)) {
       some(choice) if choice.outlook is not :current =>

@@ -1,9 +1,8 @@
 import ./chain { Answer }
-import ./list_file
-import ./samples { chain_of, mat, meter, notch, outline, tulip }
+import ./samples { chain_of, list_of, mat, meter, notch, outline, tulip }
 
-fn small_list() -> WordList {
-  list_file.parse("meter M T R\nmetro M T R\nmat M T\nmatter M T R\nham M\nrat R T\ntulip T L P")
+fn small_list() -> Vocabulary {
+  list_of("meter M T R\nmetro M T R\nmat M T\nmatter M T R\nham M\nrat R T\ntulip T L P")
 }
 
 fn listed(editor: Editor, chain: Chain) -> List<(Text, Outlook)> {

@@ -13,7 +13,7 @@ import ./status { Status, status }
 import ./strip { GapTile, LinkTile, Tile }
 import ./suggest
 import ./theme
-import ./word_list { WordList }
+import ./vocabulary { Vocabulary }
 
 const key_hints = "enter place  ←→ move  del remove  ctrl-z undo  ctrl-r recall  esc back"
 
@@ -27,7 +27,7 @@ pub fn show(edit app: App, columns: Size, rows: Size) {
 
 // Returns what the user did with the input and the list of choices.
 fn draw(
-  list: WordList,
+  list: Vocabulary,
   entry: Entry,
   editor: Editor,
   notice: Str,
@@ -77,7 +77,7 @@ fn draw(
     editor.highlighted,
     takes_focus: false,
     height: :fixed(shown.choice_rows),
-    at => choice_row(choices[at]),
+    at => choice_row(choices[at], list.is_mine(choices[at].word)),
   )
 
   if shown.has_key {
@@ -115,7 +115,7 @@ fn handle_key(edit app: App, event: tui.Event) -> Bool {
 }
 
 // Shows the chain as it would be with the highlighted choice in it.
-fn tiles(list: WordList, chain: Chain, editor: Editor, choice: Choice?) -> List<Tile> {
+fn tiles(list: Vocabulary, chain: Chain, editor: Editor, choice: Choice?) -> List<Tile> {
   proved require editor.is_about(list, chain)
   proved require if choice is some(chosen) { chosen.is_true(list, chain, editor.cursor) }
   claim if choice is some(chosen) and chosen.outlook is not :current {
@@ -154,11 +154,11 @@ fn tiles(list: WordList, chain: Chain, editor: Editor, choice: Choice?) -> List<
 
 // Each piece has a tile with its digits, and a gap is marked × exactly when the list can't cover
 // it.
-spec fn show_pieces(shown: [Tile], list: WordList, pieces: [Piece]) -> Bool {
+spec fn show_pieces(shown: [Tile], list: Vocabulary, pieces: [Piece]) -> Bool {
   shown.size == pieces.size and every at in 0..pieces.size { shows(shown[at], list, pieces[at]) }
 }
 
-spec fn shows(tile: Tile, list: WordList, piece: Piece) -> Bool {
+spec fn shows(tile: Tile, list: Vocabulary, piece: Piece) -> Bool {
   match piece {
     :link(link) => tile is :link(drawn)
       and drawn.sounds == link.word.sounds
@@ -225,7 +225,7 @@ fn history_line(link: Link) {
   ui.styled_text(runs, wraps: false)
 }
 
-fn choice_row(choice: Choice) {
+fn choice_row(choice: Choice, is_mine: Bool) {
   (note, style) = match choice.outlook {
     :current => ("in the chain now", theme.strong)
     :suggested(0) => ("completes the chain", theme.good)
@@ -234,7 +234,12 @@ fn choice_row(choice: Choice) {
   }
 
   ui.row(gap: 1, padding: (1, 0), () => {
-    ui.label(choice.word.spelling, width: :fixed(18))
+    // The mark is beside the spelling, so that a narrow window doesn't cut it off.
+    ui.row(width: :fixed(18), gap: 1, () => {
+      ui.label(choice.word.spelling, width: :fill)
+      if is_mine { ui.label("mine", style: theme.strong) }
+    })
+
     ui.label(choice.word.sounds.map(sound => sound.label).join("-"), width: :fixed(16))
     ui.label(digits_text(choice.word.digits()), width: :fixed(8))
     ui.label("■".repeat(choice.word.sounds.size), style: style, width: :fixed(8))

@@ -1,4 +1,4 @@
-import ./driver { Driver, delete, down, escape, home, left, right, undo }
+import ./driver { Driver, delete, down, escape, home, left, listed, right, undo }
 import ./chain { Answer }
 import ./notebook { Entry, Notebook }
 import ./samples { chain_of }
@@ -116,4 +116,14 @@ test "a word with TH for the list's DH is listed once, and keeps its history if 
   expect user.press("\r").count("f-th-r") == 1
   expect user.press("feather{down}\r").contains("Recalled 1 of 1 time.")
   expect user.app.entry().chain == made
+}
+
+test "a word that's both mine and listed is offered once, as mine, even at a dead end" {
+  feather = Word { spelling: "feather", sounds: [:f, :th, :r] }
+  var user =
+    Driver.new("father F DH R\nfeather F DH R", Notebook { my_words: Frozen.of([feather]) })
+  user.session.resize((each(40, 80), 24))
+  expect listed(user.press("814\r")) == ["feather mine", "father"]
+  expect listed(user.press("\r")) == ["feather mine", "father"]
+  expect listed(user.press("{escape}n8147\rfeather")) == ["feather mine"]
 }

@@ -5,6 +5,7 @@ import server/scenarios {
   main_host, read_file, read_file_bytes, run_command, set_disk_fault, start_command, write_file,
 }
 import bytes
+import ./driver { listed }
 import ./notebook { Entry }
 import ./samples { chain_of }
 
@@ -541,5 +542,28 @@ test "of several adds at once, each is either saved or refused" with scenarios {
         expect adding.exit_code() == 1 and adding.stderr().contains("already running")
       }
     }
+  })
+}
+
+fn first_choices() -> List<Text> {
+  program = start()
+  press(program, "\r", "Word:")
+  choices = listed(screen(program))
+  quit(program)
+  choices.first_items(4)
+}
+
+test "my words are suggested first, whichever list is in use" with scenarios {
+  on_machine(() => {
+    entries: List<Entry> = [Entry { name: "", chain: chain_of("26", []) }]
+    write_file(notebook_file, bytes.encode(Notebook { entries }))
+    expect add("nudge N JH\nhinge N JH\nNUDGE N AH1 JH").exit_code == 0
+    expect first_choices() == ["nudge mine", "hinge mine", "notch", "nacho"]
+
+    write_file("cat.txt", "cat K T")
+    expect run_command("import cat.txt").exit_code == 0
+    expect first_choices() == ["nudge mine", "hinge mine"]
+    expect run_command("built-in").exit_code == 0
+    expect first_choices() == ["nudge mine", "hinge mine", "notch", "nacho"]
   })
 }

@@ -1,7 +1,9 @@
 // Words and chains that several modules' tests use.
 import unicode
 import ./chain { Chain }
+import ./list_file
 import ./sounds { Word, digits_text, parse_number }
+import ./vocabulary { Vocabulary }
 
 pub const sauce = Word { spelling: "sauce", sounds: [:s, :s] }
 pub const key = Word { spelling: "key", sounds: [:k] }
@@ -10,12 +12,17 @@ pub const meter = Word { spelling: "meter", sounds: [:m, :t, :r] }
 pub const motor = Word { spelling: "motor", sounds: [:m, :t, :r] }
 pub const tulip = Word { spelling: "tulip", sounds: [:t, :l, :p] }
 pub const notch = Word { spelling: "notch", sounds: [:n, :ch] }
+pub const frodo = Word { spelling: "frodo", sounds: [:f, :r, :d] }
 
 // Returns a chain that begins with these words.
 pub fn chain_of(number: Str, words: [Word]) -> Chain {
   var made = Chain.new(parse_number(number))
   for at, word in words { made.place(at, word) }
   made
+}
+
+pub fn list_of(lines: Str, mine: [Word] = []) -> Vocabulary {
+  Vocabulary.new(list_file.parse(lines), mine)
 }
 
 // Shows a chain as in "meter 159 notch".

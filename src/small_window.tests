@@ -1,6 +1,6 @@
 // The editor in windows that are too small for all of it.
 import ./app { App }
-import ./driver { Driver, down, home, left }
+import ./driver { Driver, down, home, left, unwrapped }
 import ./list_file
 import ./notebook { Notebook }
 
@@ -85,8 +85,6 @@ fn scenes() -> List<Scene> {
     },
   ]
 }
-
-fn unwrapped(text: Str) -> Text { text.words().list().join(" ") }
 
 fn expect_essentials(screen: Str, scene: Scene) {
   lines = screen.lines()

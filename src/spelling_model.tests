@@ -2,12 +2,11 @@
 // round. The claims share the code's idea of which are the same, so this has its own.
 import ./chain { Answer, Chain }
 import ./editor { Editor }
-import ./list_file
 import ./round { Round }
-import ./samples { chain_of }
+import ./samples { chain_of, list_of }
 import ./sounds { Sound, Word }
 import ./status { status }
-import ./word_list { WordList }
+import ./vocabulary { Vocabulary }
 
 // The marks in a group count as the same, and no others do.
 const groups: List<List<Text>> = [
@@ -59,7 +58,7 @@ fn in_capitals(spelling: Str) -> Text {
   spelling.replace("λ", "Λ").replace("σ", "Σ").replace("ς", "Σ").replace("i\u{307}", "İ")
 }
 
-fn typing(list: WordList, chain: Chain, typed: Str) -> Editor {
+fn typing(list: Vocabulary, chain: Chain, typed: Str) -> Editor {
   var editor = Editor.new(list, chain)
   editor.typed = typed
   editor
@@ -67,7 +66,7 @@ fn typing(list: WordList, chain: Chain, typed: Str) -> Editor {
 
 test "a list has one word for lines that count as the same, and it's the first" {
   for pair in pairs() {
-    list = list_file.parse("{pair.first} L\n{pair.second} L\n{pair.second} L L")
+    list = list_of("{pair.first} L\n{pair.second} L\n{pair.second} L L")
     var expected: List<Word> = [word(pair.first)]
     if not pair.is_same { expected.push(word(pair.second)) }
     expect list.words_for([5]) == expected and list.words_for([5, 5])[0].spelling == pair.second
@@ -77,7 +76,7 @@ test "a list has one word for lines that count as the same, and it's the first" 
 test "a word is offered exactly when what's typed counts as its start" {
   made = chain_of("5", [])
   for pair in pairs() {
-    list = list_file.parse("{pair.first}|end L")
+    list = list_of("{pair.first}|end L")
     for typed in [pair.second, in_capitals(pair.second)] {
       expect typing(list, made, "{typed}|").choices(list, made).size == Int(pair.is_same)
       if pair.is_same {
@@ -90,7 +89,7 @@ test "a word is offered exactly when what's typed counts as its start" {
 test "a word is typed in full exactly when the spellings count as the same" {
   (dead_end, elsewhere) = (chain_of("57", []), chain_of("7", []))
   for pair in pairs() {
-    list = list_file.parse("{pair.first} L")
+    list = list_of("{pair.first} L")
     typed = in_capitals(pair.second)
     expect typing(list, dead_end, typed).choices(list, dead_end).size == Int(pair.is_same)
     news = status(list, elsewhere, typing(list, elsewhere, typed), [])
@@ -101,7 +100,7 @@ test "a word is typed in full exactly when the spellings count as the same" {
 test "a word that's typed in full comes before a longer one" {
   made = chain_of("5", [])
   for pair in pairs().filter(pair => pair.is_same) {
-    list = list_file.parse("{pair.second}x L\n{pair.first} L")
+    list = list_of("{pair.second}x L\n{pair.first} L")
     expect typing(list, made, pair.second).choices(list, made).map(choice => choice.word)
       == [word(pair.first), word("{pair.second}x")]
   }
@@ -123,7 +122,7 @@ test "a link keeps its history exactly when the chosen word counts as the one th
     // An earlier release may have saved it with something invisible in it.
     for saved in [pair.first, "\u{feff}{pair.first}\u{ad}"] {
       for heard in [Sound.t, Sound.d] {
-        list = list_file.parse("{pair.second} {heard.name}")
+        list = list_of("{pair.second} {heard.name}")
         is_same = pair.is_same and heard is :t
 
         // On 17 the list's word is a dead end.

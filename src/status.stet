@@ -3,7 +3,7 @@ import ./chain { Chain }
 import ./editor { Choice, Editor }
 import ./sounds { Digit, Word }
 import ./suggest { can_cover, can_finish_all, has_no_gap }
-import ./word_list { WordList }
+import ./vocabulary { Vocabulary }
 
 pub type Status =
   // These are about the chain as it is.
@@ -22,7 +22,7 @@ pub type Status =
 
 // What each status means to someone whose cursor is at this piece, and who has typed this spelling.
 // A word is only said not to match if none of its pronunciations does.
-spec fn Status.is_true(self, list: WordList, chain: Chain, at: Size, spelling: Str) -> Bool {
+spec fn Status.is_true(self, list: Vocabulary, chain: Chain, at: Size, spelling: Str) -> Bool {
   if at >= chain.pieces.size { return false }
   rest = chain.digits_from(at)
   match self {
@@ -55,11 +55,11 @@ spec fn Status.is_true(self, list: WordList, chain: Chain, at: Size, spelling: S
   }
 }
 
-spec fn is_listed_as(list: WordList, word: Word, spelling: Str) -> Bool {
+spec fn is_listed_as(list: Vocabulary, word: Word, spelling: Str) -> Bool {
   list.holds(word) and word.key() == sounds.spelling_key(spelling)
 }
 
-pub fn status(list: WordList, chain: Chain, editor: Editor, choices: [Choice]) -> Status {
+pub fn status(list: Vocabulary, chain: Chain, editor: Editor, choices: [Choice]) -> Status {
   proved require editor.is_about(list, chain) and editor.are_its_choices(choices, list, chain)
   claim result.is_true(list, chain, editor.cursor, editor.typed)
 
@@ -93,7 +93,7 @@ pub fn status(list: WordList, chain: Chain, editor: Editor, choices: [Choice]) -
   }
 }
 
-fn why_unusable(list: WordList, chain: Chain, at: Size, spelling: Str) -> Status {
+fn why_unusable(list: Vocabulary, chain: Chain, at: Size, spelling: Str) -> Status {
   require at < chain.pieces.size
   proved require every word: Word {
     if is_listed_as(list, word, spelling) { not chain.room(at).starts_with(word.digits()) }

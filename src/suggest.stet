@@ -3,30 +3,30 @@ part proofs/suggest
 
 import ./chain { Chain, Piece }
 import ./sounds { Digit, Word }
-import ./word_list { WordList }
+import ./vocabulary { Vocabulary }
 
 // `words_left` is the fewest words that finish the whole chain after this one.
 pub data Suggestion { word: Word, words_left: Int }
 
 // Some of the list's words, one after another, stand for exactly the digits from `start` on.
-pub spec fn can_cover(list: WordList, digits: [Digit], start: Int) -> Bool {
+pub spec fn can_cover(list: Vocabulary, digits: [Digit], start: Int) -> Bool {
   decreases digits.size - start
 
   if start < 0 or start >= digits.size { return start == digits.size }
   any end in start + 1..=digits.size {
-    list.words_for(digits[start..end]).size > 0 and can_cover(list, digits, end)
+    list.has_word_for(digits[start..end]) and can_cover(list, digits, end)
   }
 }
 
 // The fewest words that cover the digits from `start` on, if the first stops no later than `last`.
 // It's 0 if there's no such way.
-spec fn fewest_words(list: WordList, digits: [Digit], start: Int, last: Int) -> Int {
+spec fn fewest_words(list: Vocabulary, digits: [Digit], start: Int, last: Int) -> Int {
   decreases (digits.size - start, last - start)
   claim result >= 0
 
   if not (0 <= start < last <= digits.size) { return 0 }
   shorter = fewest_words(list, digits, start, last - 1)
-  if list.words_for(digits[start..last]).size == 0 or not can_cover(list, digits, last) {
+  if not list.has_word_for(digits[start..last]) or not can_cover(list, digits, last) {
     return shorter
   }
 
@@ -34,18 +34,18 @@ spec fn fewest_words(list: WordList, digits: [Digit], start: Int, last: Int) -> 
   if shorter == 0 { count } else { min(shorter, count) }
 }
 
-spec fn words_to_finish(list: WordList, piece: Piece) -> Int {
+spec fn words_to_finish(list: Vocabulary, piece: Piece) -> Int {
   if piece is :gap(digits) { fewest_words(list, digits, 0, digits.size) } else { 0 }
 }
 
 // The fewest words that fill every gap, if the list can.
-pub spec fn words_to_finish_all(list: WordList, pieces: [Piece]) -> Int {
+pub spec fn words_to_finish_all(list: Vocabulary, pieces: [Piece]) -> Int {
   pieces.sum(piece => words_to_finish(list, piece))
 }
 
 // Returns, for each position up to and including the end, the fewest words that cover the digits
 // from there on, or none if the list can't.
-fn fewest_from(list: WordList, digits: [Digit]) -> List<Int?> {
+fn fewest_from(list: Vocabulary, digits: [Digit]) -> List<Int?> {
   claim result.size == digits.size + 1
   claim every at in 0..=digits.size { (result[at] is not none) == can_cover(list, digits, at) }
   claim every at in 0..=digits.size {
@@ -69,14 +69,14 @@ fn fewest_from(list: WordList, digits: [Digit]) -> List<Int?> {
     }
 
     var best: Int? = none
-    for end in start + 1..min(start + list.longest, digits.size) + 1 {
+    for end in start + 1..min(start + list.longest(), digits.size) + 1 {
       invariant if best is some(count) { count > 0 }
       invariant (best else 0) == fewest_words(list, digits, start, end - 1)
       invariant (best is not none) == any earlier in start + 1..end {
-        list.words_for(digits[start..earlier]).size > 0 and can_cover(list, digits, earlier)
+        list.has_word_for(digits[start..earlier]) and can_cover(list, digits, earlier)
       }
 
-      if fewest[end] is some(rest) and not list.words_for(digits[start..end]).is_empty() {
+      if fewest[end] is some(rest) and list.has_word_for(digits[start..end]) {
         best = if best is some(count) { min(count, rest + 1) } else { rest + 1 }
       }
     }
@@ -89,7 +89,7 @@ fn fewest_from(list: WordList, digits: [Digit]) -> List<Int?> {
 }
 
 // Returns the fewest words that finish a piece, or none if it's a gap that the list can't cover.
-pub fn words_needed(list: WordList, piece: Piece) -> Int? {
+pub fn words_needed(list: Vocabulary, piece: Piece) -> Int? {
   claim (result is not none) == can_finish(list, piece)
   claim if result is some(count) { count == words_to_finish(list, piece) }
   claim if result is some(count) { count >= 0 and (count == 0) == (piece is :link(_)) }
@@ -100,14 +100,14 @@ pub fn words_needed(list: WordList, piece: Piece) -> Int? {
   }
 }
 
-pub spec fn can_finish(list: WordList, piece: Piece) -> Bool {
+pub spec fn can_finish(list: Vocabulary, piece: Piece) -> Bool {
   match piece {
     :link(_) => true
     :gap(digits) => can_cover(list, digits, 0)
   }
 }
 
-pub spec fn can_finish_all(list: WordList, pieces: [Piece]) -> Bool {
+pub spec fn can_finish_all(list: Vocabulary, pieces: [Piece]) -> Bool {
   every piece in pieces { can_finish(list, piece) }
 }
 
@@ -115,7 +115,7 @@ pub spec fn has_no_gap(pieces: [Piece]) -> Bool {
   every piece in pieces { piece is :link(_) }
 }
 
-fn total_needed(list: WordList, pieces: [Piece]) -> Int? {
+fn total_needed(list: Vocabulary, pieces: [Piece]) -> Int? {
   claim (result is not none) == can_finish_all(list, pieces)
   claim if result is some(count) { count == words_to_finish_all(list, pieces) }
   claim if result is some(count) { count >= 0 and (count == 0) == has_no_gap(pieces) }
@@ -126,7 +126,7 @@ fn total_needed(list: WordList, pieces: [Piece]) -> Int? {
 }
 
 // The word is in the list and fits the start of the room, and the list can cover the rest of it.
-spec fn opens(list: WordList, room: [Digit], word: Word) -> Bool {
+spec fn opens(list: Vocabulary, room: [Digit], word: Word) -> Bool {
   list.holds(word) and room.starts_with(word.digits()) and can_cover(list, room, word.sounds.size)
 }
 
@@ -136,7 +136,7 @@ pub spec fn offers(found: [Suggestion], word: Word) -> Bool {
 
 // These are exactly the list's words that fit at this piece and give a chain that can be finished,
 // each with the fewest words that finish that chain.
-pub spec fn are_right(found: [Suggestion], list: WordList, chain: Chain, at: Size) -> Bool {
+pub spec fn are_right(found: [Suggestion], list: Vocabulary, chain: Chain, at: Size) -> Bool {
   at < chain.pieces.size
     and chain.room(at) returns _
     and every word: Word {
@@ -153,7 +153,7 @@ pub spec fn are_right(found: [Suggestion], list: WordList, chain: Chain, at: Siz
 
 // Returns the words that can go at this piece and leave the chain possible to finish. Those that
 // finish it soonest come first, and then the longest.
-pub fn suggestions(list: WordList, chain: Chain, at: Size) -> List<Suggestion> {
+pub fn suggestions(list: Vocabulary, chain: Chain, at: Size) -> List<Suggestion> {
   require at < chain.pieces.size
   claim every word: Word {
     offers(result, word)
@@ -179,7 +179,7 @@ pub fn suggestions(list: WordList, chain: Chain, at: Size) -> List<Suggestion> {
 }
 
 // Returns the words with which the list can begin to cover these digits.
-fn openings(list: WordList, room: [Digit], words_elsewhere: Int) -> List<Suggestion> {
+fn openings(list: Vocabulary, room: [Digit], words_elsewhere: Int) -> List<Suggestion> {
   claim every word: Word { offers(result, word) == opens(list, room, word) }
   claim every offered in result {
     offered.words_left
@@ -193,7 +193,7 @@ fn openings(list: WordList, room: [Digit], words_elsewhere: Int) -> List<Suggest
 
   fewest = fewest_from(list, room)
   var found = List<Suggestion>()
-  for size in 1..min(list.longest, room.size) + 1 {
+  for size in 1..min(list.longest(), room.size) + 1 {
     invariant every word: Word {
       offers(found, word) == (word.sounds.size < size and opens(list, room, word))
     }

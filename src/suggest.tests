@@ -1,33 +1,41 @@
-import ./list_file
-import ./samples { chain_of, meter, notch, tulip }
+import ./samples { chain_of, list_of, mat, meter, motor, notch, tulip }
 import ./sounds { Sound }
+import ./word_list { WordList }
 
-fn offered(list: WordList, chain: Chain, at: Size) -> Text {
+fn offered(list: Vocabulary, chain: Chain, at: Size) -> Text {
   suggestions(list, chain, at).map(each => "{each.word.spelling} {each.words_left}").join(", ")
 }
 
 test "the longest word isn't suggested if it leads to a dead end" {
-  list = list_file.parse("meter M T R\nmat M T\nrat R T")
+  list = list_of("meter M T R\nmat M T\nrat R T")
   expect offered(list, chain_of("3141", []), 0) == "mat 1"
   expect offered(list, chain_of("314", []), 0) == "meter 0"
   expect offered(list, chain_of("3145", []), 0) == ""
 }
 
 test "the words that finish soonest come first" {
-  list = list_file.parse("ham M\nmeter M T R\nmat M T\ntea T\nowl L\nrattle R T L")
+  list = list_of("ham M\nmeter M T R\nmat M T\ntea T\nowl L\nrattle R T L")
   expect offered(list, chain_of("31415", []), 0) == "mat 1, meter 2, ham 2"
 }
 
 test "a replacement has to leave a remainder that can be covered before the next word" {
-  list = list_file.parse("motor M T R\nmat M T\nham M\ntree T R\nrattle R T L")
+  list = list_of("motor M T R\nmat M T\nham M\ntree T R\nrattle R T L")
   expect offered(list, chain_of("314159", [meter, tulip]), 0) == "motor 0, ham 1"
 }
 
 test "nothing is suggested while another gap can't be covered" {
   var pi = chain_of("31415926", [meter, tulip, notch])
   _ = pi.remove(2)
-  expect offered(list_file.parse("motor M T R"), pi, 0) == ""
-  expect offered(list_file.parse("motor M T R\nhinge N JH"), pi, 0) == "motor 1"
+  expect offered(list_of("motor M T R"), pi, 0) == ""
+  expect offered(list_of("motor M T R\nhinge N JH"), pi, 0) == "motor 1"
+}
+
+test "my words come first only among those that finish as soon and are as long" {
+  madeira = Word { spelling: "madeira", sounds: [:m, :d, :r] }
+  home = Word { spelling: "home", sounds: [:m] }
+  list = list_of("meter M T R\nmotor M T R\nmud M D\near R\ntree T R", [home, mat, motor, madeira])
+  expect offered(list, chain_of("314", []), 0)
+    == "motor 0, madeira 0, meter 0, mat 1, mud 1, home 1"
 }
 
 // With only three sounds, random words often fit.
@@ -54,11 +62,16 @@ fn fewest_by_search(words: [ShortWord], number: [FewSounds]) -> Int? {
   best
 }
 
-test "suggestions match a search of every way" (drawn: List<ShortWord>, number: ShortNumber) {
+test "suggestions match a search of every way" (
+  drawn: List<ShortWord>,
+  are_mine: List<Bool>,
+  number: ShortNumber,
+) {
   words = Set.of(drawn).keys()
-  var list = WordList.new(), expected = Set<(Text, Int)>()
+  var list = WordList.new(), mine = List<Word>(), expected = Set<(Text, Int)>()
   for index, word in words {
-    list.add(Word { spelling: "{index}", sounds: word.map(each => each.sound) })
+    made = Word { spelling: "{index}", sounds: word.map(each => each.sound) }
+    if are_mine.get(index) == true { mine.push(made) } else { list.add(made) }
     if word.size <= number.size and number[..word.size] == word {
       if fewest_by_search(words, number[word.size..]) is some(left) {
         expected.add(("{index}", left))
@@ -66,7 +79,7 @@ test "suggestions match a search of every way" (drawn: List<ShortWord>, number: 
     }
   }
 
-  found = suggestions(list, Chain.new(number.map(each => each.digit)), 0)
+  found = suggestions(Vocabulary.new(list, mine), Chain.new(number.map(each => each.digit)), 0)
   expect Set.of(found.map(each => (each.word.spelling, each.words_left))) == expected
   expect found.size == expected.size and found.map(each => each.words_left).is_sorted()
 }
@@ -83,7 +96,7 @@ test "any suggestions that are followed finish the chain" (
 
   var made = Chain.new(drawn.flat_map(word => word.map(each => each.digit)))
   while made.pieces.find_where(piece => piece is :gap(_)) is some(at) {
-    found = suggestions(list, made, at)
+    found = suggestions(Vocabulary.new(list), made, at)
     expect not found.is_empty()
     made.place(at, found[Int(picks.get(at) else 0) % found.size].word)
   }

@@ -1,4 +1,4 @@
-// The words that a user can choose from, looked up by their digits or their spelling.
+// A list of words, looked up by their digits or their spelling.
 import ./sounds { Digit, Word }
 
 pub type WordList {

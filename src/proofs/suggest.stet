@@ -1,7 +1,7 @@
 // Why what's worked out before a word is placed is true of the chain afterwards.
 part of suggest
 
-pub proof fn the_rest_is_covered_alike(list: WordList, digits: [Digit], cut: Int, start: Int) {
+pub proof fn the_rest_is_covered_alike(list: Vocabulary, digits: [Digit], cut: Int, start: Int) {
   require 0 <= cut <= start <= digits.size
   decreases digits.size - start
   claim can_cover(list, digits, start) == can_cover(list, digits[cut..], start - cut)
@@ -15,7 +15,7 @@ pub proof fn the_rest_is_covered_alike(list: WordList, digits: [Digit], cut: Int
 }
 
 proof fn the_rest_is_counted_alike(
-  list: WordList,
+  list: Vocabulary,
   digits: [Digit],
   cut: Int,
   start: Int,
@@ -33,17 +33,17 @@ proof fn the_rest_is_counted_alike(
   }
 }
 
-proof fn no_word_is_longer(list: WordList, digits: [Digit], start: Int, last: Int) {
+proof fn no_word_is_longer(list: Vocabulary, digits: [Digit], start: Int, last: Int) {
   require 0 <= start <= last <= digits.size
   decreases last
   claim fewest_words(list, digits, start, last)
-    == fewest_words(list, digits, start, min(start + list.longest, last))
+    == fewest_words(list, digits, start, min(start + list.longest(), last))
 
-  if last > start + list.longest { no_word_is_longer(list, digits, start, last - 1) }
+  if last > start + list.longest() { no_word_is_longer(list, digits, start, last - 1) }
 }
 
 // What's left after a word is the rest of its room, and the pieces on either side.
-spec fn adds_up(list: WordList, chain: Chain, at: Size, word: Word) -> Bool {
+spec fn adds_up(list: Vocabulary, chain: Chain, at: Size, word: Word) -> Bool {
   if at >= chain.pieces.size { return false }
   (room, size) = (chain.room(at), word.sounds.size)
   (before, after) = (chain.pieces[..at], chain.pieces[chain.room_end(at)..])
@@ -59,7 +59,7 @@ spec fn adds_up(list: WordList, chain: Chain, at: Size, word: Word) -> Bool {
         + words_to_finish_all(list, after)
 }
 
-proof fn what_a_word_leaves(list: WordList, chain: Chain, at: Size, word: Word) {
+proof fn what_a_word_leaves(list: Vocabulary, chain: Chain, at: Size, word: Word) {
   require at < chain.pieces.size and chain.room(at).starts_with(word.digits())
   claim adds_up(list, chain, at, word)
 
@@ -68,7 +68,7 @@ proof fn what_a_word_leaves(list: WordList, chain: Chain, at: Size, word: Word) 
   the_rest_is_counted_alike(list, room, size, size, room.size)
 }
 
-pub proof fn a_gap_that_can_be_finished_has_a_word(list: WordList, chain: Chain, at: Size) {
+pub proof fn a_gap_that_can_be_finished_has_a_word(list: Vocabulary, chain: Chain, at: Size) {
   require at < chain.pieces.size and chain.pieces[at] is :gap(_)
   require chain.room(at) returns _
   claim if can_finish_all(list, chain.pieces) {
@@ -83,7 +83,7 @@ pub proof fn a_gap_that_can_be_finished_has_a_word(list: WordList, chain: Chain,
     room = chain.room(at)
     prove chain.pieces[at].digits() == room and can_cover(list, room, 0)
     prove every end in 1..=room.size {
-      if list.words_for(room[0..end]).size > 0 and can_cover(list, room, end) {
+      if list.has_word_for(room[0..end]) and can_cover(list, room, end) {
         word = list.words_for(room[0..end])[0]
         list.holds(word)
           and room.starts_with(word.digits())
