@@ -64,6 +64,13 @@ pub fn line_of(word: Word) -> Text {
   "{indent}{word.spelling}{variant} {names.join(" ")}"
 }
 
+// Whether a line that begins with this spelling would be read as a word with all of it.
+pub fn can_hold(spelling: Str) -> Bool {
+  not spelling.chars.any(char => char.is_space() or char == '#')
+    and not spelling.starts_with(comment_start)
+    and without_variant(spelling) == spelling
+}
+
 // Returns none for a comment, a blank line, or a word such as "eye" that covers no digits.
 fn parse_line(line: Str, line_number: Int) -> Word? {
   if line.starts_with(comment_start) { return none }
@@ -71,18 +78,26 @@ fn parse_line(line: Str, line_number: Int) -> Word? {
   heading = try fields.first()
   if fields.size == 1 { fail ListError.no_sounds(line_number) }
 
+  heard = parse_sounds(fields[1..]) catch e { fail ListError.unknown_sound(line_number, e.name) }
+  if heard.is_empty() { return none }
+  Word { spelling: sounds.normal_spelling(without_variant(heading)), sounds: heard }
+}
+
+pub data UnknownSound { name: Text }
+
+// Returns the sounds that stand for digits, and leaves out the free ones.
+pub fn parse_sounds(fields: [Str]) -> List<Sound> {
   var heard = List<Sound>()
-  for field in fields[1..] {
+  for field in fields {
     name = field.trim_chars(stress_marks).lower_ascii()
     if consonant(name) is some(sound) {
       heard.push(sound)
     } else if not free_sounds.has(name) {
-      fail ListError.unknown_sound(line_number, field)
+      fail UnknownSound { name: field }
     }
   }
 
-  if heard.is_empty() { return none }
-  Word { spelling: sounds.normal_spelling(without_variant(heading)), sounds: heard }
+  heard
 }
 
 // ARPAbet counts the "er" of "butter" as a vowel, but it has an r to the ear.

@@ -20,15 +20,15 @@ pub fn MyWords.new(words: [Word]) -> MyWords {
 // Returns the word as it's kept, which is as it was first given.
 pub fn MyWords.add(edit self, word: Word) -> Word {
   claim @index.holds(result) and result.is_same_as(word)
-  claim @in_order
-    == if (old @in_order).any(mine => mine.is_same_as(word)) {
-      old @in_order
-    } else {
-      old @in_order + [word]
-    }
+  claim @in_order == with_word(old @in_order, word)
 
   if @index.find(word) is some(earlier) { return earlier }
   @in_order.push(word)
   @index.add(word)
   word
+}
+
+// A word goes at the end, unless it counts as one that's already there.
+pub spec fn with_word(words: [Word], word: Word) -> [Word] {
+  if words.any(mine => mine.is_same_as(word)) { words } else { words + [word] }
 }

@@ -23,6 +23,17 @@ pub fn Vocabulary.is_mine(self, word: Word) -> Bool {
   @mine.index.find(word) is not none
 }
 
+// Returns the vocabulary in which this word is mine, and the word as it's kept there.
+pub fn Vocabulary.adding(self, word: Word) -> (Vocabulary, Word) {
+  claim result.0.holds(result.1) and result.1.is_same_as(word)
+  claim result.0.mine.in_order == my_words.with_word(@mine.in_order, word)
+  claim identical(result.0.listed, @listed)
+
+  var mine = copy @mine
+  kept = mine.add(word)
+  (Vocabulary { listed: @listed, mine }, kept)
+}
+
 // The most digits that one word covers.
 pub fn Vocabulary.longest(self) -> Size { max(@mine.index.longest, @listed.longest) }
 
