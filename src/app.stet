@@ -2,11 +2,13 @@
 import unicode
 import ./chain { Chain, Question }
 import ./editor { Editor }
+import ./my_words
 import ./notebook { Entry, Notebook }
 import ./practice
 import ./round { Round }
-import ./sounds
+import ./sounds { Digit, Word }
 import ./vocabulary { Vocabulary }
+import ./word_form { WordForm }
 import ./word_list { WordList }
 
 pub data NumberForm { number: Text = "", name: Text = "", problem: Text = "" }
@@ -15,12 +17,14 @@ pub type Screen = home | new_number(NumberForm) | confirm_delete | editor(Editor
 
 // `selected` is the entry that's highlighted on the home screen, and that the other screens are
 // about. `notice` says why a round didn't start. `newly_kept` names the files in which a changed
-// notebook has been kept since this screen was opened.
+// notebook has been kept since this screen was opened. `word_form` covers the screen while it's
+// open.
 pub type App {
   pub readonly list: Frozen<Vocabulary>,
   pub readonly notebook: Notebook,
   pub readonly selected: Size = 0,
   pub readonly screen: Screen = :home,
+  pub word_form: WordForm? = none,
   pub notice: Text = "",
   pub newly_kept: List<Text> = [],
 }
@@ -44,6 +48,11 @@ pub type App {
           and (at == old @selected or now == was)
       }
   }
+  // Nothing else changes my words.
+  claim every method except [submit_word, add_word] {
+    @notebook.my_words.value == (old @notebook).my_words.value
+  }
+  claim every method { identical(@list.listed, (old @list).listed) }
 
 // With no numbers yet, there's nothing to do but enter one.
 pub fn App.new(take list: WordList, notebook: Notebook) -> App {
@@ -116,6 +125,61 @@ pub fn App.edit_chain(edit self, action: editor.Action) {
 
   if edit @screen is :editor(open) {
     open.apply(@list.value, edit @notebook.entries[@selected].chain, action)
+  }
+}
+
+// The digits that a new word has to fit, if it's to be placed.
+pub fn App.free_digits(self) -> List<Digit>? {
+  if @screen is :editor(open) { @entry().chain.room(open.cursor) } else { none }
+}
+
+pub fn App.submit_word(edit self, form: WordForm) {
+  // The word is added as it was typed, and one that's refused changes nothing.
+  claim if form.word((old self).free_digits()) returns word {
+    @word_form is none
+      and @notebook.my_words.value == my_words.with_word((old @notebook).my_words.value, word)
+  } else {
+    @notebook == old @notebook
+      and @word_form is some(shown)
+      and shown.refusal is not none
+      and (shown.spelling, shown.sounds) == (form.spelling, form.sounds)
+  }
+
+  claim if old @screen is :editor(open) {
+    @entry().chain.keeps_others((old self).entry().chain, open.cursor)
+  } else {
+    @notebook.entries == (old @notebook).entries
+  }
+
+  word = form.word(@free_digits()) catch refusal {
+    @word_form = WordForm { ..form, refusal }
+    return
+  }
+
+  @add_word(word)
+  @word_form = none
+}
+
+// Makes a word mine, and in the editor places it too.
+fn App.add_word(edit self, word: Word) {
+  claim @notebook.my_words.value == my_words.with_word((old @notebook).my_words.value, word)
+
+  // Only the link at the cursor can change, and undo takes that back.
+  claim if old @screen is :editor(open) {
+    (was, now) = ((old self).entry().chain, @entry().chain)
+    now.keeps_others(was, open.cursor)
+      and editor.is_placed((old @list).value.adding(word).1, open.cursor, was, now)
+      and @screen is :editor(next)
+      and next.can_go_back(open, was, now)
+  } else {
+    @notebook.entries == (old @notebook).entries
+  }
+
+  (list, kept) = @list.value.adding(word)
+  @notebook.my_words = Frozen.of(list.mine.in_order)
+  @list = Frozen.of(list)
+  if edit @screen is :editor(open) {
+    open.place_word(@list.value, edit @notebook.entries[@selected].chain, kept)
   }
 }
 

@@ -1,5 +1,7 @@
 // The rows at the top and the bottom of a screen.
 import extra/term_ui as ui
+import extra/tui { Run }
+import ./sounds { Sound }
 import ./theme
 
 pub fn heading(title: Str, detail: Str) {
@@ -16,4 +18,16 @@ pub fn footer(notice: Str, keys: Str) {
   } else {
     ui.text(notice, style: theme.bad)
   }
+}
+
+pub fn sound_key() -> List<Run> {
+  var runs = List<Run>()
+  for digit in 0..=9 {
+    var labels = Sound.all.filter(sound => sound.digit == digit).map(sound => sound.label)
+    labels.dedup()
+    runs.push(Run { text: "{digit} ", style: theme.strong })
+    runs.push(Run { text: "{labels.join(",")}  " })
+  }
+
+  runs
 }

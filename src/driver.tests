@@ -14,6 +14,7 @@ pub const left = "\x1b[D"
 pub const home = "\x1b[H"
 pub const delete = "\x1b[3~"
 pub const undo = "\x1a"
+pub const new_word = "\x0e"
 pub const escape = "\x1b"
 
 const words = "meter M T R\nmotor M T R\nmat M T\near R\nrat R T\ntulip T L P\nnotch N CH"
@@ -22,6 +23,10 @@ pub data Driver { app: App, session: ui.Session, save_problem: Text = "" }
 
 pub fn Driver.new(list_text: Str = words, notebook: Notebook = Notebook {}) -> Driver {
   Driver { app: App.new(list_file.parse(list_text), notebook), session: ui.Session.new((80, 24)) }
+}
+
+pub fn Driver.built_in(notebook: Notebook = Notebook {}) -> Driver {
+  Driver { app: App.new(list_file.built_in(), notebook), session: ui.Session.new((80, 24)) }
 }
 
 pub fn Driver.frame(edit self) -> Frame {
@@ -37,6 +42,10 @@ pub fn Driver.press(edit self, keys: Str) -> Text {
 }
 
 pub fn Driver.outline(self) -> Text { samples.outline(@app.entry().chain) }
+
+pub fn Driver.my_words(self) -> List<Text> {
+  @app.notebook.my_words.value.map(word => list_file.line_of(word))
+}
 
 // Returns the editor's choices on a screen, as in "frodo mine" or "fruit".
 pub fn listed(screen: Str) -> List<Text> {

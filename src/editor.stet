@@ -43,7 +43,11 @@ pub spec fn Editor.is_about(self, list: Vocabulary, chain: Chain) -> Bool {
   suggest.are_right(@suggested, list, chain, @cursor)
     and @is_stuck.size == chain.pieces.size
     and every at in 0..chain.pieces.size { @is_stuck[at] == not can_finish(list, chain.pieces[at]) }
-    and if @previous is some(before) { before.value.0.number == chain.number }
+    and @can_undo_on(chain)
+}
+
+pub spec fn Editor.can_undo_on(self, chain: Chain) -> Bool {
+  if @previous is some(before) { before.value.0.number == chain.number }
 }
 
 // The word is the one at this piece, or else it's a different word that fits there, and its outlook
@@ -88,7 +92,7 @@ fn next_gap(chain: Chain, start: Size) -> Size? {
 
 // A move past either end stops there.
 fn Editor.move_to(edit self, list: Vocabulary, chain: Chain, at: Int) {
-  proved require if @previous is some(before) { before.value.0.number == chain.number }
+  proved require @can_undo_on(chain)
   claim @is_about(list, chain) and @previous == old @previous
 
   self = Editor {
@@ -98,7 +102,7 @@ fn Editor.move_to(edit self, list: Vocabulary, chain: Chain, at: Int) {
 }
 
 fn Editor.move_to_next_gap(edit self, list: Vocabulary, chain: Chain) {
-  proved require if @previous is some(before) { before.value.0.number == chain.number }
+  proved require @can_undo_on(chain)
   claim @is_about(list, chain) and @previous == old @previous
 
   @move_to(list, chain, next_gap(chain, @cursor + 1) else @cursor)
@@ -210,8 +214,20 @@ fn Editor.place(edit self, list: Vocabulary, edit chain: Chain) {
 
   choices = @choices(list, chain)
   choice = @chosen(choices) else return
-  if choice.outlook is not :current { @previous = Frozen.of((chain, @cursor)) }
-  chain.place(@cursor, choice.word) catch _ { panic("every choice fits") }
+  @place_word(list, edit chain, choice.word)
+}
+
+// This works everything out afresh, so the list may have gained the word since the last move.
+pub fn Editor.place_word(edit self, list: Vocabulary, edit chain: Chain, word: Word) {
+  require @cursor < chain.pieces.size
+  proved require @can_undo_on(chain)
+  claim @is_about(list, chain) and chain.number == old chain.number
+  claim @can_go_back(old self, old chain, chain)
+  claim chain.keeps_others(old chain, old @cursor)
+  claim is_placed(word, old @cursor, old chain, chain)
+
+  if not chain.has_word(@cursor, word) { @previous = Frozen.of((chain, @cursor)) }
+  chain.place(@cursor, word) catch _ { panic("only a word that fits is placed") }
   @move_to_next_gap(list, chain)
 }
 
@@ -286,8 +302,13 @@ pub spec fn Editor.leads_to(
   }
 }
 
+// The word is new at this piece, unless it counts as the one that was there.
+pub spec fn is_placed(word: Word, at: Size, was: Chain, now: Chain) -> Bool {
+  if was.has_word(at, word) { now == was } else { now.pieces == was.pieces_with(at, word) }
+}
+
 // If the chain has changed, undo leads to what it was. Otherwise undo leads where it did.
-spec fn Editor.can_go_back(self, earlier: Editor, was: Chain, now: Chain) -> Bool {
+pub spec fn Editor.can_go_back(self, earlier: Editor, was: Chain, now: Chain) -> Bool {
   if now == was {
     @previous == earlier.previous
   } else {

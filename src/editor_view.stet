@@ -8,14 +8,16 @@ import ./editor { Action, Choice, Editor }
 import ./layout
 import ./notebook { Entry }
 import ./practice
-import ./sounds { Sound, Word, digits_text }
+import ./sounds { Word, digits_text }
 import ./status { Status, status }
 import ./strip { GapTile, LinkTile, Tile }
 import ./suggest
 import ./theme
 import ./vocabulary { Vocabulary }
+import ./word_form { WordForm }
 
-const key_hints = "enter place  ←→ move  del remove  ctrl-z undo  ctrl-r recall  esc back"
+// These just fit in one row of an 80-column window, and in two rows of a 40-column one.
+const key_hints = "↵ place  ←→ move  del remove  esc back  ctrl-n new  ctrl-z undo  ctrl-r recall"
 
 pub fn show(edit app: App, columns: Size, rows: Size) {
   ui.intercept_keys(event => handle_key(edit app, event))
@@ -40,7 +42,7 @@ fn draw(
   choices = editor.choices(list, chain)
   choice = editor.chosen(choices)
   (message, style) = worded(status(list, chain, editor, choices))
-  key = sound_key()
+  key = bars.sound_key()
 
   // A notice takes the place of the hints, and the key has a separator above it.
   shown = layout.editor(
@@ -99,6 +101,10 @@ fn handle_key(edit app: App, event: tui.Event) -> Bool {
   action: Action = match event {
     :key(:char(' '), :plain) => if is_typing { :place } else { return true }
     :key(:char('z'), :ctrl) => :undo
+    :key(:char('n'), :ctrl) => {
+      app.word_form = WordForm { spelling: editor.typed }
+      return true
+    }
     :key(:tab, :plain) => :move_to_next_gap
     :key(:escape, _) if is_typing => :set_typed("")
     _ if is_typing => return false
@@ -193,8 +199,10 @@ fn worded(news: Status) -> (Text, Style) {
       ("{covers(word)}. The rest can be finished in {left.with_noun("word", "words")}.", theme.good)
     :dead_end(word) =>
       ("{covers(word)}, but then the rest can't be finished with this list.", theme.bad)
-    :not_in_list(spelling) =>
-      ("\"{spelling}\" isn't in the list, and no suggestion starts that way.", theme.bad)
+    :not_in_list(spelling) => (
+      "\"{spelling}\" isn't in the list, and no suggestion starts that way. Ctrl-N adds it.",
+      theme.bad,
+    )
     :other_digits(word, here) =>
       ("{said(word)}, but the digits here are {digits_text(here)}.", theme.bad)
     :runs_past_end(word) => ("{said(word)}, which runs past the end of the number.", theme.bad)
@@ -245,16 +253,4 @@ fn choice_row(choice: Choice, is_mine: Bool) {
     ui.label("■".repeat(choice.word.sounds.size), style: style, width: :fixed(8))
     ui.label(note, style: style)
   })
-}
-
-fn sound_key() -> List<Run> {
-  var runs = List<Run>()
-  for digit in 0..=9 {
-    var labels = Sound.all.filter(sound => sound.digit == digit).map(sound => sound.label)
-    labels.dedup()
-    runs.push(Run { text: "{digit} ", style: theme.strong })
-    runs.push(Run { text: "{labels.join(",")}  " })
-  }
-
-  runs
 }

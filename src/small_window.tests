@@ -1,12 +1,8 @@
 // The editor in windows that are too small for all of it.
-import ./app { App }
 import ./driver { Driver, down, home, left, unwrapped }
-import ./list_file
-import ./notebook { Notebook }
 
 fn typing_tulip(size: (Int, Int)) -> Text {
-  var user = Driver.new()
-  user.app = App.new(list_file.built_in(), Notebook {})
+  var user = Driver.built_in()
   user.session.resize(size)
   user.press("31415926\rmeter tu").lines().map(line => line.trim_end()).join("\n")
 }
@@ -36,8 +32,8 @@ test "a window with just enough room shows everything" {
      ──────────────────────────────────────
      0 s,z  1 t,d,th  2 n,ng  3 m  4 r  5 l
      6 j,ch,sh,zh  7 k,g  8 f,v  9 p,b
-     enter place  ←→ move  del remove
-     ctrl-z undo  ctrl-r recall  esc back
+     ↵ place  ←→ move  del remove  esc back
+     ctrl-n new  ctrl-z undo  ctrl-r recall
     """
 }
 
@@ -79,7 +75,7 @@ fn scenes() -> List<Scene> {
       keys: "314\r{long_word}",
       link: ["▼", "3 1 4", "· · ·"],
       texts: [
-        "isn't in the list, and no suggestion starts that way.",
+        "isn't in the list, and no suggestion starts that way. Ctrl-N adds it.",
         "Word: xxxxxxxxxxxxxxxxxxxx",
       ],
     },

@@ -10,6 +10,7 @@ import ./layout
 import ./round { Round }
 import ./round_view
 import ./theme
+import ./word_form_view
 
 pub fn show(edit app: App, save_problem: Str) {
   // A notice lasts until the next key.
@@ -44,6 +45,13 @@ fn warning(text: Str, rows: Size) {
 }
 
 fn screen(edit app: App, columns: Size, rows: Size) {
+  if app.word_form is not none {
+    return ui.column(
+      padding: (1, 0),
+      () => word_form_view.show(edit app, max(columns - 2, 0), rows),
+    )
+  }
+
   match app.screen {
     :home | :new_number(_) | :confirm_delete => home_view.show(edit app)
     :editor(_) => editor_screen(edit app, columns, rows)

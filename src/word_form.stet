@@ -30,8 +30,16 @@ pub fn WordForm.draft(self) -> Word {
   Word { spelling: sounds.normal_spelling(@spelling), sounds: heard }
 }
 
+pub fn WordForm.word(self, room: List<Digit>?) -> Word {
+  claim if succeeds and room is some(free) { free.starts_with(result.digits()) }
+
+  word = @draft()
+  if refusal(word, room) is some(reason) { fail reason }
+  word
+}
+
 // Returns why a word can't be added. `room` is the digits that it has to fit, if there are any.
-pub fn refusal(word: Word, room: List<Digit>?) -> Refusal? {
+fn refusal(word: Word, room: List<Digit>?) -> Refusal? {
   claim (result is none)
     == (not word.spelling.is_empty()
       and list_file.can_hold(word.spelling)
