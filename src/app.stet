@@ -2,7 +2,7 @@
 import unicode
 import ./chain { Chain, Question }
 import ./editor { Editor }
-import ./my_words
+import ./my_words { MyWords }
 import ./notebook { Entry, Notebook }
 import ./practice
 import ./round { Round }
@@ -13,16 +13,24 @@ import ./word_list { WordList }
 
 pub data NumberForm { number: Text = "", name: Text = "", problem: Text = "" }
 
-pub type Screen = home | new_number(NumberForm) | confirm_delete | editor(Editor) | round(Round)
+pub type Screen =
+  | home
+  | new_number(NumberForm)
+  | confirm_delete
+  | editor(Editor)
+  | round(Round)
+  | my_words
+  | confirm_delete_word
 
-// `selected` is the entry that's highlighted on the home screen, and that the other screens are
-// about. `notice` says why a round didn't start. `newly_kept` names the files in which a changed
-// notebook has been kept since this screen was opened. `word_form` covers the screen while it's
-// open.
+// `selected` is the entry that's highlighted on the home screen, and that the editor and the rounds
+// are about. `selected_word` is the one among my words. `word_form` covers the screen while it's
+// open. `notice` says why a round didn't start. `newly_kept` names the files in which a changed
+// notebook has been kept since this screen was opened.
 pub type App {
   pub readonly list: Frozen<Vocabulary>,
   pub readonly notebook: Notebook,
   pub readonly selected: Size = 0,
+  pub selected_word: Size = 0,
   pub readonly screen: Screen = :home,
   pub word_form: WordForm? = none,
   pub notice: Text = "",
@@ -36,7 +44,7 @@ pub type App {
       and open.is_about(@list.value, @notebook.entries[@selected].chain)
     :round(open) =>
       @selected < @notebook.entries.size and open.is_about(@notebook.entries[@selected].chain)
-    :home | :new_number(_) | :confirm_delete => true
+    :home | :new_number(_) | :confirm_delete | :my_words | :confirm_delete_word => true
   }
   // Only deleting loses a number, and only the selected one's chain can change.
   claim every method except [delete_selected] {
@@ -49,7 +57,7 @@ pub type App {
       }
   }
   // Nothing else changes my words.
-  claim every method except [submit_word, add_word] {
+  claim every method except [submit_word, add_word, delete_word] {
     @notebook.my_words.value == (old @notebook).my_words.value
   }
   claim every method { identical(@list.listed, (old @list).listed) }
@@ -75,7 +83,7 @@ pub fn App.select(edit self, at: Size) {
 
 pub fn App.go_home(edit self) {
   // The dialogs are part of the home screen.
-  if @screen is :editor(_) | :round(_) { @newly_kept.clear() }
+  if @screen is :editor(_) | :round(_) | :my_words { @newly_kept.clear() }
   @screen = :home
 }
 
@@ -180,7 +188,28 @@ fn App.add_word(edit self, word: Word) {
   @list = Frozen.of(list)
   if edit @screen is :editor(open) {
     open.place_word(@list.value, edit @notebook.entries[@selected].chain, kept)
+  } else {
+    @selected_word = @notebook.my_words.value.find(kept) else panic("it's mine now")
   }
+}
+
+pub fn App.open_my_words(edit self) {
+  // The dialog is part of this screen.
+  if @screen is not :confirm_delete_word { @newly_kept.clear() }
+  @screen = :my_words
+}
+
+pub fn App.ask_to_delete_word(edit self) { @screen = :confirm_delete_word }
+
+pub fn App.delete_word(edit self) {
+  claim @notebook.my_words.value == (old @notebook).my_words.value.without(old @selected_word)
+  claim @notebook.entries == (old @notebook).entries
+
+  var words = copy @notebook.my_words.value
+  _ = words.remove(@selected_word)
+  @list = Frozen.of(Vocabulary { listed: @list.listed, mine: MyWords.new(words) })
+  @notebook.my_words = Frozen.of(words)
+  @screen = :my_words
 }
 
 pub fn App.start_round(edit self, question: Question) {

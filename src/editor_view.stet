@@ -248,7 +248,7 @@ fn choice_row(choice: Choice, is_mine: Bool) {
       if is_mine { ui.label("mine", style: theme.strong) }
     })
 
-    ui.label(choice.word.sounds.map(sound => sound.label).join("-"), width: :fixed(16))
+    ui.label(choice.word.sounds_text(), width: :fixed(16))
     ui.label(digits_text(choice.word.digits()), width: :fixed(8))
     ui.label("■".repeat(choice.word.sounds.size), style: style, width: :fixed(8))
     ui.label(note, style: style)

@@ -26,6 +26,7 @@ pub fn show(edit app: App) {
   })
 
   if ui.is_pressed(:char('n'), help: "new") { app.show_form(NumberForm {}) }
+  if ui.is_pressed(:char('m'), help: "mine") { app.open_my_words() }
   if ui.is_pressed(:char('q'), help: "quit") { ui.quit() }
   if app.screen is :new_number(_) { new_number_dialog(edit app) }
   if app.screen is :confirm_delete { delete_dialog(edit app) }

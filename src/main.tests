@@ -5,7 +5,8 @@ import server/scenarios {
   main_host, read_file, read_file_bytes, run_command, set_disk_fault, start_command, write_file,
 }
 import bytes
-import ./driver { listed }
+import codec
+import ./driver { listed, new_word, right, unwrapped }
 import ./notebook { Entry }
 import ./samples { chain_of }
 
@@ -565,5 +566,50 @@ test "my words are suggested first, whichever list is in use" with scenarios {
     expect first_choices() == ["nudge mine", "hinge mine"]
     expect run_command("built-in").exit_code == 0
     expect first_choices() == ["nudge mine", "hinge mine", "notch", "nacho"]
+  })
+}
+
+// The release before my words wrote this: 31415926 as meter, tulip and notch, each recalled once.
+const older_notebook_hex = """
+  81abeda102df3062c34082df30766b63c1b20b826583aecb828142c7fc456d6574657263c074c7c0afccc019b0a102d4
+  6790ae01c06583c1b20b826583aecb828142c7fc4574756c697063c0afccc007d8c0e3b6a102d46790ae01c06583c1b2
+  0b826583aecb828142c7fc456e6f74636862c03ddfc067c0a102d46790ae01c06583480301040105090206
+  """
+
+test "an older notebook keeps its histories when it gains a word of mine" with scenarios {
+  on_machine(() => {
+    older = codec.from_hex(older_notebook_hex.replace("\n", "")) else panic("it's hex")
+    write_file(notebook_file, older)
+    first = start()
+    press(first, "\r{right}{right}", "Recalled 1 of 1 time.")
+    first.resize(40, 12)
+    press(first, "nudge{new_word}n j", "It fits")
+    expect unwrapped(screen(first)).contains("Spelling: nudge Sounds: n j Digits: 26 It fits")
+    press(first, "\r", "Complete.")
+    quit(first)
+
+    second = start()
+    press(second, "\r", "━ meter ━")
+    expect screen(second).contains("Recalled 1 of 1 time.")
+    press(second, right, "━ tulip ━")
+    expect screen(second).contains("Recalled 1 of 1 time.")
+    press(second, right, "┏ nudge ┓")
+    expect screen(second).contains("Not practiced yet.")
+    expect_mine("nudge N JH\n")
+  })
+}
+
+test "a change to my words alone is saved, once the disk has room" with scenarios {
+  on_machine(() => {
+    expect add("nudge N JH").exit_code == 0
+    program = start()
+    press(program, "\x1bm", "nudge")
+    set_disk_fault(:full)
+    (keys, lines) = each(("nfrodo\tf r d\r", "nudge N JH\nfrodo F R D\n"), ("xy", ""))
+    press(program, keys, "Not saved")
+    set_disk_fault(:ok)
+    expect becomes_true(2s, () => not screen(program).contains("Not saved"))
+    power_loss()
+    expect_mine(lines)
   })
 }

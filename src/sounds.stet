@@ -38,6 +38,9 @@ pub data Word { spelling: Text, sounds: Sounds }
 
 pub fn Word.digits(self) -> Digits { @sounds.map(sound => sound.digit) }
 
+// As in "m-t-r".
+pub fn Word.sounds_text(self) -> Text { @sounds.map(sound => sound.label).join("-") }
+
 pub fn Word.key(self) -> Text { spelling_key(@spelling) }
 
 // The form in which sounds are compared. TH and DH are shown alike, so they count as the same.

@@ -7,6 +7,7 @@ import ./bars { footer, heading }
 import ./editor_view
 import ./home_view
 import ./layout
+import ./my_words_view
 import ./round { Round }
 import ./round_view
 import ./theme
@@ -54,6 +55,7 @@ fn screen(edit app: App, columns: Size, rows: Size) {
 
   match app.screen {
     :home | :new_number(_) | :confirm_delete => home_view.show(edit app)
+    :my_words | :confirm_delete_word => my_words_view.show(edit app)
     :editor(_) => editor_screen(edit app, columns, rows)
     :round(round) => if round.is_over(app.entry().chain) {
       summary_screen(edit app, round)
