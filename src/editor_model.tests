@@ -1,20 +1,23 @@
 // Builds chains with generated keys, and compares the screen with a plain model after each one.
 // The proofs stop before the keys, the wording and the drawing, and this goes through all three.
 import random
-import ./driver { Driver, delete, escape, left, right, undo }
+import ./driver { Driver, delete, down, escape, home, left, new_word, right, undo }
 
-// No word is a 3 or a 4 alone, so there are plenty of dead ends.
+// No listed word is a 3 or a 4 alone, so there are plenty of dead ends until one is added.
 const list_text = "meter M T R\nmotor M T R\nmat M T\nrat R T\ntea T"
 
-table Word | digits: Str {
-  meter    | "314"
-  motor    | "314"
-  mat      | "31"
-  rat      | "41"
-  tea      | "1"
+table Word | digits: Str | sounds: Str | is_listed: Bool {
+  meter    | "314"       | "m t r"     | true
+  motor    | "314"       | "m t r"     | true
+  mat      | "31"        | "m t"       | true
+  rat      | "41"        | "r t"       | true
+  tea      | "1"         | "t"         | true
+  madeira  | "314"       | "m d r"     | false
+  ham      | "3"         | "m"         | false
+  ear      | "4"         | "r"         | false
 }
 
-type Step = place(Word) | remove | take_back | go_left | go_right
+type Step = place(Word) | remove | take_back | go_left | go_right | add(Word) | forget(Word)
 type Steps = List<Step> where it.size <= 20
 type Story = List<Word> where 1 <= it.size <= 4
 
@@ -22,7 +25,11 @@ type Story = List<Word> where 1 <= it.size <= 4
 data Part { start: Int, end: Int, word: Word? }
 
 // `words` has each word by the position of its first digit, and `cursor` is such a position too.
-data Model { number: Text, words: Map<Int, Word> = Map(), cursor: Int = 0 }
+data Model { number: Text, words: Map<Int, Word> = Map(), cursor: Int = 0, mine: List<Word> = [] }
+
+fn Model.usable(self) -> List<Word> {
+  @mine + Word.all.filter(word => word.is_listed and not @mine.has(word))
+}
 
 fn Model.parts(self) -> List<Part> {
   var parts = List<Part>(), start = 0
@@ -51,26 +58,32 @@ fn Model.with_word(self, word: Word) -> Model? {
 }
 
 // Tries every way to cover the digits.
-fn fewest(digits: Str) -> Int? {
+fn fewest(words: [Word], digits: Str) -> Int? {
   if digits.is_empty() { return 0 }
-  Word.all.filter_map(word => 1 + try fewest(try digits.strip_prefix(word.digits))).min()
+  words.filter_map(word => 1 + try fewest(words, try digits.strip_prefix(word.digits))).min()
 }
 
 fn Model.words_left(self) -> Int? {
   var total = 0
-  for gap in @gaps() { total += try fewest(@digits(gap)) }
+  for gap in @gaps() { total += try fewest(@usable(), @digits(gap)) }
   total
 }
 
 fn Model.expect_marks(self, screen: Str) {
-  stuck = @gaps().filter(gap => fewest(@digits(gap)) is none)
+  stuck = @gaps().filter(gap => fewest(@usable(), @digits(gap)) is none)
   expect screen.count("×") - screen.count("marked ×") == stuck.sum(gap => gap.end - gap.start)
 }
 
 // Types the word in full, checks its preview, and presses Enter. Returns the model afterwards.
 fn place(edit user: Driver, model: Model, word: Word) -> Model {
   screen = user.press(word.name)
-  var next = model.with_word(word) else {
+  if not model.usable().has(word) and model.words.get(model.cursor) != word {
+    expect screen.contains("isn't in the list")
+    _ = user.press("\r{escape}")
+    return model
+  }
+
+  next = model.with_word(word) else {
     expect screen.contains("{word.name} is {word.digits}, ")
     _ = user.press("\r{escape}")
     return model
@@ -88,10 +101,37 @@ fn place(edit user: Driver, model: Model, word: Word) -> Model {
   }
 
   _ = user.press("\r")
-  starts = next.gaps().map(gap => gap.start)
-  next.cursor =
-    starts.first_where(start => start > model.cursor) else starts.first() else model.cursor
-  next
+  next.at_next_gap()
+}
+
+fn Model.at_next_gap(self) -> Model {
+  starts = @gaps().map(gap => gap.start)
+  cursor = starts.first_where(start => start > @cursor) else starts.first() else @cursor
+  Model { ..self, cursor }
+}
+
+// The same, by way of the form.
+fn add(edit user: Driver, model: Model, word: Word) -> Model {
+  screen = user.press("{new_word}{word.name}\t{word.sounds}")
+  var next = model.with_word(word) else {
+    expect screen.contains("{word.digits} doesn't fit")
+    _ = user.press("\r{escape}")
+    return model
+  }
+
+  next.mine.push_unique(word)
+  expect screen.contains(if next.words_left() is none { "It fits, but" } else { "It fits, and" })
+  _ = user.press("\r")
+  next.at_next_gap()
+}
+
+// Goes to my words, deletes this one if it's there, and opens the chain again.
+fn forget(edit user: Driver, model: Model, word: Word) -> Model {
+  _ = user.press("{escape}m")
+  if model.mine.find(word) is some(at) { _ = user.press("{home}{down.repeat(at)}xy") }
+  _ = user.press("{escape}\r")
+  mine = model.mine.filter(other => other != word)
+  Model { ..model, mine, cursor: model.gaps().first()?.start else 0 }
 }
 
 fn expect_screen(edit user: Driver, model: Model) {
@@ -105,10 +145,18 @@ fn expect_screen(edit user: Driver, model: Model) {
 
   rows = screen.lines().filter(line => line.contains("■"))
   listed = rows.filter_map(row => Word.from_name(try row.words().first()))
+  current = model.words.get(model.cursor)
   expected = Word.all.filter(
-    word => model.words.get(model.cursor) == word or model.with_word(word)?.words_left() is not none
+    word => current == word
+      or (model.usable().has(word) and model.with_word(word)?.words_left() is not none)
   )
   expect Set.of(listed) == Set.of(expected)
+
+  others = model.usable().filter(word => expected.has(word) and current != word)
+  expect listed.filter(word => current != word)
+    == others.sorted_by(word => (model.with_word(word)?.words_left() else 0, -word.digits.size))
+  expect rows.map(row => row.contains(" mine ")) == listed.map(word => model.mine.has(word))
+  expect user.my_words() == model.mine.map(word => "{word.name} {word.sounds.upper_ascii()}")
 }
 
 fn expect_agreement(number: Str, steps: [Step]) {
@@ -119,6 +167,11 @@ fn expect_agreement(number: Str, steps: [Step]) {
     starts = model.parts().map(part => part.start)
     match step {
       :place(word) => model = place(edit user, model, word)
+      :add(word) => model = add(edit user, model, word)
+      :forget(word) => {
+        model = forget(edit user, model, word)
+        previous = none
+      }
       :remove => {
         _ = user.press(delete)
         _ = model.words.swap_remove(model.cursor)
@@ -126,7 +179,7 @@ fn expect_agreement(number: Str, steps: [Step]) {
       }
       :take_back => {
         _ = user.press(undo)
-        model = previous.take() else model
+        model = Model { ..previous.take() else model, mine: model.mine }
       }
       :go_left => {
         _ = user.press(left)
@@ -145,7 +198,12 @@ fn expect_agreement(number: Str, steps: [Step]) {
 
 test "the screen agrees with a plain model after any edits" (story: Story, steps: Steps) {
   // The story's own words come first, so that there are links to replace and remove.
-  opening = story[..story.size - 1].map(word => Step.place(word))
+  opening = story[..story.size - 1].map(word => if word.is_listed {
+    Step.place(word)
+  } else {
+    Step.add(word)
+  })
+
   expect_agreement(story.map(word => word.digits).join(""), opening + steps)
 }
 
@@ -153,7 +211,26 @@ test "the screen agrees with a plain model after any edits" (story: Story, steps
 test "the screen agrees with a plain model all through a long session" {
   set_time_limit(120s)
   moves: List<Step> = [:remove, :take_back, :go_left, :go_left, :go_right]
-  kinds = Word.all.map(word => Step.place(word)) + moves
+  kinds = Word.all.filter(word => word.is_listed).map(word => Step.place(word)) + moves
   var rng = random.new(each(1, 2))
   expect_agreement("31413141314", List.filled_by(300, _ => kinds[rng.below(kinds.size)]))
+}
+
+test "it agrees all through a long session in which my words come and go" {
+  set_time_limit(120s)
+  var kinds = List<Step>()
+  for word in Word.all {
+    kinds.extend([
+      :place(word),
+      :add(word),
+      :forget(word),
+      :remove,
+      :take_back,
+      :go_left,
+      :go_right,
+    ])
+  }
+
+  var rng = random.new(each(1, 2))
+  expect_agreement("31413141314", List.filled_by(400, _ => kinds[rng.below(kinds.size)]))
 }

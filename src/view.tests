@@ -22,6 +22,9 @@ table Key   | text: Str {
   new       | "n"
   discard   | "x"
   yes       | "y"
+  mine      | "m"
+  new_word  | "\x0e"
+  own_word  | "ham\tm"
   number    | "314"
   mat       | "mat"
   meter     | "meter"
@@ -67,5 +70,21 @@ test "one key never changes more than one link, or the number" (keys: Keys) {
     expect after.number == before.number
     kept = links_by_start(after)
     expect links_by_start(before).count((start, link) => kept.get(start) != link) <= 1
+  }
+}
+
+test "a word of mine is only lost by y in its dialog" (keys: Keys, starts_in_editor: Bool) {
+  var user = practiced_user()
+  _ = user.press("\x1bmnfrodo\tf r d\rnmat\tm t\r")
+  if starts_in_editor { _ = user.press("\x1b\r") }
+  for key in keys {
+    before = user.my_words()
+    is_deleting = user.app.screen is :confirm_delete_word and key is :yes
+    _ = user.press(key.text)
+    if is_deleting {
+      expect before.count(line => not user.my_words().has(line)) == 1
+    } else {
+      expect user.my_words().starts_with(before)
+    }
   }
 }

@@ -86,3 +86,28 @@ session = Session()
 session.press("start again", "", "100,000")
 session.press("find the weakest link", "\r", f"weakest: w{number[450:453]}")
 session.quit()
+
+session = Session()
+session.press("start to add a word", "", "100,000")
+session.press("open another number", "n" + paste("841" + random_digits(99_997)) + "\r", "100,000 digits")
+session.press("give a word's sounds", "frodo\x0ef r d", "the chain can then be finished")
+session.press("add and place it", "\r", "99,997 digits")
+session.quit()
+
+# The whole dictionary as words of my own, on top of itself.
+began = time.monotonic()
+added = subprocess.run([PROGRAM, "add", "list.txt"], capture_output=True, text=True)
+assert added.stdout == "Added 136,010 words.\n", added
+mine = subprocess.run([PROGRAM, "mine"], capture_output=True, text=True).stdout
+assert mine.startswith("frodo F R D\nw000 S S S\n") and mine.count("\n") == 136_011
+print(f"add and print 136,010 words: {time.monotonic() - began:.2f} s")
+
+session = Session()
+session.press("start with them", "", "100,000")
+session.press("delete the last", "m\x1b[Fxy", "136,010 words")
+session.press("open a chain", "\x1b\x1b[F\r\x1b[H", "Replace with")
+session.press("give a word's sounds", "freud\x0ef r d", "the chain can then be finished")
+session.press("add and place it", "\r", "Word:")
+session.press("type 20 letters", "z" * 20, "z" * 20 + '"')
+session.press("clear the word", "\x7f" * 20, "The rest can be finished")
+session.quit()
