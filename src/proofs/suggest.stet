@@ -82,15 +82,10 @@ pub proof fn a_gap_that_can_be_finished_has_a_word(list: Vocabulary, chain: Chai
   if can_finish_all(list, chain.pieces) {
     room = chain.room(at)
     prove chain.pieces[at].digits() == room and can_cover(list, room, 0)
-    prove every end in 1..=room.size {
-      if list.has_word_for(room[0..end]) and can_cover(list, room, end) {
-        word = list.words_for(room[0..end])[0]
-        list.holds(word)
-          and room.starts_with(word.digits())
-          and can_finish_all(list, chain.pieces_with(at, word))
-      }
+    prove any word: Word { opens(list, room, word) }
+    prove every word: Word {
+      if opens(list, room, word) { can_finish_all(list, chain.pieces_with(at, word)) }
     } by {
-      word = list.words_for(room[0..end])[0]
       what_a_word_leaves(list, chain, at, word)
     }
   }
