@@ -17,12 +17,14 @@ Vowels, h, w and y are free, and it's the sound that counts, so "knight" is 21.
     stet release -o out/chain
     out/chain
 
-It needs a terminal of 40 columns by 12 rows or more, and looks best from 80 by 24. Type `31415926` and Enter, and then `meter tulip notch` and Enter. Ctrl-R starts a round. The word that you're choosing is green if the rest can be finished and red if it can't, and digits that the list can't cover are marked ×.
+It needs a terminal of 40 columns by 12 rows or more, and looks best from 80 by 24. Type `31415926` and Enter, and then `meter tulip notch` and Enter. Ctrl-R starts a round. The word that you're choosing is green if the rest can be finished and red if it can't, and digits that no words can cover are marked ×.
 
 | Screen | Keys |
 |-|-|
-| Your numbers | Enter opens one, `w` recalls its words, `d` recalls its digits, `n` adds one, `x` deletes one, `q` quits |
-| A chain | Type a word or choose one with ↑ ↓, and place it with Enter. Once you've typed something, Space places it too. ← → Home End move along the chain, where a new word replaces the old one. Tab goes to the next gap, Delete or Ctrl-D removes a word, Ctrl-Z undoes the last change, Esc goes back |
+| Your numbers | Enter opens one, `w` recalls its words, `d` recalls its digits, `n` adds one, `x` deletes one, `m` opens your own words, `q` quits |
+| A chain | Type a word or choose one with ↑ ↓, and place it with Enter. Once you've typed something, Space places it too. ← → Home End move along the chain, where a new word replaces the old one. Tab goes to the next gap, Delete or Ctrl-D removes a word, Ctrl-Z undoes the last change, Ctrl-N adds a word of your own, Esc goes back |
+| Your words | `n` adds one, `x` deletes one, Esc goes back |
+| A new word | Tab changes fields, Enter adds it, Esc cancels |
 | A round | Enter or Space answers, Tab shows the answer and counts as a miss, Esc stops |
 
 Your work is saved as you go, in `$XDG_DATA_HOME/chain` or else `~/.local/share/chain`.
@@ -36,13 +38,26 @@ If something else changes the `notebook` there while the trainer is running, as 
 The trainer looks just before it writes, so a change that lands between the look and the write can be missed.
 
 ## Your own words
-The built-in list has about 1,500 words. To use your own instead, write a word and its sounds on each line:
+Your own words count for every number, on top of whichever list is in use. On 841, type `frodo`, press Ctrl-N, give its sounds as `f-r-d` or `F R OW1 D OW0`, and press Enter. That adds the word and places it. As you type, the form shows the digits, whether they fit, and whether the chain could then be finished. Ctrl-Z takes back the placing, and the word stays yours.
 
-    printf 'tomato T M T\nbutter B AH1 T ER0\n' > mine.txt
-    out/chain import mine.txt
+The editor marks your words `mine`, and suggests them ahead of others that finish as soon and are as long. On the list of numbers, `m` shows them all. If you delete one, the chains that use it keep it, with its history.
+
+To add many at once, quit the trainer and write them as a list's lines:
+
+    printf 'frodo F R D\nnudge N AH1 JH\n' > mine.txt
+    out/chain add mine.txt
+    out/chain mine              # prints them all, as lines that `add` reads
+
+They're saved in the notebook. Older notebooks still open, but once this version has saved one, earlier versions refuse it.
+
+## Another list
+The built-in list has about 1,500 words. To use another instead, write a word and its sounds on each line:
+
+    printf 'tomato T M T\nbutter B AH1 T ER0\n' > list.txt
+    out/chain import list.txt
     out/chain built-in          # goes back
 
-The sounds are ARPAbet's, as in the CMU Pronouncing Dictionary: S Z T D TH DH N NG M R ER L JH CH SH ZH K G F V P B. Vowels can be left out. Give a word two lines if it has two pronunciations. `#` begins a comment.
+The sounds are ARPAbet's, as in the CMU Pronouncing Dictionary: S Z T D TH DH N NG M R ER L JH CH SH ZH K G F V P B. Vowels can be left out, and TH and DH count as the same. Give a word two lines if it has two pronunciations. `#` begins a comment.
 
 You can type a word in any capitals, and with any of the apostrophes `' ‘ ’ ʼ`, any of the hyphens `- ‐ ‑`, and σ or ς. It's still shown with the one that your list gave it. Accents, ß and İ count, so "cafe" isn't "café", "strasse" isn't "straße" and "istanbul" isn't "İstanbul".
 
@@ -54,7 +69,13 @@ Each proof covers every input, for the calls that return. None rules out a panic
 - Placing, replacing or removing a word leaves every other word on its own digits, with its history. A new word starts with no history, and choosing the word that's already there changes nothing, in any spelling that counts as the same.
 - Undo brings back the chain as it was before the last change. Nothing that's done to one number changes another.
 
-**What the editor shows,** of the chain as it now is, after any run of placing, removing and undoing
+**Your own words**
+- In the trainer, only adding and deleting change them. A new word goes at the end, unless it counts as one that you have, and deleting removes just the selected one. A word that's refused changes nothing in the notebook, and your typing is kept.
+- Adding a word in the editor places it at the cursor and changes no other link. Adding one elsewhere, or deleting one, changes no chain or history.
+- The form's checks are exact: whether the sounds fit, and whether the chain could then be finished, counting the new word. Which message it shows for them is only tested.
+- Whatever `chain add` saves has the chains that it loaded, and all the words that you had, in their order. That it adds the file's words is only tested.
+
+**What the editor shows,** of the chain as it now is, after any run of placing, removing, undoing, adding and deleting. Here "the list" is your words as they now are, and the words of the list in use that don't count as one of them.
 - The choices are exactly the words that start with what's typed and are either at the cursor, or are other words from the list that fit and give a chain that the list can finish. A word that fits but doesn't give one is listed only when it's typed in full, and exactly those are called dead ends. No word is listed in two spellings that count as the same.
 - The count beside a suggestion is the fewest words that finish the chain after it.
 - A gap is marked × exactly when no run of the list's words covers it, in a word's preview too. The preview is green exactly when the chain could then be finished, and placing the chosen word gives the chain that was previewed.
@@ -74,13 +95,13 @@ These proofs stop at the choices, tiles and kind of message that are handed on t
 - A save only writes after it has looked at the file, and found it missing, or holding what this run knows of, or has made a copy of what it found. Bytes only become known by being loaded, copied or given to a save, and after a save succeeds only its own are known.
 
 ## What's only tested
-- Which key does what, the wording of the messages, and the drawing. The editor's screen is compared with a plain model after each of many generated edits, and tried at each size from 40 by 12 to 90 by 24.
-- The digit that each sound stands for, which punctuation a number may have, which differences in a spelling are ignored, and reading a word list.
+- Which key does what, the wording of the messages, and the drawing. The editor's screen is compared with a plain model after each of many generated edits, which also add and delete words. It and the form are tried at each size from 40 by 12 to 90 by 24.
+- The digit that each sound stands for, which punctuation a number may have, which differences in a spelling or its sounds are ignored, reading a word list or the form's fields, and that what `chain mine` prints reads back.
 - The order of the choices, where the cursor goes, and how misses are weighed.
-- That a save happens soon after each change and at exit, with a full disk, a power loss and two copies at once, and that a notebook from the first release still loads.
+- That a save happens soon after each change and at exit, with a full disk, a power loss and two copies at once, that `chain add` retries, and that notebooks from earlier releases still load.
 - Reading the file before a save, the name and mode of a kept file, that it's kept only once, and the messages about it. Those are tried with generated runs of outside changes and disk faults, and with a power loss at each step.
 - The built-in pronunciations, which were written by hand. Every word's digits are compared with what spelling rules give, and 39 irregular words are respelled for that. They haven't been compared with a dictionary, so a word that's wrong in just the way that its spelling suggests would pass.
-- The built program with 136,000 words and 100,000 digits.
+- The built program with 136,000 listed words, as many of your own, and 100,000 digits.
 
 ## What's checked as it runs
 Each saved chain is checked against its number as it's loaded, and a notebook with one that doesn't match is refused. Damage to a name, a spelling or a history may go unnoticed.
