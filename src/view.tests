@@ -35,6 +35,17 @@ table Key   | text: Str {
 
 type Keys = List<Key> where it.size <= 40
 
+// Outside the editor, Ctrl-Z suspends the program, and a suspended Session takes no more keys. A
+// new one stands in for the shell's `fg`.
+fn press(edit user: Driver, key: Key) {
+  is_editing = user.app.screen is :editor(_) and user.app.word_form is none
+  _ = user.press(key.text)
+  if key is :undo and not is_editing {
+    frame = user.frame()
+    user.session = ui.Session.new((frame.columns, frame.rows))
+  }
+}
+
 fn practiced_user() -> Driver {
   var user = Driver.new()
   _ = user.press("31415926314\rmeter tulip notch motor \x12meter tulip notch motor d\t159 26 1 e")
@@ -55,7 +66,7 @@ fn links_by_start(chain: Chain) -> Map<Int, Link> {
 test "no keys crash a screen of any size" (keys: Keys, columns: u8, rows: u8) {
   var user = practiced_user()
   user.session.resize((Int(columns % 100), Int(rows % 40)))
-  for key in keys { _ = user.press(key.text) }
+  for key in keys { press(edit user, key) }
 }
 
 test "one key never changes more than one link, or the number" (keys: Keys) {
@@ -65,7 +76,7 @@ test "one key never changes more than one link, or the number" (keys: Keys) {
     is_deleting = user.app.screen is :confirm_delete and key is :yes
     if is_deleting { return }
 
-    _ = user.press(key.text)
+    press(edit user, key)
     after = user.app.notebook.entries[0].chain
     expect after.number == before.number
     kept = links_by_start(after)
@@ -80,11 +91,18 @@ test "a word of mine is only lost by y in its dialog" (keys: Keys, starts_in_edi
   for key in keys {
     before = user.my_words()
     is_deleting = user.app.screen is :confirm_delete_word and key is :yes
-    _ = user.press(key.text)
+    press(edit user, key)
     if is_deleting {
       expect before.count(line => not user.my_words().has(line)) == 1
     } else {
       expect user.my_words().starts_with(before)
     }
   }
+}
+
+test "a dialog can still be answered after the program has been suspended" {
+  var user = practiced_user()
+  _ = user.press("\x1bmnfrodo\tf r d\r")
+  for key in [Key.discard, Key.undo, Key.yes] { press(edit user, key) }
+  expect user.my_words().is_empty()
 }
