@@ -1,7 +1,8 @@
 # Notes
 
 ## Open questions
-- How long should `chain add` go on retrying a save? The trainer tries until it's quit, but a command has nobody to quit it. For now it tries for about three seconds, and then says that the save failed and exits with 1.
+- What should happen to a word that doesn't match the changed digits where it ends up, or runs past their end? The ticket says that my words stay in the chain, but tulip left on 158 would break rule 1. For now just that word is dropped, with its history, and its digits are a gap. The form doesn't warn of it, and it can't be undone.
+- Which word is kept if a change puts two on the same digits? For now it's the one that moved with the shared end, since those digits are its own and the other only matches them by chance.
 
 ## Rules that must always hold
 1. A completed chain decodes to exactly the digits that I entered, including leading zeros.
@@ -15,10 +16,14 @@
 9. A word of mine stays, with the sounds that I gave it, until I delete it, whichever list is in use.
 10. What I'm told about finishing a chain always goes by the list and my words as they are now.
 11. Adding or deleting a word changes no chain or history, apart from the link where I place it.
+12. Each word that's in the chain after I change its number has the history that it had before.
+13. Changing one number leaves my other numbers and my own words as they were.
 
 ## Other rules
 - The sounds are the usual Major system's, with "th" as 1 and "ng" as 2, so "ring" is 42 and "sink" is 027.
 - A number may be written with spaces and `. , - + / : ( )`, which are dropped. Any other character is refused.
+- A changed number keeps its place on the list, and opens in the editor with nothing to undo. Its form shows the digits without the punctuation that they were typed with.
+- To settle where a changed number's words go, take the longest start that the old and new digits share, and then the longest end that the rest of them share. A word that's wholly in that end moves with it. Any other stays as far from the first digit as it was, if it matches the digits there and no moved word is on them, even if that puts it after a word that it used to come before.
 - The remainder is all of a chain's gaps. While any gap can't be covered, nothing is suggested for the others.
 - Suggestions that finish the chain in the fewest words come first, then the longest, then mine in the order that I added them, and then the list's in its order.
 - A word that fits but leads to a dead end can still be placed, by typing it in full.
@@ -47,6 +52,7 @@
 - A word that counts as one that's already mine is placed as I first gave it. A listed word can be made mine too.
 - From 40 by 12 up, the form gives up only the key to the sounds. Digits or typing that are too long for their row are cut short.
 - `chain add` refuses a file with no usable word, as an import does. `chain mine` works while the trainer runs, and prints what's been saved. If a spelling from a file wouldn't read back as it is, it's printed in a way that does, as in "often(2)(1)".
-- Only one copy of the trainer or of `chain add` runs at a time. If a save fails, the screen says so and it's tried again until one succeeds, even if the change has been undone. Quitting with unsaved work doesn't ask first. It says on the way out that the work was lost, and exits with 1.
+- `chain add` retries a failed save for about three seconds, and then says that it failed and exits with 1.
+- Only one copy of the trainer or of `chain add` runs at a time. If a save fails in the trainer, the screen says so and it's tried again until one succeeds, even if the change has been undone. Quitting with unsaved work doesn't ask first. It says on the way out that the work was lost, and exits with 1.
 - Before each save, the file is kept if it holds anything but what this run last read from it, or wrote or has since tried to write. So an older notebook that the trainer itself wrote is kept too. If the file can't be read or kept, that's a failed save. A missing file is simply saved again, and with nothing to save the file is left alone.
 - The screen names each file that's been kept since it was opened, the latest first. A dialog or a form counts as part of the screen that opened it, and a summary as part of its round. Keeping a file doesn't affect the exit status.
