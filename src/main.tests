@@ -527,6 +527,20 @@ test "an add is retried for a while, and keeps a notebook that changed meanwhile
   })
 }
 
+test "an add gives up on a save after about three seconds" with scenarios {
+  on_machine(() => {
+    expect add("nudge N JH").exit_code == 0
+    write_file("words.txt", "frodo F R D")
+    set_disk_fault(:full)
+    adding = start_command("add words.txt")
+    scenarios.wait(2s)
+    expect adding.exit_code() is none
+    expect adding.wait_for_exit(2s) == 1 and adding.stderr().contains("weren't saved")
+    set_disk_fault(:ok)
+    expect_mine("nudge N JH\n")
+  })
+}
+
 test "of several adds at once, each is either saved or refused" with scenarios {
   on_machine(() => {
     names = ["a", "b", "c"]
