@@ -1,5 +1,5 @@
 // A number, and the words that cover it so far.
-part proofs/chain
+part renumber, proofs/chain
 
 import bytes { Bytes }
 import ./sounds { Digit, Digits, Word }
