@@ -6,16 +6,34 @@ import ./my_words { MyWords }
 import ./notebook { Entry, Notebook }
 import ./practice
 import ./round { Round }
-import ./sounds { Digit, Word }
+import ./sounds { Digit, Digits, Word, digits_text }
 import ./vocabulary { Vocabulary }
 import ./word_form { WordForm }
 import ./word_list { WordList }
 
-pub data NumberForm { number: Text = "", name: Text = "", problem: Text = "" }
+// `is_change` is set if it's about the selected number, and not a new one.
+pub data NumberForm {
+  number: Text = "",
+  name: Text = "",
+  problem: Text = "",
+  is_change: Bool = false,
+}
+
+// Returns the digits that were typed, or else notes why they're refused.
+fn NumberForm.read_digits(edit self) -> Digits? {
+  sounds.parse_number(@number) catch e {
+    @problem = match e {
+      :no_digits => "Type at least one digit."
+      :not_a_digit(char) => "\"{char}\" isn't a digit."
+    }
+
+    none
+  }
+}
 
 pub type Screen =
   | home
-  | new_number(NumberForm)
+  | number_form(NumberForm)
   | confirm_delete
   | editor(Editor)
   | round(Round)
@@ -44,17 +62,21 @@ pub type App {
       and open.is_about(@list.value, @notebook.entries[@selected].chain)
     :round(open) =>
       @selected < @notebook.entries.size and open.is_about(@notebook.entries[@selected].chain)
-    :home | :new_number(_) | :confirm_delete | :my_words | :confirm_delete_word => true
+    :home | :number_form(_) | :confirm_delete | :my_words | :confirm_delete_word => true
   }
-  // Only deleting loses a number, and only the selected one's chain can change.
+  // Only deleting loses a number, and only the selected one can change.
   claim every method except [delete_selected] {
     @notebook.entries.size >= (old @notebook).entries.size
       and every at, was in (old @notebook).entries {
-        now = @notebook.entries[at]
-        now.name == was.name
-          and now.chain.number == was.chain.number
-          and (at == old @selected or now == was)
+        at == old @selected or @notebook.entries[at] == was
       }
+  }
+  // Nothing else changes a number's name or its digits.
+  claim every method except [delete_selected, change_number] {
+    every at, was in (old @notebook).entries {
+      now = @notebook.entries[at]
+      now.name == was.name and now.chain.number == was.chain.number
+    }
   }
   // Nothing else changes my words.
   claim every method except [submit_word, add_word, delete_word] {
@@ -69,14 +91,14 @@ pub fn App.new(take list: WordList, notebook: Notebook) -> App {
   App {
     list: Frozen.of(Vocabulary.new(list, notebook.my_words.value)),
     notebook,
-    screen: if notebook.entries.is_empty() { :new_number(NumberForm {}) } else { :home },
+    screen: if notebook.entries.is_empty() { :number_form(NumberForm {}) } else { :home },
   }
 }
 
 pub fn App.entry(self) -> read Entry { @notebook.entries[@selected] }
 
 pub fn App.select(edit self, at: Size) {
-  require @screen is :home | :new_number(_) | :confirm_delete
+  require @screen is :home | :number_form(_) | :confirm_delete
 
   @selected = at
 }
@@ -87,13 +109,13 @@ pub fn App.go_home(edit self) {
   @screen = :home
 }
 
-pub fn App.show_form(edit self, form: NumberForm) { @screen = :new_number(form) }
+pub fn App.show_form(edit self, form: NumberForm) { @screen = :number_form(form) }
 
 pub fn App.ask_to_delete(edit self) { @screen = :confirm_delete }
 
 pub fn App.add_number(edit self) {
   // The new chain is for exactly the digits that were typed.
-  claim if old @screen is :new_number(form) and sounds.is_number(form.number) {
+  claim if old @screen is :number_form(form) and sounds.is_number(form.number) {
     @screen is :editor(_)
       and @selected == (old @notebook).entries.size
       and @entry().chain.number == sounds.digits_in(form.number.char_list())
@@ -101,18 +123,50 @@ pub fn App.add_number(edit self) {
     @notebook == old @notebook
   }
 
-  if edit @screen is :new_number(form) {
-    number = sounds.parse_number(form.number) catch e {
-      form.problem = match e {
-        :no_digits => "Type at least one digit."
-        :not_a_digit(char) => "\"{char}\" isn't a digit."
-      }
-
-      return
-    }
-
+  if edit @screen is :number_form(form) {
+    number = form.read_digits() else return
     @selected = @notebook.entries.size
     @notebook.entries.push(Entry { name: unicode.trim(form.name), chain: Chain.new(number) })
+    @open_editor()
+  }
+}
+
+pub fn App.ask_to_change(edit self) {
+  entry = @entry()
+  @show_form(NumberForm {
+    number: digits_text(entry.chain.number),
+    name: entry.name,
+    is_change: true,
+  })
+}
+
+pub fn App.change_number(edit self) {
+  claim @selected == old @selected and @notebook.entries.size == (old @notebook).entries.size
+
+  // The chain is for exactly the digits that were typed, and the editor opens as it does from the
+  // list. Digits that are refused change nothing, and the typing is kept.
+  claim if old @screen is :number_form(form) {
+    if sounds.is_number(form.number) {
+      chain = @entry().chain
+      chain.number == sounds.digits_in(form.number.char_list())
+        and chain.has_words_of((old self).entry().chain)
+        and @entry().name == unicode.trim(form.name)
+        and @screen is :editor(open)
+        and open.has_no_undo()
+    } else {
+      @notebook == old @notebook
+        and @screen is :number_form(shown)
+        and not shown.problem.is_empty()
+        and (shown.number, shown.name) == (form.number, form.name)
+    }
+  } else {
+    @notebook == old @notebook
+  }
+
+  if edit @screen is :number_form(form) {
+    number = form.read_digits() else return
+    chain = @notebook.entries[@selected].chain.with_number(number)
+    @notebook.entries[@selected] = Entry { name: unicode.trim(form.name), chain }
     @open_editor()
   }
 }

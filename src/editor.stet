@@ -50,6 +50,8 @@ pub spec fn Editor.can_undo_on(self, chain: Chain) -> Bool {
   if @previous is some(before) { before.value.0.number == chain.number }
 }
 
+pub spec fn Editor.has_no_undo(self) -> Bool { @previous is none }
+
 // The word is the one at this piece, or else it's a different word that fits there, and its outlook
 // is true of the chain that placing it would give.
 pub spec fn Choice.is_true(self, list: Vocabulary, chain: Chain, at: Size) -> Bool {
@@ -68,7 +70,7 @@ pub spec fn Choice.is_true(self, list: Vocabulary, chain: Chain, at: Size) -> Bo
 
 // Starts where there's work to do, which is the first gap or else the weakest link.
 pub fn Editor.new(list: Vocabulary, chain: Chain) -> Editor {
-  claim result.is_about(list, chain)
+  claim result.is_about(list, chain) and result.has_no_undo()
 
   Editor.at(list, chain, next_gap(chain, 0) else practice.weakest(chain) else 0)
 }

@@ -1,4 +1,4 @@
-// The list of the user's numbers, and the dialogs that add and delete one.
+// The list of the user's numbers, and the dialogs that add, change and delete one.
 import extra/term_ui as ui
 import ./app { App, NumberForm }
 import ./theme
@@ -28,7 +28,7 @@ pub fn show(edit app: App) {
   if ui.is_pressed(:char('n'), help: "new") { app.show_form(NumberForm {}) }
   if ui.is_pressed(:char('m'), help: "mine") { app.open_my_words() }
   if ui.is_pressed(:char('q'), help: "quit") { ui.quit() }
-  if app.screen is :new_number(_) { new_number_dialog(edit app) }
+  if app.screen is :number_form(form) { number_dialog(edit app, form.is_change) }
   if app.screen is :confirm_delete { delete_dialog(edit app) }
 }
 
@@ -46,12 +46,14 @@ fn number_list(edit app: App) {
   if ui.is_pressed(:enter, help: "open") { app.open_editor() }
   if ui.is_pressed(:char('w'), help: "recall words") { app.start_round(:word) }
   if ui.is_pressed(:char('d'), help: "recall digits") { app.start_round(:digits) }
+  if ui.is_pressed(:char('c'), help: "change") { app.ask_to_change() }
   if ui.is_pressed(:char('x'), help: "delete") { app.ask_to_delete() }
 }
 
-fn new_number_dialog(edit app: App) {
-  ui.dialog("new", "New number", width: :fixed(60), () => {
-    if app.screen is :new_number(shown) {
+fn number_dialog(edit app: App, is_change: Bool) {
+  (title, verb) = if is_change { ("Change number", "save") } else { ("New number", "start") }
+  ui.dialog("form", title, width: :fixed(60), () => {
+    if app.screen is :number_form(shown) {
       var form = copy shown
       ui.label("Digits", style: theme.strong)
       on_number = ui.text_input("number", edit form.number, placeholder: "3.14159 26535")
@@ -63,10 +65,12 @@ fn new_number_dialog(edit app: App) {
         placeholder: "optional, and keeps the digits off the list",
       )
       ui.label("")
-      ui.label("Enter start  Tab next field  Esc cancel", style: theme.muted)
+      ui.label("Enter {verb}  Tab next field  Esc cancel", style: theme.muted)
       if ui.has_changed("number", form.number) { form.problem.clear() }
       app.show_form(form)
-      if on_number or on_name { app.add_number() }
+      if on_number or on_name {
+        if is_change { app.change_number() } else { app.add_number() }
+      }
     }
 
     if ui.is_pressed(:escape) { app.go_home() }

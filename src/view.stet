@@ -54,7 +54,7 @@ fn screen(edit app: App, columns: Size, rows: Size) {
   }
 
   match app.screen {
-    :home | :new_number(_) | :confirm_delete => home_view.show(edit app)
+    :home | :number_form(_) | :confirm_delete => home_view.show(edit app)
     :my_words | :confirm_delete_word => my_words_view.show(edit app)
     :editor(_) => editor_screen(edit app, columns, rows)
     :round(round) => if round.is_over(app.entry().chain) {
