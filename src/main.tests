@@ -6,7 +6,7 @@ import server/scenarios {
 }
 import bytes
 import codec
-import ./driver { listed, new_word, right, unwrapped }
+import ./driver { home, listed, new_word, right, unwrapped }
 import ./notebook { Entry }
 import ./samples { chain_of }
 
@@ -625,5 +625,24 @@ test "a change to my words alone is saved, once the disk has room" with scenario
     expect becomes_true(2s, () => not screen(program).contains("Not saved"))
     power_loss()
     expect_mine(lines)
+  })
+}
+
+test "a change to an older notebook's number survives a power loss" with scenarios {
+  on_machine(() => {
+    older = codec.from_hex(older_notebook_hex.replace("\n", "")) else panic("it's hex")
+    write_file(notebook_file, older)
+    (keys, listing) = each(
+      ("\tpi", "pi 8 digits: 0 of 3 links recalled"),
+      ("{home}00", "0031415926 10 2 digits to cover"),
+    )
+    press(start(), "c{keys}\r", "notch")
+    scenarios.wait(500ms)
+    power_loss()
+
+    second = start()
+    press(second, "", "c change")
+    expect unwrapped(screen(second)).contains(listing)
+    press(second, "\r{home}{right}", "Recalled 1 of 1 time.")
   })
 }

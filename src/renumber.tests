@@ -120,3 +120,10 @@ test "every change of a short number agrees with a plain model" {
     }
   }
 }
+
+test "a chain of 100,000 words is changed in one pass" {
+  pieces = List.filled<Piece>(100_000, :link(Link { word: key }))
+  sevens = Chain { number: parse_number("7".repeat(100_000)), pieces }
+  after = sevens.with_number(parse_number("{"7".repeat(50_000)}0{"7".repeat(50_000)}"))
+  expect after.pieces == pieces[..50_000] + [:gap([0])] + pieces[50_000..]
+}

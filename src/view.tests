@@ -20,6 +20,7 @@ table Key   | text: Str {
   digits    | "d"
   editor    | "e"
   new       | "n"
+  change    | "c"
   discard   | "x"
   yes       | "y"
   mine      | "m"
@@ -69,18 +70,46 @@ test "no keys crash a screen of any size" (keys: Keys, columns: u8, rows: u8) {
   for key in keys { press(edit user, key) }
 }
 
-test "one key never changes more than one link, or the number" (keys: Keys) {
+fn is_saving_change(user: Driver, key: Key) -> Bool {
+  user.app.screen is :number_form(form) and form.is_change and key is :enter
+}
+
+test "one key never changes more than one link, or the number, unless it saves a change" (
+  keys: Keys,
+) {
   var user = practiced_user()
   for key in keys {
     before = user.app.notebook.entries[0].chain
     is_deleting = user.app.screen is :confirm_delete and key is :yes
     if is_deleting { return }
 
+    is_changing = is_saving_change(user, key) and user.app.selected == 0
     press(edit user, key)
+    if is_changing { continue }
+
     after = user.app.notebook.entries[0].chain
     expect after.number == before.number
     kept = links_by_start(after)
     expect links_by_start(before).count((start, link) => kept.get(start) != link) <= 1
+  }
+}
+
+test "a change alters no link, no other number and no word of mine" (typing: Keys, keys: Keys) {
+  var user = practiced_user()
+  _ = user.press("\x1bn841\rfrodo\x0ef r d\r\x1b\x1b[Ac")
+  edits = typing.filter(key => key is :backspace | :left | :right | :delete | :number | :space)
+  for key in edits + [Key.enter] + keys {
+    (before, selected) = (copy user.app.notebook, user.app.selected)
+    is_changing = is_saving_change(user, key)
+    press(edit user, key)
+    if not is_changing { continue }
+
+    var expected = copy before
+    expected.entries[selected] = user.app.entry()
+    expect user.app.notebook == expected
+    for piece in user.app.entry().chain.pieces {
+      expect piece is :gap(_) or before.entries[selected].chain.pieces.has(piece)
+    }
   }
 }
 

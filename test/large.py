@@ -94,6 +94,15 @@ session.press("give a word's sounds", "frodo\x0ef r d", "the chain can then be f
 session.press("add and place it", "\r", "99,997 digits")
 session.quit()
 
+session = Session()
+session.press("start to change a number", "", "100,000")
+session.press("open the form on 100,000 digits", "\x1b[Fc", "Change number")
+session.press("type 20 digits in front", "\x1b[H" + "12345" * 4, "12345" * 4 + "841")
+session.press("save the change", "\r", "100,017 digits to cover")
+session.press("add to the start of 200 words", "\x1b\x1b[Hc\x1b[H777\r", "3 digits to cover")
+session.press("complete them, and reopen", "w777\r\x1b\r", f"weakest: w{number[450:453]}")
+session.quit()
+
 # The whole dictionary as words of my own, on top of itself.
 began = time.monotonic()
 added = subprocess.run([PROGRAM, "add", "list.txt"], capture_output=True, text=True)
@@ -105,7 +114,7 @@ print(f"add and print 136,010 words: {time.monotonic() - began:.2f} s")
 session = Session()
 session.press("start with them", "", "100,000")
 session.press("delete the last", "m\x1b[Fxy", "136,010 words")
-session.press("open a chain", "\x1b\x1b[F\r\x1b[H", "Replace with")
+session.press("open a chain", "\x1b\x1b[F\r\x1b[H\x1b[C", "Replace with")
 session.press("give a word's sounds", "freud\x0ef r d", "the chain can then be finished")
 session.press("add and place it", "\r", "Word:")
 session.press("type 20 letters", "z" * 20, "z" * 20 + '"')
