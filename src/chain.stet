@@ -1,5 +1,5 @@
 // A number, and the words that cover it so far.
-part renumber, proofs/chain
+part renumber, proofs/chain, proofs/renumber
 
 import bytes { Bytes }
 import ./sounds { Digit, Digits, Word }

@@ -9,27 +9,39 @@ pub fn Chain.with_number(self, number: Digits) -> Chain {
   claim every piece in result.pieces { piece is :gap(_) or @pieces.has(piece) }
 
   // Changing only the name loses nothing, and nor does adding digits at the end.
-  claim if number.starts_with(@number) { result.layout()[..@number.size] == @layout() }
+  claim if number.starts_with(@number) { result.layout()[..@number.size] == @layout() } by {
+    a_longer_number_keeps_every_link(self, number)
+  }
 
   end = shared_end(@number, number)
   links = @links_by_digit()
+  proof layout_has_a_place_for_each_digit(@pieces)
   staying = links[..links.size - end]
   moved = List.filled<Link?>(number.size - end, none) + links[links.size - end..]
+  prove moved.size == number.size
+  prove every digit in 0..number.size { moved[digit] == link_moved(self, number, digit) }
 
   var pieces = List<Piece>(), at = 0
   while at < number.size {
-    var link = copy moved[at]
-    if link is none and at < staying.size and staying[at] is some(stayed) {
-      digits = stayed.word.digits()
-      if number[at..].starts_with(digits) and moved[at..at + digits.size].all(it => it is none) {
-        link = stayed
-      }
+    invariant 0 <= at <= number.size and spelled(pieces) == number[..at]
+    invariant has_no_touching_gaps(pieces)
+    invariant every piece in pieces { piece is :gap(_) or @pieces.has(piece) }
+    invariant is_laid_out_to(layout_of(pieces), self, number, at)
+
+    link = link_for(staying, moved, number, at)
+    prove link == link_due(self, number, at) by {
+      the_next_link_is_found(layout_of(pieces), self, number, at, staying, moved)
     }
 
+    proof a_link_that_is_due_has_room(self, number, at)
+    spec before = layout_of(pieces)
     if link is some(kept) {
+      proof a_link_extends_the_layout(before, self, number, at, kept)
       at += kept.word.sounds.size
       pieces.push(:link(kept))
+      prove layout_of(pieces) == before + piece_layout(:link(kept))
     } else {
+      proof a_free_digit_extends_the_layout(before, self, number, at)
       push_free_digit(edit pieces, number[at])
       at += 1
     }
@@ -38,8 +50,23 @@ pub fn Chain.with_number(self, number: Digits) -> Chain {
   Chain { number, pieces }
 }
 
+// Returns the link that begins at a digit which no earlier one covers. One that has moved comes
+// first, since it's on its own digits, where one that stays may only match them by chance.
+fn link_for(staying: [Link?], moved: [Link?], number: [Digit], at: Size) -> Link? {
+  if moved[at] is some(link) { return link }
+  some(some(link)) = staying.get(at) else return none
+  digits = link.word.digits()
+  fits =
+    number[at..].starts_with(digits) and moved[at..at + digits.size].all(other => other is none)
+  if fits { link } else { none }
+}
+
 // Of the digits after the start that they share, returns how many they share at the end.
 fn shared_end(was: [Digit], now: [Digit]) -> Size {
+  spec most = min(was.size, now.size) - was.common_prefix(now).size
+  claim result <= most and was[was.size - result..] == now[now.size - result..]
+  claim result == most or was[was.size - result - 1] != now[now.size - result - 1]
+
   start = was.common_prefix(now).size
   was[start..].common_suffix(now[start..]).size
 }
@@ -57,6 +84,11 @@ fn Chain.links_by_digit(self) -> List<Link?> {
 }
 
 fn push_free_digit(edit pieces: List<Piece>, digit: Digit) {
+  claim spelled(pieces) == spelled(old pieces) + [digit]
+  claim layout_of(pieces) == layout_of(old pieces) + [none]
+  claim if has_no_touching_gaps(old pieces) { has_no_touching_gaps(pieces) }
+  claim every piece in pieces { piece is :gap(_) or (old pieces).has(piece) }
+
   if edit pieces.last() is some(:gap(digits)) {
     digits.push(digit)
   } else {

@@ -1,0 +1,110 @@
+// Why one pass over the new digits finds each link that's due, and why no two of those overlap.
+part of chain
+
+spec fn has_no_touching_gaps(pieces: [Piece]) -> Bool {
+  every at in 1..pieces.size { pieces[at - 1] is :link(_) or pieces[at] is :link(_) }
+}
+
+spec fn lies_at(link: Link, number: [Digit], digit: Int) -> Bool {
+  end = digit + link.word.sounds.size
+  0 <= digit and end <= number.size and number[digit..end] == link.word.digits()
+}
+
+proof fn a_link_lies_on_its_digits(pieces: [Piece], digit: Int) {
+  require 0 <= digit < layout_of(pieces).size
+  claim if layout_of(pieces)[digit] is some(link) {
+    pieces.has(:link(link))
+      and lies_at(link, spelled(pieces), digit)
+      and digit + link.word.sounds.size <= layout_of(pieces).size
+      and every under in digit + 1..digit + link.word.sounds.size {
+        layout_of(pieces)[under] is none
+      }
+  }
+
+  prove pieces == [pieces[0]] + pieces[1..]
+  prove layout_of(pieces) == piece_layout(pieces[0]) + layout_of(pieces[1..])
+  prove spelled(pieces) == pieces[0].digits() + spelled(pieces[1..])
+
+  first = pieces[0].digits().size
+  if digit >= first { a_link_lies_on_its_digits(pieces[1..], digit - first) }
+}
+
+// It matches the digits where it's due, and no other is due under it.
+proof fn a_link_that_is_due_has_room(was: Chain, number: Digits, digit: Int) {
+  require 0 <= digit < number.size
+  claim if link_due(was, number, digit) is some(link) {
+    was.pieces.has(:link(link))
+      and lies_at(link, number, digit)
+      and every under in digit + 1..digit + link.word.sounds.size {
+        link_due(was, number, under) is none
+      }
+  }
+
+  layout_has_a_place_for_each_digit(was.pieces)
+  if link_moved(was, number, digit) is not none {
+    a_link_lies_on_its_digits(was.pieces, digit + was.number.size - number.size)
+  } else if digit < was.number.size {
+    a_link_lies_on_its_digits(was.pieces, digit)
+  }
+}
+
+// The digits before `end` have the links that are due, and none of those runs on past them.
+spec fn is_laid_out_to(layout: [Link?], was: Chain, number: Digits, end: Int) -> Bool {
+  layout.size == end and every digit in 0..end {
+    layout[digit] == link_due(was, number, digit)
+      and if layout[digit] is some(link) { digit + link.word.sounds.size <= end }
+  }
+}
+
+proof fn a_link_extends_the_layout(
+  layout: [Link?],
+  was: Chain,
+  number: Digits,
+  at: Int,
+  link: Link,
+) {
+  require 0 <= at < number.size and is_laid_out_to(layout, was, number, at)
+  require link_due(was, number, at) == link
+  claim is_laid_out_to(layout + piece_layout(:link(link)), was, number, at + link.word.sounds.size)
+
+  a_link_that_is_due_has_room(was, number, at)
+}
+
+proof fn a_free_digit_extends_the_layout(layout: [Link?], was: Chain, number: Digits, at: Int) {
+  require is_laid_out_to(layout, was, number, at) and link_due(was, number, at) is none
+  claim is_laid_out_to(layout + [none], was, number, at + 1)
+}
+
+proof fn the_next_link_is_found(
+  layout: [Link?],
+  was: Chain,
+  number: Digits,
+  at: Size,
+  staying: [Link?],
+  moved: [Link?],
+) {
+  require at < number.size and is_laid_out_to(layout, was, number, at)
+  require was.layout().size == was.number.size
+  require staying == was.layout()[..was.number.size - shared_end(was.number, number)]
+  require moved.size == number.size
+  require every digit in 0..number.size { moved[digit] == link_moved(was, number, digit) }
+  claim link_for(staying, moved, number, at) == link_due(was, number, at)
+
+  prove every other in 0..at {
+    if link_moved(was, number, other) is some(link) { other + link.word.sounds.size <= at }
+  }
+}
+
+proof fn a_longer_number_keeps_every_link(was: Chain, number: Digits) {
+  require number.starts_with(was.number)
+  claim was.layout().size == was.number.size
+  claim every digit in 0..was.number.size { link_due(was, number, digit) == was.layout()[digit] }
+
+  layout_has_a_place_for_each_digit(was.pieces)
+  prove shared_end(was.number, number) == 0
+  prove every digit in 0..was.number.size {
+    link_due(was, number, digit) == was.layout()[digit]
+  } by {
+    a_link_lies_on_its_digits(was.pieces, digit)
+  }
+}
