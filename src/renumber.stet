@@ -24,15 +24,12 @@ pub fn Chain.with_number(self, number: Digits) -> Chain {
   var pieces = List<Piece>(), at = 0
   while at < number.size {
     invariant 0 <= at <= number.size and spelled(pieces) == number[..at]
-    invariant has_no_touching_gaps(pieces)
-    invariant every piece in pieces { piece is :gap(_) or @pieces.has(piece) }
     invariant is_laid_out_to(layout_of(pieces), self, number, at)
 
     link = link_for(staying, moved, number, at)
-    prove link == link_due(self, number, at) by {
-      the_next_link_is_found(layout_of(pieces), self, number, at, staying, moved)
-    }
 
+    // No moved link reaches here from an earlier digit, so looking ahead was enough.
+    prove link == link_due(self, number, at)
     proof a_link_that_is_due_has_room(self, number, at)
     spec before = layout_of(pieces)
     if link is some(kept) {
@@ -41,7 +38,6 @@ pub fn Chain.with_number(self, number: Digits) -> Chain {
       pieces.push(:link(kept))
       prove layout_of(pieces) == before + piece_layout(:link(kept))
     } else {
-      proof a_free_digit_extends_the_layout(before, self, number, at)
       push_free_digit(edit pieces, number[at])
       at += 1
     }

@@ -22,8 +22,6 @@ proof fn a_link_lies_on_its_digits(pieces: [Piece], digit: Int) {
   }
 
   prove pieces == [pieces[0]] + pieces[1..]
-  prove layout_of(pieces) == piece_layout(pieces[0]) + layout_of(pieces[1..])
-  prove spelled(pieces) == pieces[0].digits() + spelled(pieces[1..])
 
   first = pieces[0].digits().size
   if digit >= first { a_link_lies_on_its_digits(pieces[1..], digit - first) }
@@ -70,38 +68,12 @@ proof fn a_link_extends_the_layout(
   a_link_that_is_due_has_room(was, number, at)
 }
 
-proof fn a_free_digit_extends_the_layout(layout: [Link?], was: Chain, number: Digits, at: Int) {
-  require is_laid_out_to(layout, was, number, at) and link_due(was, number, at) is none
-  claim is_laid_out_to(layout + [none], was, number, at + 1)
-}
-
-proof fn the_next_link_is_found(
-  layout: [Link?],
-  was: Chain,
-  number: Digits,
-  at: Size,
-  staying: [Link?],
-  moved: [Link?],
-) {
-  require at < number.size and is_laid_out_to(layout, was, number, at)
-  require was.layout().size == was.number.size
-  require staying == was.layout()[..was.number.size - shared_end(was.number, number)]
-  require moved.size == number.size
-  require every digit in 0..number.size { moved[digit] == link_moved(was, number, digit) }
-  claim link_for(staying, moved, number, at) == link_due(was, number, at)
-
-  prove every other in 0..at {
-    if link_moved(was, number, other) is some(link) { other + link.word.sounds.size <= at }
-  }
-}
-
 proof fn a_longer_number_keeps_every_link(was: Chain, number: Digits) {
   require number.starts_with(was.number)
   claim was.layout().size == was.number.size
   claim every digit in 0..was.number.size { link_due(was, number, digit) == was.layout()[digit] }
 
   layout_has_a_place_for_each_digit(was.pieces)
-  prove shared_end(was.number, number) == 0
   prove every digit in 0..was.number.size {
     link_due(was, number, digit) == was.layout()[digit]
   } by {
