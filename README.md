@@ -21,7 +21,7 @@ It needs a terminal of 40 columns by 12 rows or more, and looks best from 80 by 
 
 | Screen | Keys |
 |-|-|
-| Your numbers | Enter opens one, `w` recalls its words, `d` recalls its digits, `n` adds one, `x` deletes one, `m` opens your own words, `q` quits |
+| Your numbers | Enter opens one, `w` recalls its words, `d` recalls its digits, `n` adds one, `c` changes its digits or name, `x` deletes one, `m` opens your own words, `q` quits |
 | A chain | Type a word or choose one with ↑ ↓, and place it with Enter. Once you've typed something, Space places it too. ← → Home End move along the chain, where a new word replaces the old one. Tab goes to the next gap, Delete or Ctrl-D removes a word, Ctrl-Z undoes the last change, Ctrl-N adds a word of your own, Esc goes back |
 | Your words | `n` adds one, `x` deletes one, Esc goes back |
 | A new word | Tab changes fields, Enter adds it, Esc cancels |
@@ -36,6 +36,17 @@ If something else changes the `notebook` there while the trainer is running, as 
     cp notebook.kept-1 notebook
 
 The trainer looks just before it writes, so a change that lands between the look and the write can be missed.
+
+## Changing a number
+On the list, `c` opens the selected number's digits and name. Enter saves them and opens the chain, and Esc changes nothing. Your words keep their histories, and new digits are gaps to fill. A word in the end that the old and new digits share moves along with it, and the others stay as far from the first digit as they were. With 31415926 as meter, tulip and notch:
+
+| The new digits | The chain |
+|-|-|
+| 3141592653 | meter tulip notch 53 |
+| 0031415926 | 00 meter tulip notch |
+| 31415826 | meter 158 notch |
+
+A word that no longer matches its digits is dropped with its history, as tulip is there, and so is one whose digits a moved word takes. That can't be undone. To add digits at both ends, make two changes, since otherwise there's no shared end for the words to move with.
 
 ## Your own words
 Your own words count for every number, on top of whichever list is in use. On 841, type `frodo`, press Ctrl-N, give its sounds as `f-r-d` or `F R OW1 D OW0`, and press Enter. That adds the word and places it. As you type, the form shows the digits, whether they fit, and whether the chain could then be finished. Ctrl-Z takes back the placing, and the word stays yours.
@@ -68,6 +79,8 @@ Each proof covers every input, for the calls that return. None rules out a panic
 - A new chain is for exactly the digits that were typed, including leading zeros, and the sounds of a completed chain's words decode to exactly those digits. That goes by the sounds that the list gives.
 - Placing, replacing or removing a word leaves every other word on its own digits, with its history. A new word starts with no history, and choosing the word that's already there changes nothing, in any spelling that counts as the same.
 - Undo brings back the chain as it was before the last change. Nothing that's done to one number changes another.
+- After you change a number, it has exactly the digits that were typed, the name that was typed apart from spaces around it, and its place on the list, and there's nothing to undo. Digits that are refused change nothing, and your typing is kept. Your other numbers and your own words stay as they were.
+- A changed chain has exactly the words that moved with the shared end, and the others that still match where they were and that no moved word is on. Each has the history that it had. Renaming a number, or adding digits at its end, loses no word.
 
 **Your own words**
 - In the trainer, only adding and deleting change them. A new word goes at the end, unless it counts as one that you have, and deleting removes just the selected one. A word that's refused changes nothing in the notebook, and your typing is kept.
@@ -95,10 +108,10 @@ These proofs stop at the choices, tiles and kind of message that are handed on t
 - A save only writes after it has looked at the file, and found it missing, or holding what this run knows of, or has made a copy of what it found. Bytes only become known by being loaded, copied or given to a save, and after a save succeeds only its own are known.
 
 ## What's only tested
-- Which key does what, the wording of the messages, and the drawing. The editor's screen is compared with a plain model after each of many generated edits, which also add and delete words. It and the form are tried at each size from 40 by 12 to 90 by 24.
+- Which key does what, what the form for a change starts with, that Esc leaves it without saving, the wording of the messages, and the drawing. The editor's screen is compared with a plain model after each of many generated edits, which also add and delete words. It and the form are tried at each size from 40 by 12 to 90 by 24.
 - The digit that each sound stands for, which punctuation a number may have, which differences in a spelling or its sounds are ignored, reading a word list or the form's fields, and that what `chain mine` prints reads back.
 - The order of the choices, where the cursor goes, and how misses are weighed.
-- That a save happens soon after each change and at exit, with a full disk, a power loss and two copies at once, that `chain add` retries, and that notebooks from earlier releases still load.
+- That a save happens soon after each change and at exit, with a full disk, a power loss and two copies at once, that `chain add` retries for about three seconds, and that notebooks from earlier releases still load.
 - Reading the file before a save, the name and mode of a kept file, that it's kept only once, and the messages about it. Those are tried with generated runs of outside changes and disk faults, and with a power loss at each step.
 - The built-in pronunciations, which were written by hand. Every word's digits are compared with what spelling rules give, and 39 irregular words are respelled for that. They haven't been compared with a dictionary, so a word that's wrong in just the way that its spelling suggests would pass.
 - The built program with 136,000 listed words, as many of your own, and 100,000 digits.
