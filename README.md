@@ -45,8 +45,9 @@ On the list, `c` opens the selected number's digits and name. Enter saves them a
 | 3141592653 | meter tulip notch 53 |
 | 0031415926 | 00 meter tulip notch |
 | 31415826 | meter 158 notch |
+| 331415926 | 3314 tulip notch |
 
-A word that no longer matches its digits is dropped with its history, as tulip is there, and so is one whose digits a moved word takes. That can't be undone. To add digits at both ends, make two changes, since otherwise there's no shared end for the words to move with.
+A word that no longer matches its digits is dropped with its history, as tulip is from 31415826, and so is one whose digits a moved word takes. There's no warning, and it can't be undone. A word can be dropped even if you didn't touch its digits: in 331415926 the first 3 counts as the start that's shared, so meter doesn't move, and it doesn't match 331. To add digits at both ends, make two changes, since otherwise there's no shared end for the words to move with.
 
 ## Your own words
 Your own words count for every number, on top of whichever list is in use. On 841, type `frodo`, press Ctrl-N, give its sounds as `f-r-d` or `F R OW1 D OW0`, and press Enter. That adds the word and places it. As you type, the form shows the digits, whether they fit, and whether the chain could then be finished. Ctrl-Z takes back the placing, and the word stays yours.
@@ -78,9 +79,11 @@ Each proof covers every input, for the calls that return. None rules out a panic
 **Numbers and chains**
 - A new chain is for exactly the digits that were typed, including leading zeros, and the sounds of a completed chain's words decode to exactly those digits. That goes by the sounds that the list gives.
 - Placing, replacing or removing a word leaves every other word on its own digits, with its history. A new word starts with no history, and choosing the word that's already there changes nothing, in any spelling that counts as the same.
-- Undo brings back the chain as it was before the last change. Nothing that's done to one number changes another.
-- After you change a number, it has exactly the digits that were typed, the name that was typed apart from spaces around it, and its place on the list, and there's nothing to undo. Digits that are refused change nothing, and your typing is kept. Your other numbers and your own words stay as they were.
-- A changed chain has exactly the words that moved with the shared end, and the others that still match where they were and that no moved word is on. Each has the history that it had. Renaming a number, or adding digits at its end, loses no word.
+- In the editor, undo brings back the chain as it was before you last placed or removed a word.
+- Nothing that's done to one number changes another.
+- Changing a number gives it exactly the digits and the name in the form, apart from spaces around the name. It keeps its place on the list, and opens with nothing to undo. Digits that are refused change nothing, and your typing is kept.
+- After that change, each word that's wholly in the shared end has moved with it. Any other word stays where it was if it matches the digits there and no moved word is on them, and is otherwise dropped. Every word that's kept has the history that it had.
+- No word is dropped if the digits stay the same, as when you rename a number, or if you only add digits at the end. That the form starts with the old digits is only tested.
 
 **Your own words**
 - In the trainer, only adding and deleting change them. A new word goes at the end, unless it counts as one that you have, and deleting removes just the selected one. A word that's refused changes nothing in the notebook, and your typing is kept.
@@ -105,14 +108,14 @@ These proofs stop at the choices, tiles and kind of message that are handed on t
 **Saving**
 - Any notebook reads back as it was saved, if the file still holds what was written. Work only counts as saved if the latest write was of that work, and succeeded.
 - Nothing is saved to the notebook unless it was loaded first, and only a missing file loads as an empty notebook in place of its contents. So one that can't be read at the start is never overwritten.
-- A save only writes after it has looked at the file, and found it missing, or holding what this run knows of, or has made a copy of what it found. Bytes only become known by being loaded, copied or given to a save, and after a save succeeds only its own are known.
+- A save looks at the file first, and doesn't overwrite what it finds until it has kept a copy. It only skips the copy for what this run last loaded or saved, or has since copied or tried to save. That the look reads the file correctly is only tested.
 
 ## What's only tested
-- Which key does what, what the form for a change starts with, that Esc leaves it without saving, the wording of the messages, and the drawing. The editor's screen is compared with a plain model after each of many generated edits, which also add and delete words. It and the form are tried at each size from 40 by 12 to 90 by 24.
+- Which key does what, what the form for a change starts with, that Esc leaves it without saving, the wording of the messages, and the drawing. The editor's screen is compared with a plain model after each of many generated edits, which also add and delete words. The editor and the form for a new word are tried at each size from 40 by 12 to 90 by 24, and the other screens aren't.
 - The digit that each sound stands for, which punctuation a number may have, which differences in a spelling or its sounds are ignored, reading a word list or the form's fields, and that what `chain mine` prints reads back.
 - The order of the choices, where the cursor goes, and how misses are weighed.
 - That a save happens soon after each change and at exit, with a full disk, a power loss and two copies at once, that `chain add` retries for about three seconds, and that notebooks from earlier releases still load.
-- Reading the file before a save, the name and mode of a kept file, that it's kept only once, and the messages about it. Those are tried with generated runs of outside changes and disk faults, and with a power loss at each step.
+- The name and mode of a kept file, that it's kept only once, and the messages about it. Those and the look before a save are tried with generated runs of outside changes and disk faults, and with a power loss at each step.
 - The built-in pronunciations, which were written by hand. Every word's digits are compared with what spelling rules give, and 39 irregular words are respelled for that. They haven't been compared with a dictionary, so a word that's wrong in just the way that its spelling suggests would pass.
 - The built program with 136,000 listed words, as many of your own, and 100,000 digits.
 
