@@ -1,6 +1,8 @@
 // Changing a number from the list, with the built-in words.
 import bytes
-import ./driver { Driver, delete, down, escape, home, listed, right, undo, unwrapped, up }
+import ./driver {
+  Driver, delete, down, escape, home, in_dialog, listed, right, undo, unwrapped, up,
+}
 import ./notebook { Notebook }
 
 const recall = "\x12"  // Ctrl-R
@@ -149,4 +151,21 @@ test "the other numbers and my words are left alone, even if a word of mine is d
   expect user.app.notebook.entries[0] == before.entries[0]
   expect user.app.notebook.entries[2] == before.entries[2]
   expect user.my_words() == ["frodo F R D"]
+}
+
+test "a change that would drop words asks first, and Esc returns to my typing" {
+  var user = with_pi()
+  before = copy user.app.notebook
+  question = user.press("c{clear}00314159265\tpi\r")
+  expect user.app.notebook == before
+  expect in_dialog(question) == asking("3 words", "their", "meter, tulip, notch")
+  expect user.press("\r") == question
+
+  form = unwrapped(user.press(escape))
+  expect form.contains("│ 00314159265 │") and form.contains("│ pi │")
+  expect user.press(escape) == with_pi().press("") and user.app.notebook == before
+}
+
+fn asking(count: Str, whose: Str, names: Str) -> Text {
+  "{count} would be lost, with {whose} practice: {names} y change esc back"
 }
