@@ -78,6 +78,12 @@ pub type App {
       now.name == was.name and now.chain.number == was.chain.number
     }
   }
+  // Outside the editor and the rounds, only answering a question can lose a word or its history.
+  claim every method except [delete_selected] {
+    old @screen is :editor(_) | :round(_) or every at, was in (old @notebook).entries {
+      @notebook.entries[at].chain.has_all_but(was.chain, [])
+    }
+  }
   // Nothing else changes my words.
   claim every method except [submit_word, add_word, delete_word] {
     @notebook.my_words.value == (old @notebook).my_words.value

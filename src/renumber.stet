@@ -92,6 +92,13 @@ fn push_free_digit(edit pieces: List<Piece>, digit: Digit) {
   }
 }
 
+// It has the links of `was`, apart from exactly those that are lost. Repeated links each count.
+pub spec fn Chain.has_all_but(self, was: Chain, lost: [Link]) -> Bool {
+  every link: Link {
+    @layout().count_of(link) + lost.count_of(link) == was.layout().count_of(link)
+  }
+}
+
 // Its links are exactly those of `was` that have a place in its number.
 pub spec fn Chain.has_words_of(self, was: Chain) -> Bool {
   @layout().size == @number.size
