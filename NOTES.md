@@ -1,8 +1,7 @@
 # Notes
 
 ## Open questions
-- What should happen to a word that doesn't match the changed digits where it ends up, or runs past their end? The ticket says that my words stay in the chain, but tulip left on 158 would break rule 1. For now just that word is dropped, with its history, and its digits are a gap. The form doesn't warn of it, and it can't be undone.
-- Which word is kept if a change puts two on the same digits? For now it's the one that moved with the shared end, since those digits are its own and the other only matches them by chance.
+None.
 
 ## Rules that must always hold
 1. A completed chain decodes to exactly the digits that I entered, including leading zeros.
@@ -18,12 +17,14 @@
 11. Adding or deleting a word changes no chain or history, apart from the link where I place it.
 12. Each word that's in the chain after I change its number has the history that it had before.
 13. Changing one number leaves my other numbers and my own words as they were.
+14. Changing a number never drops a word until I've agreed, and drops exactly those that I was asked about.
 
 ## Other rules
 - The sounds are the usual Major system's, with "th" as 1 and "ng" as 2, so "ring" is 42 and "sink" is 027.
 - A number may be written with spaces and `. , - + / : ( )`, which are dropped. Any other character is refused.
 - A changed number keeps its place on the list, and opens in the editor with nothing to undo. Its form shows the digits without the punctuation that they were typed with.
 - To settle where a changed number's words go, take the longest start that the old and new digits share, and then the longest end that the rest of them share. A word that's wholly in that end moves with it. Any other stays as far from the first digit as it was, if it matches the digits there and no moved word is on them, even if that puts it after a word that it used to come before.
+- The question about a change counts and names a repeated word once for each link that would be lost, and marks with "…" that there are more names than fit. Esc returns to the form's digits, whichever field I was in.
 - The remainder is all of a chain's gaps. While any gap can't be covered, nothing is suggested for the others.
 - Suggestions that finish the chain in the fewest words come first, then the longest, then mine in the order that I added them, and then the list's in its order.
 - A word that fits but leads to a dead end can still be placed, by typing it in full.

@@ -47,7 +47,7 @@ On the list, `c` opens the selected number's digits and name. Enter saves them a
 | 31415826 | meter 158 notch |
 | 331415926 | 3314 tulip notch |
 
-A word that no longer matches its digits is dropped with its history, as tulip is from 31415826, and so is one whose digits a moved word takes. There's no warning, and it can't be undone. A word can be dropped even if you didn't touch its digits: in 331415926 the first 3 counts as the start that's shared, so meter doesn't move, and it doesn't match 331. To add digits at both ends, make two changes, since otherwise there's no shared end for the words to move with.
+A word that no longer matches its digits is dropped with its history, as tulip is from 31415826, and so is one whose digits a moved word takes. That can't be undone, so Enter first asks, and names the words that would be lost. `y` makes the change, and Esc returns to the form. A word can be dropped even if you didn't touch its digits: in 331415926 the first 3 counts as the start that's shared, so meter doesn't move, and it doesn't match 331. To add digits at both ends, make two changes, since otherwise there's no shared end for the words to move with.
 
 ## Your own words
 Your own words count for every number, on top of whichever list is in use. On 841, type `frodo`, press Ctrl-N, give its sounds as `f-r-d` or `F R OW1 D OW0`, and press Enter. That adds the word and places it. As you type, the form shows the digits, whether they fit, and whether the chain could then be finished. Ctrl-Z takes back the placing, and the word stays yours.
@@ -83,6 +83,7 @@ Each proof covers every input, for the calls that return. None rules out a panic
 - Nothing that's done to one number changes another.
 - Changing a number gives it exactly the digits and the name in the form, apart from spaces around the name. It keeps its place on the list, and opens with nothing to undo. Digits that are refused change nothing, and your typing is kept.
 - After that change, each word that's wholly in the shared end has moved with it. Any other word stays where it was if it matches the digits there and no moved word is on them, and is otherwise dropped. Every word that's kept has the history that it had.
+- A change that would drop a word leaves the notebook alone and asks, and any other is made at once. The question holds the words that would be dropped, in the chain's order, and agreeing drops exactly those. That only `y` agrees, and how the question is drawn, are only tested.
 - No word is dropped if the digits stay the same, as when you rename a number, or if you only add digits at the end. That the form starts with the old digits is only tested.
 
 **Your own words**

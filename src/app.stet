@@ -1,6 +1,6 @@
 // Which screen is open, and how the user gets from one to another. There are no ports here.
 import unicode
-import ./chain { Chain, Question }
+import ./chain { Chain, Link, Question }
 import ./editor { Editor }
 import ./my_words { MyWords }
 import ./notebook { Entry, Notebook }
@@ -31,9 +31,13 @@ fn NumberForm.read_digits(edit self) -> Digits? {
   }
 }
 
+// A change that's waiting for a yes. `number` is the form's digits.
+pub data NumberChange { form: NumberForm, number: Digits, dropped: List<Link> }
+
 pub type Screen =
   | home
   | number_form(NumberForm)
+  | confirm_change(NumberChange)
   | confirm_delete
   | editor(Editor)
   | round(Round)
@@ -56,8 +60,11 @@ pub type App {
 }
   // The words of mine that count are those in the notebook as it is now.
   claim @list.mine.in_order == @notebook.my_words.value
-  // The editor or the round that's open is about the selected chain as it is now.
+  // The question, editor or round that's open is about the selected chain as it is now.
   claim match @screen {
+    :confirm_change(asked) => @selected < @notebook.entries.size
+      and asked.number == sounds.digits_in(asked.form.number.char_list())
+      and asked.dropped == @notebook.entries[@selected].chain.links_without_place(asked.number)
     :editor(open) => @selected < @notebook.entries.size
       and open.is_about(@list.value, @notebook.entries[@selected].chain)
     :round(open) =>
@@ -72,14 +79,14 @@ pub type App {
       }
   }
   // Nothing else changes a number's name or its digits.
-  claim every method except [delete_selected, change_number] {
+  claim every method except [delete_selected, change_number, confirm_change] {
     every at, was in (old @notebook).entries {
       now = @notebook.entries[at]
       now.name == was.name and now.chain.number == was.chain.number
     }
   }
   // Outside the editor and the rounds, only answering a question can lose a word or its history.
-  claim every method except [delete_selected] {
+  claim every method except [delete_selected, confirm_change] {
     old @screen is :editor(_) | :round(_) or every at, was in (old @notebook).entries {
       @notebook.entries[at].chain.has_all_but(was.chain, [])
     }
@@ -149,16 +156,15 @@ pub fn App.ask_to_change(edit self) {
 pub fn App.change_number(edit self) {
   claim @selected == old @selected and @notebook.entries.size == (old @notebook).entries.size
 
-  // The chain is for exactly the digits that were typed, and the editor opens as it does from the
-  // list. Digits that are refused change nothing, and the typing is kept.
+  // A change is made at once if it drops nothing, and otherwise I'm asked. Digits that are refused
+  // change nothing, and the typing is kept.
   claim if old @screen is :number_form(form) {
-    if sounds.is_number(form.number) {
-      chain = @entry().chain
-      chain.number == sounds.digits_in(form.number.char_list())
-        and chain.has_words_of((old self).entry().chain)
-        and @entry().name == unicode.trim(form.name)
-        and @screen is :editor(open)
-        and open.has_no_undo()
+    if sounds.parse_number(form.number) returns number {
+      if (old self).entry().chain.links_dropped_by(number).is_empty() {
+        @has_changed((old self).entry(), form)
+      } else {
+        @notebook == old @notebook and @screen is :confirm_change(asked) and asked.form == form
+      }
     } else {
       @notebook == old @notebook
         and @screen is :number_form(shown)
@@ -171,10 +177,41 @@ pub fn App.change_number(edit self) {
 
   if edit @screen is :number_form(form) {
     number = form.read_digits() else return
-    chain = @notebook.entries[@selected].chain.with_number(number)
-    @notebook.entries[@selected] = Entry { name: unicode.trim(form.name), chain }
-    @open_editor()
+    dropped = @notebook.entries[@selected].chain.links_dropped_by(number)
+    @screen = :confirm_change(NumberChange { form, number, dropped })
+
+    // With nothing to lose, there's nothing to ask.
+    if dropped.is_empty() { @confirm_change() }
   }
+}
+
+pub fn App.confirm_change(edit self) {
+  claim @selected == old @selected and @notebook.entries.size == (old @notebook).entries.size
+
+  // It drops exactly the words that I was asked about.
+  claim if old @screen is :confirm_change(asked) {
+    was = (old self).entry()
+    @has_changed(was, asked.form) and @entry().chain.has_all_but(was.chain, asked.dropped)
+  } else {
+    @notebook == old @notebook
+  }
+
+  :confirm_change(change) = copy @screen else return
+  @screen = :home  // The question is about the old chain, so it closes first.
+  chain = @entry().chain.with_number(change.number)
+  @notebook.entries[@selected] = Entry { name: unicode.trim(change.form.name), chain }
+  @open_editor()
+}
+
+// The chain is for exactly the digits that were typed, and the editor has opened as it does from
+// the list.
+spec fn App.has_changed(self, was: Entry, form: NumberForm) -> Bool {
+  @notebook.entries.get(@selected) is some(now)
+    and now.chain.number == sounds.digits_in(form.number.char_list())
+    and now.chain.has_words_of(was.chain)
+    and now.name == unicode.trim(form.name)
+    and @screen is :editor(open)
+    and open.has_no_undo()
 }
 
 pub fn App.open_editor(edit self) {

@@ -1,8 +1,6 @@
 // Changing a number from the list, with the built-in words.
 import bytes
-import ./driver {
-  Driver, delete, down, escape, home, in_dialog, listed, right, undo, unwrapped, up,
-}
+import ./driver { Driver, delete, down, escape, home, listed, right, undo, unwrapped, up }
 import ./notebook { Notebook }
 
 const recall = "\x12"  // Ctrl-R
@@ -16,6 +14,10 @@ fn with_pi() -> Driver {
 }
 
 fn change_to(digits: Str) -> Text { "c{clear}{digits}\r" }
+
+fn asking(count: Str, whose: Str, names: Str) -> Text {
+  "Change this number? {count} would be lost, with {whose} practice: {names} y change esc back"
+}
 
 fn restarted(user: Driver) -> Driver {
   saved = bytes.encode(user.app.notebook)
@@ -136,7 +138,9 @@ test "a form that's opened again starts afresh, however fast the keys come" {
 
 test "a word whose digits are corrected is dropped, and the rest are kept" {
   var user = with_pi()
-  expect user.press(change_to("31415826")).contains("3 digits to cover")
+  expect unwrapped(user.press(change_to("31415826"))) == asking("1 word", "its", "tulip")
+  screen = user.press("y")
+  expect screen.contains("3 digits to cover") and user.press(undo) == screen
   expect user.outline() == "meter 158 notch"
   expect user.press("{escape}{change_to("31415926")}tulip\r").contains("Complete.")
   expect_histories(edit user, [once, "Not practiced yet.", once])
@@ -146,7 +150,7 @@ test "the other numbers and my words are left alone, even if a word of mine is d
   var user = with_pi()
   _ = user.press("n841\rfrodo\x0ef r d\r{escape}n841\rfrodo\r{escape}{up}")
   before = copy user.app.notebook
-  _ = user.press("c{clear}31415926\t twin {down}\r")
+  _ = user.press("c{clear}31415926\t twin {down}\ry")
   expect titles(user) == ["31415926", "twin", "841"] and user.outline() == "31415926"
   expect user.app.notebook.entries[0] == before.entries[0]
   expect user.app.notebook.entries[2] == before.entries[2]
@@ -158,7 +162,7 @@ test "a change that would drop words asks first, and Esc returns to my typing" {
   before = copy user.app.notebook
   question = user.press("c{clear}00314159265\tpi\r")
   expect user.app.notebook == before
-  expect in_dialog(question) == asking("3 words", "their", "meter, tulip, notch")
+  expect unwrapped(question) == asking("3 words", "their", "meter, tulip, notch")
   expect user.press("\r") == question
 
   form = unwrapped(user.press(escape))
@@ -166,6 +170,46 @@ test "a change that would drop words asks first, and Esc returns to my typing" {
   expect user.press(escape) == with_pi().press("") and user.app.notebook == before
 }
 
-fn asking(count: Str, whose: Str, names: Str) -> Text {
-  "{count} would be lost, with {whose} practice: {names} y change esc back"
+test "a word that doesn't move with its digits is asked about" {
+  var user = with_pi()
+  expect unwrapped(user.press(change_to("331415926"))) == asking("1 word", "its", "meter")
+  _ = user.press("y")
+  expect user.outline() == "3314 tulip notch"
+}
+
+test "only y and Esc answer the question, which goes by my latest typing" {
+  var user = with_pi()
+  question = user.press("n841\r{escape}{up}{change_to("77")}")
+  expect user.press("{down}\t nxwdcmqY\r") == question
+  again = user.press("{escape}{clear}31415927\r\r")
+  expect unwrapped(again) == asking("1 word", "its", "notch")
+  _ = user.press("y")
+  expect user.outline() == "meter tulip 27" and titles(user) == ["31415927", "841"]
+}
+
+test "from 40 by 12 up, the question has the count, both keys and the names that fit" {
+  set_time_limit(120s)
+  count = each(30, 300)
+  var user = Driver.new()
+  _ = user.press("{"314".repeat(count)}\r{"\r".repeat(count)}{escape}{change_to("77")}")
+  has_warnings = each(false, true)
+  if has_warnings {
+    user.app.newly_kept.push("notebook.kept-1")
+    user.save_problem = "Not saved: {"folder/".repeat(20)}notebook: it's full"
+  }
+
+  for columns in 40..=90 {
+    for rows in 12..=24 {
+      user.session.resize((columns, rows))
+      screen = unwrapped(user.press(""))
+      (question, some(warnings)) = screen.cut_text("y change esc back") else panic("no keys")
+      expect question.contains("{count} words would be lost, with their practice: meter, meter")
+      expect question.contains("…") == (question.count("meter") < count)
+      expect has_warnings or question.count("meter") >= 30
+      expect ["kept-1", "Not saved"].all(text => warnings.contains(text) == has_warnings)
+    }
+  }
+
+  _ = user.press("y")
+  expect user.outline() == "77"
 }

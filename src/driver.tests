@@ -58,8 +58,3 @@ pub fn listed(screen: Str) -> List<Text> {
 }
 
 pub fn unwrapped(text: Str) -> Text { text.words().list().join(" ") }
-
-// Returns what's between the sides of the dialog on a screen.
-pub fn in_dialog(screen: Str) -> Text {
-  unwrapped(screen.lines().filter_map(line => line.split_text("│").get(1)).join(" "))
-}

@@ -646,3 +646,16 @@ test "a change to an older notebook's number survives a power loss" with scenari
     press(second, "\r{home}{right}", "Recalled 1 of 1 time.")
   })
 }
+
+test "a change that I haven't agreed to isn't saved, however the program is ended" with scenarios {
+  on_machine(() => {
+    older = codec.from_hex(older_notebook_hex.replace("\n", "")) else panic("it's hex")
+    write_file(notebook_file, older)
+    program = start()
+    press(program, "c5{home}00\tpi\r\r", "3 words would be lost")
+    scenarios.wait(500ms)
+    (keys, code) = each(("\x1b\x1bq", 0), ("\x03", 130), ("", 143))
+    if keys.is_empty() { program.signal(:term) } else { program.type_text(keys) }
+    expect program.wait_for_exit(5s) == code and saved_contents() == older
+  })
+}

@@ -8,16 +8,18 @@ pub fn Chain.with_number(self, number: Digits) -> Chain {
   // No link is made up or altered, so each has the history that it had.
   claim every piece in result.pieces { piece is :gap(_) or @pieces.has(piece) }
 
+  // None is lost but those that `links_dropped_by` gives.
+  claim result.has_all_but(self, @links_without_place(number)) by {
+    each_link_is_kept_or_dropped(self, result)
+  }
+
   // Changing only the name loses nothing, and nor does adding digits at the end.
   claim if number.starts_with(@number) { result.layout()[..@number.size] == @layout() } by {
     a_longer_number_keeps_every_link(self, number)
   }
 
-  end = shared_end(@number, number)
-  links = @links_by_digit()
   proof layout_has_a_place_for_each_digit(@pieces)
-  staying = links[..links.size - end]
-  moved = List.filled<Link?>(number.size - end, none) + links[links.size - end..]
+  (staying, moved) = @staying_and_moved(number)
   prove moved.size == number.size
   prove every digit in 0..number.size { moved[digit] == link_moved(self, number, digit) }
 
@@ -44,6 +46,33 @@ pub fn Chain.with_number(self, number: Digits) -> Chain {
   }
 
   Chain { number, pieces }
+}
+
+// Returns the links that have no place in these other digits, in the chain's order.
+pub fn Chain.links_dropped_by(self, number: Digits) -> List<Link> {
+  claim result == @links_without_place(number)
+
+  proof layout_has_a_place_for_each_digit(@pieces)
+  (staying, moved) = @staying_and_moved(number)
+  now = @with_number(number).links_by_digit()
+  var dropped = List<Link>()
+  for at, place in staying {
+    invariant dropped == dropped_before(self, number, at)
+
+    // A link that has moved here may look just like the one that it displaced.
+    has_stayed = now.get(at) is some(some(_)) and moved[at] is none
+    if place is some(link) and not has_stayed { dropped.push(link) }
+  }
+
+  dropped
+}
+
+// Returns the links before the shared end by their old digits, and those in it by their new ones.
+fn Chain.staying_and_moved(self, number: Digits) -> (List<Link?>, List<Link?>) {
+  end = shared_end(@number, number)
+  var staying = @links_by_digit()
+  moved = staying.split_off(staying.size - end)
+  (staying, List.filled<Link?>(number.size - end, none) + moved)
 }
 
 // Returns the link that begins at a digit which no earlier one covers. One that has moved comes
@@ -120,6 +149,20 @@ spec fn link_due(was: Chain, number: Digits, digit: Int) -> Link? {
   } else {
     none
   }
+}
+
+// The links in the shared end all move, so only those before it can be dropped.
+pub spec fn Chain.links_without_place(self, number: Digits) -> [Link] {
+  dropped_before(self, number, @number.size - shared_end(@number, number))
+}
+
+// The links that began before this digit, and that aren't still due where they were.
+spec fn dropped_before(was: Chain, number: Digits, end: Int) -> [Link] {
+  if end <= 0 { return [] }
+  digit = end - 1
+  stays = link_moved(was, number, digit) is none and link_due(was, number, digit) is not none
+  earlier = dropped_before(was, number, digit)
+  if was.layout().get(digit) is some(some(link)) and not stays { earlier + [link] } else { earlier }
 }
 
 // The link that the shared end brings to this digit.

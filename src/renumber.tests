@@ -45,6 +45,12 @@ test "a word that stays can be passed by one that moves" {
   expect changed(chain_of("267317", [notch, key, mat]), "317") == "mat key"
 }
 
+test "a word counts as dropped even if its twin moves into its place" {
+  twins = chain_of("7314159314", [key, meter, tulip, meter])
+  expect changed(twins, "0314") == "0 meter"
+  expect twins.links_dropped_by([0, 3, 1, 4]).map(link => link.word) == [key, meter, tulip]
+}
+
 // A link, and the position of its first digit.
 data Placed { start: Int, link: Link }
 
@@ -58,6 +64,10 @@ fn placed_links(chain: Chain) -> List<Placed> {
   }
 
   placed
+}
+
+fn links_missing(was: Chain, now: Chain) -> List<Link> {
+  placed_links(was).map(each => each.link).filter(link => not now.pieces.has(:link(link)))
 }
 
 // The rule in the ticket's words, a word at a time.
@@ -115,6 +125,7 @@ test "every change of a short number agrees with a plain model" {
       for now in numbers {
         after = chain.with_number(parse_number(now))
         expect placed_links(after) == model(was, placed_links(chain), now)
+        expect chain.links_dropped_by(after.number) == links_missing(chain, after)
         expect digits_text(after.pieces.flat_map(piece => piece.digits())) == now
       }
     }

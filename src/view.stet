@@ -2,7 +2,7 @@
 // after every key or timer, so the state changes only inside a handler, such as
 // `if ui.is_pressed(…)`.
 import extra/term_ui as ui
-import ./app { App }
+import ./app { App, NumberChange }
 import ./bars { footer, heading }
 import ./editor_view
 import ./home_view
@@ -55,6 +55,7 @@ fn screen(edit app: App, columns: Size, rows: Size) {
 
   match app.screen {
     :home | :number_form(_) | :confirm_delete => home_view.show(edit app)
+    :confirm_change(change) => change_screen(edit app, change, columns * rows)
     :my_words | :confirm_delete_word => my_words_view.show(edit app)
     :editor(_) => editor_screen(edit app, columns, rows)
     :round(round) => if round.is_over(app.entry().chain) {
@@ -63,6 +64,25 @@ fn screen(edit app: App, columns: Size, rows: Size) {
       round_screen(edit app)
     }
   }
+}
+
+// It isn't a dialog, since in a small window one would cover the warnings.
+fn change_screen(edit app: App, change: NumberChange, cells: Size) {
+  count = change.dropped.size
+  whose = if count == 1 { "its" } else { "their" }
+  loss = "{count.with_noun("word", "words")} would be lost, with {whose} practice:"
+
+  // There may be far more names than there are cells to show them in.
+  names = change.dropped.first_items(cells).map(link => link.word.spelling)
+  ui.column(padding: (1, 0), () => {
+    ui.label("Change this number?", style: theme.strong)
+    ui.text(loss, style: theme.bad)
+    ui.column(height: :fill, () => ui.text(names.join(", ")))
+    footer("", "y change  esc back")
+  })
+
+  if ui.is_pressed(:char('y')) { app.confirm_change() }
+  if ui.is_pressed(:escape) { app.show_form(change.form) }
 }
 
 fn editor_screen(edit app: App, columns: Size, rows: Size) {

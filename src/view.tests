@@ -71,7 +71,8 @@ test "no keys crash a screen of any size" (keys: Keys, columns: u8, rows: u8) {
 }
 
 fn is_saving_change(user: Driver, key: Key) -> Bool {
-  user.app.screen is :number_form(form) and form.is_change and key is :enter
+  (user.app.screen is :number_form(form) and form.is_change and key is :enter)
+    or (user.app.screen is :confirm_change(_) and key is :yes)
 }
 
 test "one key never changes more than one link, or the number, unless it saves a change" (
@@ -98,7 +99,7 @@ test "a change alters no link, no other number and no word of mine" (typing: Key
   var user = practiced_user()
   _ = user.press("\x1bn841\rfrodo\x0ef r d\r\x1b\x1b[Ac")
   edits = typing.filter(key => key is :backspace | :left | :right | :delete | :number | :space)
-  for key in edits + [Key.enter] + keys {
+  for key in edits + [Key.enter, Key.yes] + keys {
     (before, selected) = (copy user.app.notebook, user.app.selected)
     is_changing = is_saving_change(user, key)
     press(edit user, key)

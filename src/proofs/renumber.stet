@@ -1,4 +1,5 @@
-// Why one pass over the new digits finds each link that's due, and why no two of those overlap.
+// Why one pass over the new digits finds each link that's due, why no two of those overlap, and
+// why every other link counts as dropped.
 part of chain
 
 spec fn has_no_touching_gaps(pieces: [Piece]) -> Bool {
@@ -78,5 +79,43 @@ proof fn a_longer_number_keeps_every_link(was: Chain, number: Digits) {
     link_due(was, number, digit) == was.layout()[digit]
   } by {
     a_link_lies_on_its_digits(was.pieces, digit)
+  }
+}
+
+proof fn each_link_is_kept_or_dropped(was: Chain, now: Chain) {
+  require now.has_words_of(was)
+  claim now.has_all_but(was, was.links_without_place(now.number))
+
+  layout_has_a_place_for_each_digit(was.pieces)
+  cut = was.number.size - shared_end(was.number, now.number)
+  prove was.layout() == was.layout()[..cut] + was.layout()[cut..]
+  prove every link: Link {
+    now.layout().count_of(link) + was.links_without_place(now.number).count_of(link)
+      == was.layout().count_of(link)
+  } by {
+    counts_agree_before(was, now, link, max(was.number.size, now.number.size))
+  }
+}
+
+// Up to any digit, the copies of a link that are kept or dropped are those that began there or have
+// moved there.
+proof fn counts_agree_before(was: Chain, now: Chain, link: Link, digit: Int) {
+  require now.has_words_of(was) and was.layout().size == was.number.size and digit >= 0
+  decreases digit
+
+  spec end = shared_end(was.number, now.number)
+  spec cut = was.number.size - end
+  spec seen = min(digit, now.number.size)
+  claim now.layout()[..seen].count_of(link)
+      + dropped_before(was, now.number, min(digit, cut)).count_of(link)
+    == was.layout()[..min(digit, cut)].count_of(link)
+      + was.layout()[cut..cut + max(seen - (now.number.size - end), 0)].count_of(link)
+
+  if digit > 0 {
+    counts_agree_before(was, now, link, digit - 1)
+    count_of_last(now.layout()[..seen], link)
+    if cut > 0 { count_of_last(was.layout()[..min(digit, cut)], link) }
+    arrived = seen - (now.number.size - end)
+    if arrived > 0 { count_of_last(was.layout()[cut..cut + arrived], link) }
   }
 }
