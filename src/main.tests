@@ -6,9 +6,10 @@ import server/scenarios {
 }
 import bytes
 import codec
+import file_details
 import ./driver { home, listed, new_word, right, unwrapped }
 import ./notebook { Entry }
-import ./samples { chain_of }
+import ./samples { chain_of, outline }
 
 const notebook_file = "home/chain/notebook"
 
@@ -657,5 +658,74 @@ test "a change that I haven't agreed to isn't saved, however the program is ende
     (keys, code) = each(("\x1b\x1bq", 0), ("\x03", 130), ("", 143))
     if keys.is_empty() { program.signal(:term) } else { program.type_text(keys) }
     expect program.wait_for_exit(5s) == code and saved_contents() == older
+  })
+}
+
+const data_folder: Path = "home/chain"
+
+fn move_folder(to: Path) { main_host().run_function(() => io.rename(data_folder, to)) }
+
+// Puts a new folder in the data folder's place, with this notebook in it.
+fn restore_folder(contents: List<u8>) {
+  main_host().run_function(() => io.make_private_folders(data_folder))
+  write_file(notebook_file, contents)
+}
+
+fn is_folder_private() -> Bool {
+  details = main_host().run_function(() => file_details.metadata(data_folder, false))
+  details?.mode == 0o700
+}
+
+// Returns the chains in a notebook's file, as in "meter, 841".
+fn chains_in(file: Str) -> Text? {
+  notebook = try bytes.try_decode<Notebook>(try read_file_bytes(file))
+  notebook.entries.map(entry => outline(entry.chain)).join(", ")
+}
+
+fn expect_others_refused() {
+  for result in [add("frodo F R D"), run_command("", has_terminal: true)] {
+    expect result.exit_code == 1 and result.stderr.contains("already running")
+  }
+}
+
+fn start_on_meter() -> HostProcess {
+  program = start()
+  press(program, "314\rmeter ", "Complete.")
+  scenarios.wait(500ms)
+  program
+}
+
+test "a folder that's moved away is made again, with the whole notebook and no list"
+    with scenarios {
+  on_machine(() => {
+    write_file("list.txt", "meter M T R\nfort F R T")
+    expect run_command("import list.txt").exit_code == 0
+    first = start_on_meter()
+    before = saved_contents()
+    move_folder("moved")
+    press(first, "\x1bn841\rfort ", "fort covers 841")
+    scenarios.wait(500ms)
+    expect not screen(first).contains("Not saved") and is_folder_private()
+    expect_others_refused()
+    quit(first)
+    expect chains_in(notebook_file) == "meter, fort" and read_file("home/chain/words.txt") is none
+    expect read_file_bytes("moved/notebook") == before
+  })
+}
+
+test "a trainer that reaches a restored folder first holds up my save until it quits"
+    with scenarios {
+  on_machine(() => {
+    first = start_on_meter()
+    before = saved_contents()
+    move_folder("moved")
+    restore_folder(before)
+    second = start()
+    press(second, "n77\r", "2 digits to cover")
+    press(first, "\x1bn841\r", "Not saved")
+    quit(second)
+    press(first, "", "notebook.kept-1")
+    expect not screen(first).contains("Not saved")
+    expect chains_in(notebook_file) == "meter, 841" and chains_in(kept_file(1)) == "meter, 77"
   })
 }
