@@ -729,3 +729,96 @@ test "a trainer that reaches a restored folder first holds up my save until it q
     expect chains_in(notebook_file) == "meter, 841" and chains_in(kept_file(1)) == "meter, 77"
   })
 }
+
+// What happens to the data folder, or to one of two trainers. One that isn't running is started.
+type Happening = moved | deleted | copied_back | moved_back | work(Bool) | quitting(Bool)
+
+type Happenings = List<Happening> where it.size <= 8
+
+// Folders are known by numbers. `folder` is the one that it last loaded from or saved to.
+data Trainer { program: HostProcess, folder: Int, chains: Text, is_saved: Bool = true }
+
+// `folder` is the one that has the data folder's name, and `aside` is the one last moved away.
+data Machine { trainers: List<Trainer?>, folder: Int?, aside: Int? = none, newest: Int = 0 }
+
+fn Machine.make_folder(edit self) -> Int {
+  if @folder is some(there) { return there }
+  @newest += 1
+  @folder = @newest
+  @newest
+}
+
+fn Machine.is_used_by(self, who: Int) -> Bool {
+  @trainers[who] is some(trainer) and trainer.folder == @folder
+}
+
+fn Machine.change_folder(edit self, happening: Happening) {
+  contents = read_file_bytes(notebook_file)
+  if @folder.take() is some(there) {
+    if happening is :moved {
+      move_folder("moved-{there}")
+      @aside = there
+    } else {
+      main_host().run_function(() => io.remove_tree(data_folder))
+    }
+  }
+
+  if happening is :copied_back {
+    restore_folder(contents else backup())
+    _ = @make_folder()
+  } else if happening is :moved_back and @aside.take() is some(aside) {
+    main_host().run_function(() => io.rename("moved-{aside}", data_folder))
+    @folder = aside
+  }
+}
+
+fn Machine.work(edit self, who: Int, number: Int) {
+  if edit @trainers[who] is some(trainer) {
+    press(trainer.program, "\x1bn{number}\r", " {number} ")
+    trainer.chains.add(if trainer.chains.is_empty() { "{number}" } else { ", {number}" })
+    trainer.is_saved = false
+  } else if not @is_used_by(1 - who) {
+    chains = chains_in(notebook_file) else ""
+    @trainers[who] = Trainer { program: start(), folder: @make_folder(), chains }
+  }
+}
+
+// A trainer has saved all its work, unless the other one is using the folder.
+fn Machine.expect_saves(edit self) {
+  for who in 0..2 {
+    trainer = copy @trainers[who] else continue
+    is_held_up = not trainer.is_saved and @is_used_by(1 - who)
+    expect screen(trainer.program).contains("Not saved") == is_held_up
+    if trainer.is_saved { continue }
+
+    expect (chains_in(notebook_file) == trainer.chains) == not is_held_up
+    if not is_held_up {
+      @trainers[who] = Trainer { ..trainer, folder: @make_folder(), is_saved: true }
+    }
+  }
+}
+
+test "whatever happens to the folder, work is saved there by one copy at a time" (
+  happenings: Happenings,
+) with scenarios {
+  set_time_limit(120s)
+  on_machine(() => {
+    first = Trainer { program: start_on_meter(), folder: 0, chains: "meter" }
+    var machine = Machine { trainers: [first, none], folder: 0 }
+    for at, happening in happenings + [Happening.work(true), Happening.work(false)] {
+      match happening {
+        :moved | :deleted | :copied_back | :moved_back => machine.change_folder(happening)
+        :work(who) => machine.work(Int(who), 1000 + at)
+        :quitting(who) => if machine.trainers[Int(who)].take() is some(trainer) {
+          trainer.program.type_text("\x1bq")
+          expect trainer.program.wait_for_exit(5s) == if trainer.is_saved { 0 } else { 1 }
+        }
+      }
+
+      scenarios.wait(500ms)
+      machine.expect_saves()
+      expect is_folder_private() == (machine.folder is not none)
+      if machine.is_used_by(0) or machine.is_used_by(1) { expect_others_refused() }
+    }
+  })
+}
