@@ -1,7 +1,7 @@
 # Notes
 
 ## Open questions
-None.
+- Should quitting put a missing data folder back when there's nothing new to save? The ticket says that the next save makes it, so for now it stays missing, as a deleted notebook does. If the folder was deleted and not moved, that work is gone.
 
 ## Rules that must always hold
 1. A completed chain decodes to exactly the digits that I entered, including leading zeros.
@@ -18,6 +18,7 @@ None.
 12. Each word that's in the chain after I change its number has the history that it had before.
 13. Changing one number leaves my other numbers and my own words as they were.
 14. Changing a number never drops a word until I've agreed, and drops exactly those that I was asked about.
+15. My work is saved whenever the data folder can be made and written, and no other copy is using it.
 
 ## Other rules
 - The sounds are the usual Major system's, with "th" as 1 and "ng" as 2, so "ring" is 42 and "sink" is 027.
@@ -55,5 +56,6 @@ None.
 - `chain add` refuses a file with no usable word, as an import does. `chain mine` works while the trainer runs, and prints what's been saved. If a spelling from a file wouldn't read back as it is, it's printed in a way that does, as in "often(2)(1)".
 - `chain add` retries a failed save for about three seconds, and then says that it failed and exits with 1.
 - Only one copy of the trainer or of `chain add` runs at a time. If a save fails in the trainer, the screen says so and it's tried again until one succeeds, even if the change has been undone. Quitting with unsaved work doesn't ask first. It says on the way out that the work was lost, and exits with 1.
+- A copy is using the folder that it last loaded from or tried to save in, wherever that has been moved to. A restored folder keeps its mode, and a link that leads nowhere isn't replaced by a folder, just as at a start.
 - Before each save, the file is kept if it holds anything but what this run last read from it, or wrote or has since tried to write. So an older notebook that the trainer itself wrote is kept too. If the file can't be read or kept, that's a failed save. A missing file is simply saved again, and with nothing to save the file is left alone.
 - The screen names each file that's been kept since it was opened, the latest first. A dialog or a form counts as part of the screen that opened it, and a summary as part of its round. Keeping a file doesn't affect the exit status.

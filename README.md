@@ -27,7 +27,7 @@ It needs a terminal of 40 columns by 12 rows or more, and looks best from 80 by 
 | A new word | Tab changes fields, Enter adds it, Esc cancels |
 | A round | Enter or Space answers, Tab shows the answer and counts as a miss, Esc stops |
 
-Your work is saved as you go, in `$XDG_DATA_HOME/chain` or else `~/.local/share/chain`.
+Your work is saved as you go, in `$XDG_DATA_HOME/chain` or else `~/.local/share/chain`. If that folder goes missing, the next save makes it again with the whole notebook, though not an imported list. Only one copy can use it at a time. If another trainer reaches a new or restored folder first, yours says "Not saved" and keeps trying until that one quits.
 
 If something else changes the `notebook` there while the trainer is running, as a restored backup or a sync tool does, the next save first keeps what it finds as `notebook.kept-1`, or under the lowest number that's free. The two are never merged. The screen names the kept file, and its path is printed on the way out. Only you can read it, and the trainer never overwrites it. To go back to it, quit and copy it over the notebook:
 
@@ -109,6 +109,7 @@ These proofs stop at the choices, tiles and kind of message that are handed on t
 **Saving**
 - Any notebook reads back as it was saved, if the file still holds what was written. Work only counts as saved if the latest write was of that work, and succeeded.
 - Nothing is saved to the notebook unless it was loaded first, and only a missing file loads as an empty notebook in place of its contents. So one that can't be read at the start is never overwritten.
+- A save writes nothing until it has found that it still holds the folder's lock, or has taken it again. That it can tell a new or restored folder from the one that it locked is only tested.
 - A save looks at the file first, and doesn't overwrite what it finds until it has kept a copy. It only skips the copy for what this run last loaded or saved, or has since copied or tried to save. That the look reads the file correctly is only tested.
 
 ## What's only tested
@@ -116,6 +117,7 @@ These proofs stop at the choices, tiles and kind of message that are handed on t
 - The digit that each sound stands for, which punctuation a number may have, which differences in a spelling or its sounds are ignored, reading a word list or the form's fields, and that what `chain mine` prints reads back.
 - The order of the choices, where the cursor goes, and how misses are weighed.
 - That a save happens soon after each change and at exit, with a full disk, a power loss and two copies at once, that `chain add` retries for about three seconds, and that notebooks from earlier releases still load.
+- That a missing folder is made again, and that one copy at a time saves there. That's compared with a plain model, as two trainers work and the folder is moved, deleted and restored.
 - The name and mode of a kept file, that it's kept only once, and the messages about it. Those and the look before a save are tried with generated runs of outside changes and disk faults, and with a power loss at each step.
 - The built-in pronunciations, which were written by hand. Every word's digits are compared with what spelling rules give, and 39 irregular words are respelled for that. They haven't been compared with a dictionary, so a word that's wrong in just the way that its spelling suggests would pass.
 - The built program with 136,000 listed words, as many of your own, and 100,000 digits.

@@ -8,6 +8,7 @@ import screen_io { ScreenIo }
 import terminal
 import extra/term_ui as ui
 import ./app { App }
+import ./folder_lock { HeldLock, LockHolder }
 import ./list_file
 import ./my_words { MyWords }
 import ./notebook { Notebook }
@@ -21,7 +22,7 @@ claim before storage.load_notebook(_) { io.lock returned _ }
 
 claim never uses files except [
   files.read,
-  io.lock,
+  folder_lock.lock,
   storage.open_folder,
   storage.save_notebook,
   storage.import_list,
@@ -98,9 +99,8 @@ fn autosave(folder: Path, edit state: State) {
   }
 }
 
-// A second copy would save over the first one's work.
-fn lock(folder: Path) -> io.Lock {
-  io.lock("{folder}/", 0s) catch io.Error { reason: :busy, .. } {
+fn lock(folder: Path) {
+  folder_lock.lock(folder) catch folder_lock.InUse(_) {
     fail Failure { message: "it's already running, so close that copy first" }
   }
 }
@@ -111,7 +111,7 @@ fn damaged(folder: Path) -> Failure {
 }
 
 fn train(folder: Path) -> ui.Ending {
-  _lock = lock(folder)
+  lock(folder)
   (notebook, file) = storage.load_notebook(folder) catch storage.Damaged(_) { fail damaged(folder) }
   list = storage.load_list(folder) catch list_file.ListError(problem) {
     fail Failure {
@@ -182,7 +182,7 @@ fn add_words(folder: Path, source: Path) {
     fail Failure { message: "can't add {source}: {problem}" }
   }
 
-  _lock = lock(folder)
+  lock(folder)
   (notebook, file) = storage.load_notebook(folder) catch storage.Damaged(_) { fail damaged(folder) }
   var mine = MyWords.new(notebook.my_words.value)
   for word in words { _ = mine.add(word) }
@@ -234,5 +234,7 @@ fn run(command: Command?) -> u8 {
 
 fn main() -> u8 {
   options = cli.read<Options>("chain") catch e { return cli.report(e) }
-  run(options.command) catch e { io.report(1, "chain: {e}") }
+  with HeldLock = LockHolder.new() {
+    run(options.command) catch e { io.report(1, "chain: {e}") }
+  }
 }

@@ -703,7 +703,7 @@ test "a folder that's moved away is made again, with the whole notebook and no l
     first = start_on_meter()
     before = saved_contents()
     move_folder("moved")
-    press(first, "\x1bn841\rfort ", "fort covers 841")
+    press(first, "\x1bn841\rfort ", "━ fort ━")
     scenarios.wait(500ms)
     expect not screen(first).contains("Not saved") and is_folder_private()
     expect_others_refused()
@@ -727,6 +727,74 @@ test "a trainer that reaches a restored folder first holds up my save until it q
     press(first, "", "notebook.kept-1")
     expect not screen(first).contains("Not saved")
     expect chains_in(notebook_file) == "meter, 841" and chains_in(kept_file(1)) == "meter, 77"
+  })
+}
+
+test "a folder that can't be made is a failed save, until it can" with scenarios {
+  on_machine(() => {
+    first = start_on_meter()
+    move_folder("moved")
+    write_file("home/chain", "in the way")
+    press(first, "\x1bn841\r", "Not saved")
+    main_host().run_function(() => io.remove_tree("home"))
+    expect becomes_true(2s, () => not screen(first).contains("Not saved"))
+    power_loss()
+    expect chains_in(notebook_file) == "meter, 841"
+  })
+}
+
+test "the last save makes the folder too, however the program is ended" with scenarios {
+  on_machine(() => {
+    first = start_on_meter()
+    move_folder("moved")
+    first.type_text("\x1bn841\r")
+    scenarios.wait(10ms)
+    (keys, code) = each(("\x1bq", 0), ("\x03", 130), ("", 143))
+    if keys.is_empty() { first.signal(:term) } else { first.type_text(keys) }
+    expect first.wait_for_exit(5s) == code and chains_in(notebook_file) == "meter, 841"
+  })
+}
+
+test "a folder that's restored in the middle of a save ends up saved to and locked" with scenarios {
+  on_machine(() => {
+    first = start_on_meter()
+    before = saved_contents()
+    set_disk_fault(:slow(100ms))
+    first.type_text("\x1bn841\r")
+    scenarios.wait(each(250ms, 350ms))
+    set_disk_fault(:ok)
+    move_folder("moved")
+    restore_folder(before)
+    scenarios.wait(1s)
+    expect chains_in(notebook_file) == "meter, 841"
+    expect_others_refused()
+  })
+}
+
+test "a folder can be moved back after the trainer has saved to a new one" with scenarios {
+  on_machine(() => {
+    first = start_on_meter()
+    move_folder("moved")
+    first.type_text("\x1bn841\r")
+    scenarios.wait(500ms)
+    move_folder("newer")
+    main_host().run_function(() => io.rename("moved", data_folder))
+    press(first, "fort ", "notebook.kept-1")
+    expect chains_in(notebook_file) == "meter, fort" and chains_in(kept_file(1)) == "meter"
+  })
+}
+
+test "an add that's being retried makes the folder again" with scenarios {
+  on_machine(() => {
+    expect add("nudge N JH").exit_code == 0
+    write_file("words.txt", "frodo F R D")
+    set_disk_fault(:full)
+    adding = start_command("add words.txt")
+    scenarios.wait(1s)
+    set_disk_fault(:ok)
+    move_folder("moved")
+    expect adding.wait_for_exit(5s) == 0
+    expect_mine("nudge N JH\nfrodo F R D\n")
   })
 }
 

@@ -3,6 +3,7 @@ import bytes
 import file_details
 import io
 import settings
+import ./folder_lock
 import ./list_file
 import ./notebook { Notebook }
 import ./sounds { Word }
@@ -82,12 +83,16 @@ pub fn load_my_words(folder: Path) -> List<Word> {
 
 // A number that's worth remembering may well be a secret, so only its owner can read the file.
 pub fn save_notebook(folder: Path, edit file: NotebookFile, notebook: Notebook) {
-  claim never uses files except [files.read, keep, io.save_private]
+  claim never uses files except [files.read, folder_lock.lock, keep, io.save_private]
   claim if succeeds {
     any io.save_private(path, contents) returned _ {
       path == notebook_path(folder) and bytes.spells(contents, notebook)
     }
   }
+
+  // Nothing is written until the folder that now has this name is known to be locked.
+  claim before keep(_, _, _) { is_locked(folder) }
+  claim before io.save_private(_, _) { is_locked(folder) }
 
   // The file is only overwritten after a look, and if what's there is known or has been kept.
   claim before io.save_private(path, _) {
@@ -106,6 +111,7 @@ pub fn save_notebook(folder: Path, edit file: NotebookFile, notebook: Notebook) 
     }
   }
 
+  if not folder_lock.is_held(folder) { folder_lock.lock(folder) }
   if look(notebook_path(folder)) is some(found) {
     if not file.knows(found) { keep(folder, edit file, found) }
     file.known = [Frozen.of(found)]
@@ -116,6 +122,14 @@ pub fn save_notebook(folder: Path, edit file: NotebookFile, notebook: Notebook) 
   if not file.knows(contents) { file.known.push(Frozen.of(contents)) }
   io.save_private(notebook_path(folder), contents)
   file.known = [Frozen.of(contents)]
+
+  // If the folder was replaced meanwhile, a retry will lock the new one.
+  if not folder_lock.is_held(folder) { fail io.error(folder, :changed) }
+}
+
+spec fn is_locked(folder: Path) -> Bool {
+  (any folder_lock.is_held(path) returned true { path == folder })
+    or any folder_lock.lock(path) returned _ { path == folder }
 }
 
 spec fn is_kept(contents: List<u8>) -> Bool {

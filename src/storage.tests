@@ -1,6 +1,7 @@
 import codec
 import system { FakeDisk }
 import ./chain { Answer, Chain }
+import ./folder_lock { HeldLock, LockHolder }
 import ./notebook { Entry }
 import ./samples { chain_of, key, meter, sauce }
 import ./sounds { Digits, Word }
@@ -76,7 +77,7 @@ test "a notebook from the first release reads back, and is written the same way"
 const folder: Path = "data"
 const first_kept: Path = "data/notebook.kept-1"
 
-with Fs, Disk, FileInfo, FileControl = FakeDisk.new()
+with Fs, Disk, FileInfo, FileControl = FakeDisk.new(), HeldLock = LockHolder.new()
 
 fn bond() -> Notebook {
   Notebook { entries: [Entry { name: "", chain: chain_of("007", [sauce]) }] }
@@ -84,7 +85,7 @@ fn bond() -> Notebook {
 
 // Returns a file that was loaded while it was missing, and that something else has since written.
 fn changed_file() -> NotebookFile {
-  io.make_private_folders(folder)
+  folder_lock.lock(folder)
   (_, file) = load_notebook(folder)
   io.save(notebook_path(folder), "hello")
   file
@@ -141,4 +142,19 @@ test "a changed file outlasts a power cut at any point of a save" {
   save_notebook(folder, edit file, bond()) catch _ {}
   Disk.restart(each(0..10))
   expect_nothing_lost()
+}
+
+test "whichever call fails, a missing folder is back and locked once a retry succeeds" {
+  var file = changed_file()
+  io.rename(folder, "moved")
+  Fs.failing_calls = [each(0..60)]
+  save_notebook(folder, edit file, bond()) catch _ {}
+  Fs.failing_calls = []
+
+  save_notebook(folder, edit file, bond())
+  expect io.lock("data/", 0s) fails io.Error { reason: :busy, .. }
+  _ = io.lock("moved/", 0s)
+  Disk.restart(each(0..4))
+  expect io.read(notebook_path(folder)) == bytes.encode(bond()) and file.kept.is_empty()
+  expect io.read("moved/notebook") == "hello".bytes
 }

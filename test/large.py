@@ -120,3 +120,11 @@ session.press("add and place it", "\r", "Word:")
 session.press("type 20 letters", "z" * 20, "z" * 20 + '"')
 session.press("clear the word", "\x7f" * 20, "The rest can be finished")
 session.quit()
+
+session = Session()
+session.press("start, to lose the folder", "", "100,000")
+os.rename("data", "moved")
+session.press("add a number without it", "n841\r", "3 digits to cover")
+session.quit()
+mine = subprocess.run([PROGRAM, "mine"], capture_output=True, text=True).stdout
+assert mine.count("\n") == 136_011 and os.listdir("data/chain") == ["notebook"]
