@@ -34,3 +34,14 @@ test "a number is deleted only after y" {
   expect titles(user) == ["1", "314159265358…"]
   expect user.press("xyxyxy").contains("Each digit has a consonant sound")
 }
+
+test "a narrow list shows which number is which" {
+  var user = Driver.new()
+  _ = user.press("4821\tBank card one\r{escape}n7305\tBank card two\r{escape}")
+  _ = user.press("n31415926\rmeter tulip notch \x12meter tulip notch {escape}")
+  for columns in 40..=80 {
+    user.session.resize((columns, 12))
+    screen = user.press("")
+    for title in ["Bank card one", "Bank card two", "31415926"] { expect screen.contains(title) }
+  }
+}
