@@ -1,4 +1,7 @@
+import extra/tui
 import ./driver { Driver, escape, up }
+import ./notebook { Entry, Notebook }
+import ./samples { chain_of, key }
 
 fn titles(user: Driver) -> List<Text> { user.app.notebook.entries.map(entry => entry.title()) }
 
@@ -44,4 +47,59 @@ test "a narrow list shows which number is which" {
     screen = user.press("")
     for title in ["Bank card one", "Bank card two", "31415926"] { expect screen.contains(title) }
   }
+}
+
+// A name is made of letters that take one or two columns.
+table Letter | text: Str {
+  plain      | "a"
+  accented   | "e\u{301}"
+  wide       | "語"
+}
+
+data Row { name: List<Letter>, digits: u8, is_complete: Bool } where name.size <= 40
+
+type Rows = List<Row> where 1 <= it.size <= 5
+
+fn entry_of(row: Row) -> Entry {
+  count = Int(row.digits) + 1
+  chain = chain_of("7".repeat(count), List.filled(if row.is_complete { count } else { 0 }, key))
+  Entry { name: row.name.map(letter => letter.text).join(""), chain }
+}
+
+fn expect_whole_or_marked(shown: Str, whole: Str) {
+  expect shown == whole or (shown.strip_suffix("…") is some(start) and whole.starts_with(start))
+}
+
+test "from 40 by 12 up, any title can be read, and the progress is cut first" (
+  rows: Rows,
+  extra_columns: u8,
+) {
+  entries = rows.map(row => entry_of(row))
+  var user = Driver.new(notebook: Notebook { entries })
+  width = 40 + Int(extra_columns) % 51
+  user.session.resize((width, 12))
+  lines = user.press("").lines()
+  for at, entry in entries {
+    cells = lines[3 + at].words().list()
+    (title, progress) = (cells[0], cells[2..].join(" "))
+    expect_whole_or_marked(title, entry.title())
+    expect cells[1] == "{entry.chain.number.size}"
+    expect_whole_or_marked(progress, entry.progress())
+    if title != entry.title() {
+      expect tui.display_width(entry.title()) > 14 and tui.display_width(title) > 12
+
+      // It has the room that it would at 80 columns, or the progress has none to spare.
+      expect tui.display_width(title) >= 29 or tui.display_width(progress) <= "Progress".size
+    }
+  }
+}
+
+test "at 80 columns, a long title leaves the progress alone" {
+  var user = Driver.new()
+  screen = user.press("4821\t{"abcdefghij".repeat(4)}\r{escape}n314\rmeter {escape}")
+  expect screen.lines()[2..5].join("\n") == """
+     Number                          Digits Progress
+     abcdefghijabcdefghijabcdefghi…       4 4 digits to cover
+     314                                  3 words: 0 of 1 links recalled
+    """
 }
