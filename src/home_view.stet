@@ -1,15 +1,17 @@
 // The list of the user's numbers, and the dialogs that add, change and delete one.
 import extra/term_ui as ui
+import extra/tui
 import ./app { App, NumberForm }
+import ./notebook { Entry }
 import ./theme
 
-const columns = [
-  ui.TableColumn { title: "Number" },
-  ui.TableColumn { title: "Digits", width: :fixed(7), align: :right },
-  ui.TableColumn { title: "Progress", width: :fixed(38) },
-]
+// The list's columns in a window of 80. The margins, gaps and scroll bar take the rest.
+const usual_title_width = 30
+const digits_width = 7
+const full_progress_width = 38
+const spacing = 5
 
-pub fn show(edit app: App) {
+pub fn show(edit app: App, width: Size) {
   ui.column(gap: 1, padding: (1, 0), () => {
     ui.label("Chain a Number Together", style: theme.strong)
     if app.notebook.entries.is_empty() {
@@ -18,7 +20,7 @@ pub fn show(edit app: App) {
       )
       ui.spacer()
     } else {
-      number_list(edit app)
+      number_list(edit app, width)
     }
 
     if not app.notice.is_empty() { ui.text(app.notice, style: theme.bad) }
@@ -32,8 +34,13 @@ pub fn show(edit app: App) {
   if app.screen is :confirm_delete { delete_dialog(edit app) }
 }
 
-fn number_list(edit app: App) {
+fn number_list(edit app: App, width: Size) {
   entries = app.notebook.entries
+  columns = [
+    ui.TableColumn { title: "Number" },
+    ui.TableColumn { title: "Digits", width: :fixed(digits_width), align: :right },
+    ui.TableColumn { title: "Progress", width: :fixed(progress_width(entries, width)) },
+  ]
   selected = ui.table_list("numbers", columns, entries.size, app.selected, (row, column) => {
     match column {
       0 => ui.label(entries[row].title())
@@ -48,6 +55,16 @@ fn number_list(edit app: App) {
   if ui.is_pressed(:char('d'), help: "recall digits") { app.start_round(:digits) }
   if ui.is_pressed(:char('c'), help: "change") { app.ask_to_change() }
   if ui.is_pressed(:char('x'), help: "delete") { app.ask_to_delete() }
+}
+
+// In a narrower window, the progress gives way to the titles until only its heading would fit.
+fn progress_width(entries: [Entry], window_width: Size) -> Size {
+  room = window_width - digits_width - spacing
+  if room >= usual_title_width + full_progress_width { return full_progress_width }
+
+  var widest = "Number".size
+  for entry in entries { widest = max(widest, tui.display_width(entry.title())) }
+  (room - min(widest, usual_title_width)).clamp("Progress".size, full_progress_width)
 }
 
 fn number_dialog(edit app: App, is_change: Bool) {

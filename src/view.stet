@@ -54,7 +54,7 @@ fn screen(edit app: App, columns: Size, rows: Size) {
   }
 
   match app.screen {
-    :home | :number_form(_) | :confirm_delete => home_view.show(edit app)
+    :home | :number_form(_) | :confirm_delete => home_view.show(edit app, columns)
     :confirm_change(change) => change_screen(edit app, change, columns * rows)
     :my_words | :confirm_delete_word => my_words_view.show(edit app)
     :editor(_) => editor_screen(edit app, columns, rows)
