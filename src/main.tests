@@ -890,3 +890,14 @@ test "whatever happens to the folder, work is saved there by one copy at a time"
     }
   })
 }
+
+test "a list with a comma between a word and its sounds is refused whole" with scenarios {
+  on_machine(() => {
+    command = each("add", "import")
+    write_file("list.txt", "frodo F R D\n{each("cat,K AE1 T", "cat, K T", "cat,K,AE1,T")}")
+    problem = "line 2 has a comma in its word, but a space separates a word from its sounds"
+    expect run_command("{command} list.txt")
+      == CommandResult { exit_code: 1, stderr: "chain: can't {command} list.txt: {problem}\n" }
+    expect read_file_bytes(notebook_file) is none and read_file("home/chain/words.txt") is none
+  })
+}

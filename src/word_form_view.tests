@@ -31,6 +31,7 @@ test "a word that's refused stays in the form, and isn't added" {
     ("frodo", "f r d z", "8410 doesn't fit: it's too long."),
     ("eye", "AY1", "It has no consonant sound."),
     ("mr frodo", "f r d", "A spelling can't have a space or #"),
+    ("cat,k", "f r d", "A spelling can't have a comma after its first character."),
     ("", "f r d", "The spelling is blank."),
   )
 
