@@ -104,3 +104,32 @@ test "a word that looks like a comment or a variant reads back from its line" {
     }
   }
 }
+
+table Separator | text: Str {
+  space         | " "
+  tab           | "\t"
+  comma         | ","
+  comma_space   | ", "
+  space_comma   | " ,"
+}
+
+test "with commas anywhere between its parts, a line is refused or read as it was meant" (
+  first: (Separator, Sound),
+  rest: List<(Separator, Sound?)>,
+) {
+  spelling = each("a", "é", "cat", ",comma")
+  var line = "{spelling}{each("", "(2)")}{first.0.text}{first.1.name}"
+  var meant = Word { spelling, sounds: [first.1] }
+  for (separator, sound) in rest {
+    line.add("{separator.text}{sound?.name else "AE1"}")
+    if sound is some(heard) { meant.sounds.push(heard) }
+  }
+
+  var words = List<Word>()
+  each_word("meter M T R\n{line}", word => words.push(word)) catch _ {
+    expect line[spelling.size..].contains(",")
+    return
+  }
+
+  expect words == [meter, meant]
+}
