@@ -55,6 +55,7 @@
 - A word that counts as one that's already mine is placed as I first gave it. A listed word can be made mine too.
 - From 40 by 12 up, the form gives up only the key to the sounds. Digits or typing that are too long for their row are cut short.
 - `chain add` refuses a file with no usable word, as an import does. `chain mine` works while the trainer runs, and prints what's been saved. If a spelling from a file wouldn't read back as it is, it's printed in a way that does, as in "often(2)(1)".
+- A word with a comma after its first character still loads and counts if it's already mine, in a chain or in the imported list, with the sounds that it was read as. `chain mine` prints it, though that line can't be added again.
 - `chain add` retries a failed save for about three seconds, and then says that it failed and exits with 1.
 - Only one copy of the trainer or of `chain add` runs at a time. If a save fails in the trainer, the screen says so and it's tried again until one succeeds, even if the change has been undone. Quitting with unsaved work doesn't ask first. It says on the way out that the work was lost, and exits with 1.
 - A copy is using the folder that it last loaded from or tried to save in, wherever that has been moved to. A restored folder keeps its mode, and a link that leads nowhere isn't replaced by a folder, just as at a start.

@@ -69,7 +69,7 @@ The built-in list has about 1,500 words. To use another instead, write a word an
     out/chain import list.txt
     out/chain built-in          # goes back
 
-The sounds are ARPAbet's, as in the CMU Pronouncing Dictionary: S Z T D TH DH N NG M R ER L JH CH SH ZH K G F V P B. Vowels can be left out, and TH and DH count as the same. Give a word two lines if it has two pronunciations. `#` begins a comment.
+The sounds are ARPAbet's, as in the CMU Pronouncing Dictionary: S Z T D TH DH N NG M R ER L JH CH SH ZH K G F V P B. Vowels can be left out, and TH and DH count as the same. Give a word two lines if it has two pronunciations. `#` begins a comment. Spaces separate a word from its sounds, so `import`, `add` and the form refuse a word with a comma after its first character, as in `cat,K AE1 T`.
 
 You can type a word in any capitals, and with any of the apostrophes `' ‘ ’ ʼ`, any of the hyphens `- ‐ ‑`, and σ or ς. It's still shown with the one that your list gave it. Accents, ß and İ count, so "cafe" isn't "café", "strasse" isn't "straße" and "istanbul" isn't "İstanbul".
 

@@ -6,6 +6,7 @@ import ./word_list { WordList }
 
 pub type ListError =
   | not_utf8(line: Int)
+  | comma(line: Int)
   | no_sounds(line: Int)
   | unknown_sound(line: Int, name: Text)
   | no_words
@@ -14,6 +15,8 @@ pub ListError is Shown {
   fn text(self) -> LogLine {
     match self {
       :not_utf8(line) => "line {line} isn't UTF-8"
+      :comma(line) =>
+        "line {line} has a comma in its word, but a space separates a word from its sounds"
       :no_sounds(line) => "line {line} has a word but not its sounds"
       :unknown_sound(line, name) => "line {line} has an unknown sound, {name}"
       :no_words => "it has no word with a consonant sound"
@@ -42,12 +45,19 @@ pub fn parse(contents: [u8]) -> WordList {
   list
 }
 
+// Earlier releases imported words with commas, and those lists still have to load.
+pub fn parse_imported(contents: [u8]) -> WordList {
+  var list = WordList.new()
+  each_word(contents, allows_commas: true, word => list.add(word))
+  list
+}
+
 // Goes through the words in the file's order. It may fail after it has handled some.
-pub fn each_word(contents: [u8], handle: fn(Word)) {
+pub fn each_word(contents: [u8], allows_commas: Bool = false, handle: fn(Word)) {
   var has_words = false
   for index, bytes in contents.split('\n').list() {
     line = bytes.utf8() else fail ListError.not_utf8(index + 1)
-    if parse_line(sounds.without_invisible(line), index + 1) is some(word) {
+    if parse_line(sounds.without_invisible(line), index + 1, allows_commas) is some(word) {
       handle(word)
       has_words = true
     }
@@ -56,7 +66,8 @@ pub fn each_word(contents: [u8], handle: fn(Word)) {
   if not has_words { fail ListError.no_words }
 }
 
-// Returns a line that reads back as this word, even if it looks like a comment or a variant.
+// Returns a line that reads back as this word, even if it looks like a comment or a variant. An
+// older word with a comma gets a line too, though that's refused.
 pub fn line_of(word: Word) -> Text {
   indent = if word.spelling.starts_with(comment_start) { " " } else { "" }
   variant = if without_variant(word.spelling) == word.spelling { "" } else { "(1)" }
@@ -69,13 +80,18 @@ pub fn can_hold(spelling: Str) -> Bool {
   not spelling.chars.any(char => char.is_space() or char == '#')
     and not spelling.starts_with(comment_start)
     and without_variant(spelling) == spelling
+    and not has_late_comma(spelling)
 }
 
+// In "cat,K AE1 T", the comma hides a sound. A dictionary's ",COMMA" begins with one on purpose.
+pub fn has_late_comma(spelling: Str) -> Bool { spelling.find_last(',') is some(at) and at > 0 }
+
 // Returns none for a comment, a blank line, or a word such as "eye" that covers no digits.
-fn parse_line(line: Str, line_number: Int) -> Word? {
+fn parse_line(line: Str, line_number: Int, allows_commas: Bool) -> Word? {
   if line.starts_with(comment_start) { return none }
   fields = unicode.words(line.cut('#').0)
   heading = try fields.first()
+  if has_late_comma(heading) and not allows_commas { fail ListError.comma(line_number) }
   if fields.size == 1 { fail ListError.no_sounds(line_number) }
 
   heard = parse_sounds(fields[1..]) catch e { fail ListError.unknown_sound(line_number, e.name) }

@@ -105,6 +105,14 @@ test "a word that looks like a comment or a variant reads back from its line" {
   }
 }
 
+test "a comma can begin a word or be in a comment, and nowhere else" {
+  expect digits_in(",COMMA K AA1 M AH0", ",comma") == ["73"]
+  expect digits_in("\u{feff} , K M", ",") == ["73"]
+  expect digits_in(";;; a,b\nvitamin-d V T M N D # a,b\n#a,b", "vitamin-d") == ["81321"]
+  line = each(",, K", ",comma,K M", "é,K T", "eye, AY1", "often(2),F N")
+  expect parse("frodo F R D\n{line}") fails ListError.comma(2)
+}
+
 table Separator | text: Str {
   space         | " "
   tab           | "\t"

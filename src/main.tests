@@ -901,3 +901,18 @@ test "a list with a comma between a word and its sounds is refused whole" with s
     expect read_file_bytes(notebook_file) is none and read_file("home/chain/words.txt") is none
   })
 }
+
+test "a word, a chain and an imported list that already have a comma still load" with scenarios {
+  on_machine(() => {
+    cat = Word { spelling: "cat,k", sounds: [:t] }
+    entries: List<Entry> = [Entry { name: "", chain: chain_of("17", [cat]) }]
+    write_file(notebook_file, bytes.encode(Notebook { entries, my_words: Frozen.of([cat]) }))
+    write_file("home/chain/words.txt", "dog,D AO1 G")
+    program = start()
+    press(program, "\r", "dog,d covers 7")
+    press(program, "dog,d \x12cat,k dog,d ", "You recalled 2 of 2.")
+    quit(program)
+    expect add("cat,k T").exit_code == 1 and add("frodo F R D").exit_code == 0
+    expect_mine("cat,k T\nfrodo F R D\n")
+  })
+}

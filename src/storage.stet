@@ -190,7 +190,7 @@ pub fn load_list(folder: Path) -> WordList {
     return list_file.built_in()
   }
 
-  list_file.parse(contents)
+  list_file.parse_imported(contents)
 }
 
 // Keeps a copy of a list for later runs, unless it has a mistake in it.

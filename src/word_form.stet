@@ -10,6 +10,7 @@ pub type Refusal =
   | unknown_sound(name: Text)
   | no_consonant
   | blank_spelling
+  | comma
   // A list's line couldn't hold the spelling as it is.
   | odd_spelling
   | other_digits(List<Digit>)
@@ -46,6 +47,7 @@ fn refusal(word: Word, room: List<Digit>?) -> Refusal? {
       and if room is some(free) { free.starts_with(word.digits()) })
 
   if word.spelling.is_empty() { return :blank_spelling }
+  if list_file.has_late_comma(word.spelling) { return :comma }
   if not list_file.can_hold(word.spelling) { return :odd_spelling }
   misfit(word, try room)
 }

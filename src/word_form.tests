@@ -35,8 +35,8 @@ test "a spelling is taken exactly when a list's line could hold it" (typed: Text
   expect_taken_as_a_list_would(typed)
 }
 
-test "that goes for comments and variants too" {
-  parts = ["", " ", "\u{a0}", "\n", "A", "#", ";;", ";", "\u{37e}", "(2)", "(", ")", "\u{ad}"]
+test "that goes for comments, commas and variants too" {
+  parts = ["", " ", "\u{a0}", "\n", "A", "#", ",", ";;", ";", "\u{37e}", "(2)", "(", ")", "\u{ad}"]
   for first in parts {
     for second in parts {
       for third in parts { expect_taken_as_a_list_would("{first}{second}{third}") }

@@ -80,6 +80,7 @@ fn worded(refusal: Refusal) -> Text {
     :unknown_sound(name) => "\"{quote(name)}\" is an unknown sound."
     :no_consonant => "It has no consonant sound."
     :blank_spelling => "The spelling is blank."
+    :comma => "A spelling can't have a comma after its first character."
     :odd_spelling => "A spelling can't have a space or #, start ;;; or end like (2)."
     :other_digits(digits) => "{quote(digits_text(digits))} doesn't fit the free digits."
     :too_long(digits) => "{quote(digits_text(digits))} doesn't fit: it's too long."

@@ -94,6 +94,7 @@ test "from 40 by 12 up, only the key to the sounds gives way" {
   (keys, texts) = each(
     ("nudge\tn j", ["Spelling: nudge Sounds: n j Digits: 26", "can't be finished.", "esc cancel"]),
     ("a b\tn j\r", ["Spelling: a b Sounds: n j Digits: 26", "can't be finished.", "like (2)."]),
+    ("a,b\tn j\r", ["Spelling: a,b Sounds: n j", "can't be finished.", "first character."]),
     ("a b\t{"m ".repeat(50)}\r", ["Digits: 333", "fit the free digits.", "like (2)."]),
     ("a\t{"語".repeat(50)}\r", ["Spelling: a Sounds:", "Not added.", "an unknown sound."]),
   )
