@@ -131,3 +131,21 @@ test "a flood of warnings, or of typing, doesn't hide the chain" {
   screen = user.press("{"x".repeat(500)}yz")
   expect ["▼", "3 1 4", "· · ·", "xyz", "kept-50", "Not saved"].all(text => screen.contains(text))
 }
+
+// Returns what's between the sides of the link that has this kind of border, without its spaces.
+fn inside(screen: Str, side: Str) -> Text {
+  [_, between, _] = screen.split_text(side).list() else panic("no whole link in {screen}")
+  between.replace(" ", "")
+}
+
+test "a link that's wider than the window shows every digit or blank" {
+  (word, digits) = ("antidisestablishmentarianism", "2110019563214203")
+  var user = Driver.new("{word} N T D S S T B L SH M N T R N Z M")
+  user.session.resize((40, 12))
+  expect inside(user.press("{digits}\r{word}"), "╎") == digits
+  expect inside(user.press("\r"), "┃") == digits
+  expect inside(user.press("\x12"), "┃") == digits
+  screen = user.press("{word}\rd")
+  expect inside(screen, "┃") == "_".repeat(16)
+  expect not screen.replace("link 1 of 1", "").bytes.any(byte => byte.is_digit())
+}
