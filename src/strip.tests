@@ -41,3 +41,29 @@ test "a frame of any size can be drawn on" (columns: u8, rows: u8) {
   tiles = [tile(meter), :gap(GapTile { digits: "0123456789", is_stuck: false })]
   _ = drawn(tiles, 1, (Int(columns), Int(rows)))
 }
+
+test "any link shows both its sides, and every digit or a mark where they're cut" (
+  count: u8,
+  letters: u8,
+  extra_columns: u8,
+) {
+  // A window of 40 leaves 38 columns for the strip.
+  columns = 38 + Int(extra_columns) % 64
+  sounds = List.filled_by(1 + Int(count) % 64, at => Sound.all[at % Sound.all.size])
+  word = Word { spelling: each("a", "語").repeat(1 + Int(letters) % 128), sounds }
+  screen = drawn([tile(meter), tile(word, :selected), tile(notch)], 1, (columns, 3))
+  expect ["┏", "┓", "┗", "┛"].all(corner => screen.contains(corner)) and screen.count("┃") == 2
+
+  digits = digits_text(word.digits())
+  shown = screen.split_text("┃").list()[1].replace(" ", "")
+  expect shown == if digits.size + 2 <= columns { digits } else { "{digits[..columns - 3]}…" }
+  expect screen.contains(" {word.spelling} ") or screen.lines()[0].contains("…")
+}
+
+test "a link that only just fits keeps its spacing and its sounds" {
+  expect drawn([tile(meter), tile(notch)], 0, (11, 3)) == """
+    ╭─ meter ─╮
+    │ 3  1  4 │
+    ╰─m──t──r─╯
+    """
+}
