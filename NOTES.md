@@ -36,6 +36,7 @@
 - Undo takes back one change, and only until the chain's screen is left. Opening the form for a new word doesn't leave it.
 - From 40 columns by 12 rows up, the editor shows all three rows of the link at the cursor, the message, what's typed and the chosen word. To make room it gives up the other choices first, then the key to the sounds, then the key hints, and after those its separator, the link's history and the heading. Only a message that still doesn't fit is cut short.
 - From 40 by 12 up, the list shows a title of up to 14 columns whole, and at least the first 12 columns of any other. Below 80 columns, it shortens the progress, down to 8 columns, before it cuts a title that would fit at 80. Any cut is marked with "…".
+- A link that's too wide for the window closes up its digits or blanks, first to every other column and then to every column, and leaves out its sounds. So 40 columns hold 36 digits. Digits or a spelling that still don't fit end in "…".
 - The warnings about saving leave nine rows for the rest of the screen, and are cut short if they need more. "Not saved" always shows.
 - A round needs a complete chain, and asks for every link in order. Answers count even if it's stopped early.
 - Digit rounds open once each word of the chain has been recalled at least once.

@@ -113,7 +113,7 @@ These proofs stop at the choices, tiles and kind of message that are handed on t
 - A save looks at the file first, and doesn't overwrite what it finds until it has kept a copy. It only skips the copy for what this run last loaded or saved, or has since copied or tried to save. That the look reads the file correctly is only tested.
 
 ## What's only tested
-- Which key does what, what the form for a change starts with, that Esc leaves it without saving, the wording of the messages, and the drawing. The editor's screen is compared with a plain model after each of many generated edits, which also add and delete words. The editor, the form for a new word and the question about a change are tried at each size from 40 by 12 to 90 by 24. The list of numbers is tried with generated titles at those widths, and the other screens aren't.
+- Which key does what, what the form for a change starts with, that Esc leaves it without saving, the wording of the messages, and the drawing. The editor's screen is compared with a plain model after each of many generated edits, which also add and delete words. The editor, the form for a new word and the question about a change are tried at each size from 40 by 12 to 90 by 24. The list of numbers and the links are tried with generated titles and words at those widths, and a round's question at 40 and 80. The other screens aren't.
 - The digit that each sound stands for, which punctuation a number may have, which differences in a spelling or its sounds are ignored, reading a word list or the form's fields, and that what `chain mine` prints reads back.
 - The order of the choices, where the cursor goes, and how misses are weighed.
 - That a save happens soon after each change and at exit, with a full disk, a power loss and two copies at once, that `chain add` retries for about three seconds, and that notebooks from earlier releases still load.

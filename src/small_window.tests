@@ -1,5 +1,5 @@
-// The editor in windows that are too small for all of it.
-import ./driver { Driver, down, home, left, unwrapped }
+// The editor and the rounds, in windows that are too small for all that they show.
+import ./driver { Driver, down, home, left, right, unwrapped }
 
 fn typing_tulip(size: (Int, Int)) -> Text {
   var user = Driver.built_in()
@@ -148,4 +148,16 @@ test "a link that's wider than the window shows every digit or blank" {
   screen = user.press("{word}\rd")
   expect inside(screen, "┃") == "_".repeat(16)
   expect not screen.replace("link 1 of 1", "").bytes.any(byte => byte.is_digit())
+}
+
+test "a link of up to 30 digits is whole in the middle of a chain, even with warnings" {
+  count = each(1..=30)
+  (word, digits) = ("x".repeat(2 * count), "7".repeat(count))
+  var user = Driver.new("meter M T R\n{word}{" K".repeat(count)}")
+  user.session.resize((each(40, 80), 12))
+  user.save_problem = "Not saved: {"folder/".repeat(20)}notebook: it's full"
+  expect inside(user.press("314{digits}314\r\r"), "╎") == digits
+  expect inside(user.press("\r\r{home}{right}"), "┃") == digits
+  expect inside(user.press("\x12meter "), "┃") == digits
+  expect inside(user.press("{word} meter d314 "), "┃") == "_".repeat(count)
 }

@@ -73,7 +73,7 @@ fn lay_out(tiles: [Tile], columns: Size) -> List<Place> {
     match tile {
       :link(link) => {
         // Besides its inside, a link has two sides and the joint to the next one.
-        width = inner_width(link) + 3
+        width = inner_width(link, columns) + 3
         if column > 0 and column + width > columns { (line, column) = (line + 1, 0) }
         places.push(Place { tile: index, line, column })
         column += width
@@ -97,12 +97,21 @@ fn lay_out(tiles: [Tile], columns: Size) -> List<Place> {
   places
 }
 
-fn inner_width(link: LinkTile) -> Int {
-  max(link.digits.size * columns_per_link_digit, tui.display_width(link.caption) + 2)
+// How wide a link can be between its sides.
+fn inner_room(columns: Size) -> Size { max(columns - 2, 0) }
+
+// The columns from one digit to the next. They close up if they wouldn't otherwise fit.
+fn digit_step(link: LinkTile, columns: Size) -> Int {
+  (inner_room(columns) / link.digits.size).clamp(1, columns_per_link_digit)
+}
+
+fn inner_width(link: LinkTile, columns: Size) -> Size {
+  digits_width = (link.digits.size - 1) * digit_step(link, columns) + 1
+  min(max(digits_width, tui.display_width(link.caption)) + 2, inner_room(columns))
 }
 
 fn draw_link(edit frame: Frame, left: Int, top: Int, link: LinkTile, has_next: Bool) {
-  width = inner_width(link)
+  width = inner_width(link, frame.columns)
   border = link.border
   edge = border.across.repeat(width)
   joint = if has_next { "═" } else { "" }
@@ -111,14 +120,19 @@ fn draw_link(edit frame: Frame, left: Int, top: Int, link: LinkTile, has_next: B
   frame.put(left, top + 2, "{border.corners[3]}{edge}{border.corners[2]}", link.style)
 
   bold = Style { ..link.style, bold: true }
-  caption = " {link.caption} "
+  caption = " {tui.truncate(link.caption, max(width - 2, 0))} "
   frame.put(left + 1 + (width - tui.display_width(caption)) / 2, top, caption, bold)
 
-  first_column = left + 2 + (width - link.digits.size * columns_per_link_digit) / 2
-  for at in 0..link.digits.size {
-    column = first_column + at * columns_per_link_digit
-    frame.put(column, top + 1, link.digits[at..at + 1], bold)
-    if link.sounds.get(at) is some(sound) { frame.put(column, top + 2, sound.label, link.style) }
+  step = digit_step(link, frame.columns)
+  spaced = link.digits.char_list().map(digit => "{digit}").join(" ".repeat(step - 1))
+  digits = tui.truncate(spaced, width)
+  first_column = left + 1 + (width - tui.display_width(digits)) / 2
+  frame.put(first_column, top + 1, digits, bold)
+
+  // Any closer together, the sounds would run into each other.
+  if step < columns_per_link_digit { return }
+  for at, sound in link.sounds {
+    frame.put(first_column + at * step, top + 2, sound.label, link.style)
   }
 }
 

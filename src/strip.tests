@@ -67,3 +67,18 @@ test "a link that only just fits keeps its spacing and its sounds" {
     ╰─m──t──r─╯
     """
 }
+
+test "the digits of a link that doesn't fit close up, without their sounds" {
+  word = Word { spelling: "mimeographed", sounds: [:m, :m, :g, :r, :f, :t] }
+  expect [16, 10, 7].map(columns => drawn([tile(word)], 0, (columns, 3))).join("\n") == """
+    ╭ mimeographed ╮
+    │ 3 3 7 4 8 1  │
+    ╰──────────────╯
+    ╭ mimeo… ╮
+    │ 337481 │
+    ╰────────╯
+    ╭ mi… ╮
+    │3374…│
+    ╰─────╯
+    """
+}
