@@ -137,4 +137,6 @@ test "a chain of 100,000 words is changed in one pass" {
   sevens = Chain { number: parse_number("7".repeat(100_000)), pieces }
   after = sevens.with_number(parse_number("{"7".repeat(50_000)}0{"7".repeat(50_000)}"))
   expect after.pieces == pieces[..50_000] + [:gap([0])] + pieces[50_000..]
+  expect sevens.links_dropped_by(after.number).is_empty()
+  expect sevens.links_dropped_by([0]).size == 100_000
 }

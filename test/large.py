@@ -103,6 +103,14 @@ session.press("add to the start of 200 words", "\x1b\x1b[Hc\x1b[H777\r", "3 digi
 session.press("complete them, and reopen", "w777\r\x1b\r", f"weakest: w{number[450:453]}")
 session.quit()
 
+session = Session()
+session.press("start to drop a word", "", "100,000")
+session.press("ask about 100,000 digits", "\x1b[Fc5\x1b[H5\r", "1 word would be lost")
+session.press("go back to the form", "\x1b", "Change number")
+session.press("ask about 201 words", "\x1b\x1b[Hc\x155\r", "201 words would be lost")
+session.press("drop them", "y", "1 digit to cover")
+session.quit()
+
 # The whole dictionary as words of my own, on top of itself.
 began = time.monotonic()
 added = subprocess.run([PROGRAM, "add", "list.txt"], capture_output=True, text=True)
