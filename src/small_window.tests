@@ -161,3 +161,24 @@ test "a link of up to 30 digits is whole in the middle of a chain, even with war
   expect inside(user.press("\x12meter "), "┃") == digits
   expect inside(user.press("{word} meter d314 "), "┃") == "_".repeat(count)
 }
+
+test "no dialog hides that my work isn't saved" {
+  set_time_limit(120s)
+  (keys, text) = each(
+    ("n27\tdoor", "door"),
+    ("c\tdoor", "door"),
+    ("x", "Delete 314?"),
+    ("mnfrodo\tf r d\rx", "Delete frodo?"),
+  )
+
+  var user = Driver.new()
+  _ = user.press("314\r\x1b{keys}")
+  user.save_problem = "Not saved: {"folder/".repeat(each(8, 20))}notebook: no such file or folder"
+  for columns in 40..=90 by 5 {
+    for rows in 12..=24 {
+      user.session.resize((columns, rows))
+      screen = user.press("")
+      expect screen.contains("Not saved") and screen.contains(text)
+    }
+  }
+}
