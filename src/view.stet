@@ -29,7 +29,12 @@ pub fn show(edit app: App, save_problem: Str) {
     )
     screen(edit app, columns, max(rows - kept_rows - problem_rows, 0))
     warning(kept, kept_rows)
-    warning(save_problem, problem_rows)
+
+    // This one floats over the rows that are left for it, so that no dialog covers it.
+    if problem_rows > 0 {
+      warning("", problem_rows)
+      ui.overlay(:bottom_left, width: :fixed(columns), () => warning(save_problem, problem_rows))
+    }
   })
 }
 
