@@ -20,7 +20,6 @@ pub fn Chain.with_number(self, number: Digits) -> Chain {
 
   proof layout_has_a_place_for_each_digit(@pieces)
   (staying, moved) = @staying_and_moved(number)
-  prove moved.size == number.size
   prove every digit in 0..number.size { moved[digit] == link_moved(self, number, digit) }
 
   var pieces = List<Piece>(), at = 0

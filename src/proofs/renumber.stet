@@ -87,8 +87,6 @@ proof fn each_link_is_kept_or_dropped(was: Chain, now: Chain) {
   claim now.has_all_but(was, was.links_without_place(now.number))
 
   layout_has_a_place_for_each_digit(was.pieces)
-  cut = was.number.size - shared_end(was.number, now.number)
-  prove was.layout() == was.layout()[..cut] + was.layout()[cut..]
   prove every link: Link {
     now.layout().count_of(link) + was.links_without_place(now.number).count_of(link)
       == was.layout().count_of(link)
