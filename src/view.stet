@@ -71,7 +71,7 @@ fn screen(edit app: App, columns: Size, rows: Size) {
   }
 }
 
-// It isn't a dialog, since in a small window one would cover the warnings.
+// The question takes the whole screen, to name as many words as it can beside any warnings.
 fn change_screen(edit app: App, change: NumberChange, cells: Size) {
   count = change.dropped.size
   whose = if count == 1 { "its" } else { "their" }
