@@ -1,10 +1,9 @@
 // Changing a number from the list, with the built-in words.
 import bytes
-import ./driver { Driver, delete, down, escape, home, listed, right, undo, unwrapped, up }
+import ./driver {
+  Driver, clear, delete, down, escape, home, listed, new_word, recall, right, undo, unwrapped, up,
+}
 import ./notebook { Notebook }
-
-const recall = "\x12"  // Ctrl-R
-const clear = "\x15"   // Ctrl-U
 
 // On the list, with 31415926 as meter, tulip and notch, each recalled once.
 fn with_pi() -> Driver {
@@ -23,8 +22,6 @@ fn restarted(user: Driver) -> Driver {
   saved = bytes.encode(user.app.notebook)
   Driver.built_in(bytes.try_decode<Notebook>(saved) else panic("it doesn't read back"))
 }
-
-fn titles(user: Driver) -> List<Text> { user.app.notebook.entries.map(entry => entry.title()) }
 
 // Moves along a complete chain in the editor, and checks what's said of each word's history.
 fn expect_histories(edit user: Driver, lines: [Str]) {
@@ -51,11 +48,11 @@ test "a renamed number keeps its words, its histories and its place" {
   expect_histories(edit user, [once, once, once])
 
   user = restarted(user)
-  expect titles(user) == ["pi", "841"]
+  expect user.titles() == ["pi", "841"]
   expect user.press("d").contains("Recall the digits: pi")
   expect unwrapped(user.press("{escape}c")).contains("│ pi │")
   expect user.press("\t{clear}\r{escape}").contains("31415926")
-  expect titles(user) == ["31415926", "841"]
+  expect user.titles() == ["31415926", "841"]
 }
 
 test "digits that are added at the end are a gap, with nothing to undo" {
@@ -127,7 +124,7 @@ test "refused digits stay in the form, and Esc changes nothing" {
 
   expect user.press("n") == with_pi().press("n")
   _ = user.press("5\r")
-  expect titles(user) == ["31415926", "5"] and user.app.notebook.entries[0] == before.entries[0]
+  expect user.titles() == ["31415926", "5"] and user.app.notebook.entries[0] == before.entries[0]
 }
 
 test "a form that's opened again starts afresh, however fast the keys come" {
@@ -148,10 +145,10 @@ test "a word whose digits are corrected is dropped, and the rest are kept" {
 
 test "the other numbers and my words are left alone, even if a word of mine is dropped" {
   var user = with_pi()
-  _ = user.press("n841\rfrodo\x0ef r d\r{escape}n841\rfrodo\r{escape}{up}")
+  _ = user.press("n841\rfrodo{new_word}f r d\r{escape}n841\rfrodo\r{escape}{up}")
   before = copy user.app.notebook
   _ = user.press("c{clear}31415926\t twin {down}\ry")
-  expect titles(user) == ["31415926", "twin", "841"] and user.outline() == "31415926"
+  expect user.titles() == ["31415926", "twin", "841"] and user.outline() == "31415926"
   expect user.app.notebook.entries[0] == before.entries[0]
   expect user.app.notebook.entries[2] == before.entries[2]
   expect user.my_words() == ["frodo F R D"]
@@ -184,7 +181,7 @@ test "only y and Esc answer the question, which goes by my latest typing" {
   again = user.press("{escape}{clear}31415927\r\r")
   expect unwrapped(again) == asking("1 word", "its", "notch")
   _ = user.press("y")
-  expect user.outline() == "meter tulip 27" and titles(user) == ["31415927", "841"]
+  expect user.outline() == "meter tulip 27" and user.titles() == ["31415927", "841"]
 }
 
 test "from 40 by 12 up, the question has the count, both keys and the names that fit" {

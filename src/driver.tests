@@ -12,10 +12,16 @@ pub const down = "\x1b[B"
 pub const right = "\x1b[C"
 pub const left = "\x1b[D"
 pub const home = "\x1b[H"
+pub const end = "\x1b[F"
 pub const delete = "\x1b[3~"
-pub const undo = "\x1a"
-pub const new_word = "\x0e"
+pub const backspace = "\x7f"
 pub const escape = "\x1b"
+pub const interrupt = "\x03"  // Ctrl-C
+pub const remove = "\x04"     // Ctrl-D
+pub const new_word = "\x0e"   // Ctrl-N
+pub const recall = "\x12"     // Ctrl-R
+pub const clear = "\x15"      // Ctrl-U
+pub const undo = "\x1a"       // Ctrl-Z
 
 const words = "meter M T R\nmotor M T R\nmat M T\near R\nrat R T\ntulip T L P\nnotch N CH"
 
@@ -42,6 +48,8 @@ pub fn Driver.press(edit self, keys: Str) -> Text {
 }
 
 pub fn Driver.outline(self) -> Text { samples.outline(@app.entry().chain) }
+
+pub fn Driver.titles(self) -> List<Text> { @app.notebook.entries.map(entry => entry.title()) }
 
 pub fn Driver.my_words(self) -> List<Text> {
   @app.notebook.my_words.value.map(word => list_file.line_of(word))

@@ -1,4 +1,4 @@
-import ./driver { Driver, delete, down, escape, home, left, listed, right, undo }
+import ./driver { Driver, delete, down, escape, home, left, listed, recall, right, undo }
 import ./chain { Answer }
 import ./notebook { Entry, Notebook }
 import ./samples { chain_of }
@@ -67,7 +67,7 @@ test "Delete removes a word only when nothing is typed, and Ctrl-Z puts it back"
 test "replacing the weakest word keeps the history of the others" {
   var user = Driver.new()
   expect user.press("314159\rmeter tulip ").contains("words: 0 of 2 links recalled")
-  screen = user.press("\x12meter tulip d\t159 e")
+  screen = user.press("{recall}meter tulip d\t159 e")
   expect screen.contains("weakest: meter") and screen.contains("digits: 1 of 2 links recalled")
   expect screen.contains("Recalled 1 of 2 times. Latest: ✓word ✗digits")
 

@@ -7,7 +7,9 @@ import server/scenarios {
 import bytes
 import codec
 import file_details
-import ./driver { home, listed, new_word, right, unwrapped }
+import ./driver {
+  escape, home, interrupt, listed, new_word, recall, remove, right, undo, unwrapped,
+}
 import ./notebook { Entry }
 import ./samples { chain_of, outline }
 
@@ -37,11 +39,11 @@ test "the last change is saved, however the program is ended" with scenarios {
     press(first, "007\rsauce ", "1 digit to cover")
     match each("q", "Ctrl-C", "SIGTERM", "hangup") {
       "q" => {
-        first.type_text("\x1bq")
+        first.type_text("{escape}q")
         expect first.wait_for_exit(5s) == 0
       }
       "Ctrl-C" => {
-        first.type_text("\x03")
+        first.type_text("{interrupt}")
         expect first.wait_for_exit(5s) == 130
       }
       name => {
@@ -83,7 +85,7 @@ test "quitting with work that can't be saved is a failure, and keeps the earlier
     press(first, "007\rsauce ", "1 digit to cover")
     scenarios.wait(500ms)
     set_disk_fault(:full)
-    first.type_text("key \x1bq")
+    first.type_text("key {escape}q")
     expect first.wait_for_exit(5s) == 1 and first.stderr().contains("weren't saved")
     set_disk_fault(:ok)
     press(start(), "", "1 digit to cover")
@@ -98,10 +100,10 @@ test "an undo is saved after a save that failed too late to keep the old file" w
 
     // The new file is synced and renamed, and then its folder can't be synced.
     set_disk_fault(:error_after(1))
-    press(first, "\x04", "Not saved")
-    press(first, "\x1a", "Complete.")
+    press(first, "{remove}", "Not saved")
+    press(first, "{undo}", "Complete.")
     set_disk_fault(:ok)
-    first.type_text("\x1bq")
+    first.type_text("{escape}q")
     expect first.wait_for_exit(5s) == 0
     press(start(), "\r", "Complete.")
   })
@@ -141,7 +143,7 @@ fn start_on_pi() -> HostProcess {
 }
 
 fn quit(program: HostProcess) {
-  program.type_text("\x1bq")
+  program.type_text("{escape}q")
   expect program.wait_for_exit(5s) == 0
 }
 
@@ -176,12 +178,12 @@ test "a kept file is named until its screen is left" with scenarios {
     first = start_on_pi()
     write_file(notebook_file, backup())
     press(first, "tulip ", "notebook.kept-1")
-    press(first, "\x12", "Cover every digit")
+    press(first, "{recall}", "Cover every digit")
     press(first, "notch ", "Complete.")
     scenarios.wait(5s)
     expect screen(first).contains("notebook.kept-1")
 
-    (keys, next) = each(("\x12", "Recall the words"), ("\x1b", "Chain a Number Together"))
+    (keys, next) = each(("{recall}", "Recall the words"), ("{escape}", "Chain a Number Together"))
     press(first, keys, next)
     expect not screen(first).contains("had changed")
   })
@@ -193,7 +195,7 @@ test "a file that's kept by the last save is printed, however the program is end
     write_file(notebook_file, backup())
     first.type_text("tulip ")
     scenarios.wait(10ms)
-    (keys, code) = each(("\x1bq", 0), ("\x03", 130), ("", 143))
+    (keys, code) = each(("{escape}q", 0), ("{interrupt}", 130), ("", 143))
     if keys.is_empty() { first.signal(:term) } else { first.type_text(keys) }
     expect first.wait_for_exit(5s) == code
     expect first.stderr().contains(kept_file(1)) and read_file_bytes(kept_file(1)) == backup()
@@ -222,7 +224,7 @@ test "a kept file is printed even if the last save fails" with scenarios {
 
     // The copy is made, and then either its name or the new notebook can't be synced.
     set_disk_fault(:error_after(each(1, 2)))
-    first.type_text("tulip \x1bq")
+    first.type_text("tulip {escape}q")
     expect first.wait_for_exit(5s) == 1 and first.stderr().contains("weren't saved")
     expect first.stderr().contains(kept_file(1)) and read_file_bytes(kept_file(1)) == backup()
   })
@@ -374,8 +376,8 @@ test "an imported list is used until the user goes back, and chains keep their w
 
     first = start()
     press(first, "007\rsauce", "isn't in the list")
-    press(first, "\x1bseesaw ", "quay covers 7")
-    first.type_text("\x1bq")
+    press(first, "{escape}seesaw ", "quay covers 7")
+    first.type_text("{escape}q")
     expect first.wait_for_exit(5s) == 0
 
     expect run_command("built-in") == CommandResult { stdout: "Using the built-in words.\n" }
@@ -618,7 +620,7 @@ test "a change to my words alone is saved, once the disk has room" with scenario
   on_machine(() => {
     expect add("nudge N JH").exit_code == 0
     program = start()
-    press(program, "\x1bm", "nudge")
+    press(program, "{escape}m", "nudge")
     set_disk_fault(:full)
     (keys, lines) = each(("nfrodo\tf r d\r", "nudge N JH\nfrodo F R D\n"), ("xy", ""))
     press(program, keys, "Not saved")
@@ -655,7 +657,7 @@ test "a change that I haven't agreed to isn't saved, however the program is ende
     program = start()
     press(program, "c5{home}00\tpi\r\r", "3 words would be lost")
     scenarios.wait(500ms)
-    (keys, code) = each(("\x1b\x1bq", 0), ("\x03", 130), ("", 143))
+    (keys, code) = each(("{escape}{escape}q", 0), ("{interrupt}", 130), ("", 143))
     if keys.is_empty() { program.signal(:term) } else { program.type_text(keys) }
     expect program.wait_for_exit(5s) == code and saved_contents() == older
   })
@@ -703,7 +705,7 @@ test "a folder that's moved away is made again, with the whole notebook and no l
     first = start_on_meter()
     before = saved_contents()
     move_folder("moved")
-    press(first, "\x1bn841\rfort ", "━ fort ━")
+    press(first, "{escape}n841\rfort ", "━ fort ━")
     scenarios.wait(500ms)
     expect not screen(first).contains("Not saved") and is_folder_private()
     expect_others_refused()
@@ -722,7 +724,7 @@ test "a trainer that reaches a restored folder first holds up my save until it q
     restore_folder(before)
     second = start()
     press(second, "n77\r", "2 digits to cover")
-    press(first, "\x1bn841\r", "Not saved")
+    press(first, "{escape}n841\r", "Not saved")
     quit(second)
     press(first, "", "notebook.kept-1")
     expect not screen(first).contains("Not saved")
@@ -735,7 +737,7 @@ test "a folder that can't be made is a failed save, until it can" with scenarios
     first = start_on_meter()
     move_folder("moved")
     write_file("home/chain", "in the way")
-    press(first, "\x1bn841\r", "Not saved")
+    press(first, "{escape}n841\r", "Not saved")
     main_host().run_function(() => io.remove_tree("home"))
     expect becomes_true(2s, () => not screen(first).contains("Not saved"))
     power_loss()
@@ -747,9 +749,9 @@ test "the last save makes the folder too, however the program is ended" with sce
   on_machine(() => {
     first = start_on_meter()
     move_folder("moved")
-    first.type_text("\x1bn841\r")
+    first.type_text("{escape}n841\r")
     scenarios.wait(10ms)
-    (keys, code) = each(("\x1bq", 0), ("\x03", 130), ("", 143))
+    (keys, code) = each(("{escape}q", 0), ("{interrupt}", 130), ("", 143))
     if keys.is_empty() { first.signal(:term) } else { first.type_text(keys) }
     expect first.wait_for_exit(5s) == code and chains_in(notebook_file) == "meter, 841"
   })
@@ -760,7 +762,7 @@ test "a folder that's restored in the middle of a save ends up saved to and lock
     first = start_on_meter()
     before = saved_contents()
     set_disk_fault(:slow(100ms))
-    first.type_text("\x1bn841\r")
+    first.type_text("{escape}n841\r")
     scenarios.wait(each(250ms, 350ms))
     set_disk_fault(:ok)
     move_folder("moved")
@@ -775,7 +777,7 @@ test "a folder can be moved back after the trainer has saved to a new one" with 
   on_machine(() => {
     first = start_on_meter()
     move_folder("moved")
-    first.type_text("\x1bn841\r")
+    first.type_text("{escape}n841\r")
     scenarios.wait(500ms)
     move_folder("newer")
     main_host().run_function(() => io.rename("moved", data_folder))
@@ -842,7 +844,7 @@ fn Machine.change_folder(edit self, happening: Happening) {
 
 fn Machine.work(edit self, who: Int, number: Int) {
   if edit @trainers[who] is some(trainer) {
-    press(trainer.program, "\x1bn{number}\r", " {number} ")
+    press(trainer.program, "{escape}n{number}\r", " {number} ")
     trainer.chains.add(if trainer.chains.is_empty() { "{number}" } else { ", {number}" })
     trainer.is_saved = false
   } else if not @is_used_by(1 - who) {
@@ -878,7 +880,7 @@ test "whatever happens to the folder, work is saved there by one copy at a time"
         :moved | :deleted | :copied_back | :moved_back => machine.change_folder(happening)
         :work(who) => machine.work(Int(who), 1000 + at)
         :quitting(who) => if machine.trainers[Int(who)].take() is some(trainer) {
-          trainer.program.type_text("\x1bq")
+          trainer.program.type_text("{escape}q")
           expect trainer.program.wait_for_exit(5s) == if trainer.is_saved { 0 } else { 1 }
         }
       }
@@ -910,7 +912,7 @@ test "a word, a chain and an imported list that already have a comma still load"
     write_file("home/chain/words.txt", "dog,D AO1 G")
     program = start()
     press(program, "\r", "dog,d covers 7")
-    press(program, "dog,d \x12cat,k dog,d ", "You recalled 2 of 2.")
+    press(program, "dog,d {recall}cat,k dog,d ", "You recalled 2 of 2.")
     quit(program)
     expect add("cat,k T").exit_code == 1 and add("frodo F R D").exit_code == 0
     expect_mine("cat,k T\nfrodo F R D\n")

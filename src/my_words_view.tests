@@ -1,4 +1,4 @@
-import ./driver { Driver, escape, listed, unwrapped, up }
+import ./driver { Driver, escape, listed, recall, unwrapped, up }
 
 test "my words are listed in the order added, each with its sounds and digits" {
   var user = Driver.new()
@@ -23,7 +23,7 @@ test "a word is deleted only after y" {
 
 test "a deleted word no longer counts, and stays in its chains with its history" {
   var user = Driver.new("cat K T")
-  _ = user.press("{escape}mnfrodo\tf r d\r{escape}n84171\rfrodo cat \x12frodo cat {escape}")
+  _ = user.press("{escape}mnfrodo\tf r d\r{escape}n84171\rfrodo cat {recall}frodo cat {escape}")
   expect listed(user.press("n841\r")) == ["frodo mine"]
   before = user.app.notebook.entries
   screen = user.press("{escape}mxy{escape}\r")

@@ -1,6 +1,4 @@
-import ./driver { Driver, escape }
-
-const recall = "\x12"  // Ctrl-R
+import ./driver { Driver, escape, recall }
 
 fn with_chain() -> Driver {
   var user = Driver.new()

@@ -1,5 +1,5 @@
 // The editor and the rounds, in windows that are too small for all that they show.
-import ./driver { Driver, down, home, left, right, unwrapped }
+import ./driver { Driver, down, escape, home, left, recall, right, unwrapped }
 
 fn typing_tulip(size: (Int, Int)) -> Text {
   var user = Driver.built_in()
@@ -61,7 +61,7 @@ fn scenes() -> List<Scene> {
       chosen: "meter",
     },
     Scene {
-      keys: "{long_chain}\x12",
+      keys: "{long_chain}{recall}",
       link: ["━ meter ━", "┃ 3  1  4 ┃", "m━━t━━r"],
       texts: [stuck, "Cover every digit with a word first."],
       chosen: "meter",
@@ -144,7 +144,7 @@ test "a link that's wider than the window shows every digit or blank" {
   user.session.resize((40, 12))
   expect inside(user.press("{digits}\r{word}"), "╎") == digits
   expect inside(user.press("\r"), "┃") == digits
-  expect inside(user.press("\x12"), "┃") == digits
+  expect inside(user.press("{recall}"), "┃") == digits
   screen = user.press("{word}\rd")
   expect inside(screen, "┃") == "_".repeat(16)
   expect not screen.replace("link 1 of 1", "").bytes.any(byte => byte.is_digit())
@@ -158,7 +158,7 @@ test "a link of up to 30 digits is whole in the middle of a chain, even with war
   user.save_problem = "Not saved: {"folder/".repeat(20)}notebook: it's full"
   expect inside(user.press("314{digits}314\r\r"), "╎") == digits
   expect inside(user.press("\r\r{home}{right}"), "┃") == digits
-  expect inside(user.press("\x12meter "), "┃") == digits
+  expect inside(user.press("{recall}meter "), "┃") == digits
   expect inside(user.press("{word} meter d314 "), "┃") == "_".repeat(count)
 }
 
@@ -172,7 +172,7 @@ test "no dialog hides that my work isn't saved" {
   )
 
   var user = Driver.new()
-  _ = user.press("314\r\x1b{keys}")
+  _ = user.press("314\r{escape}{keys}")
   user.save_problem = "Not saved: {"folder/".repeat(each(8, 20))}notebook: no such file or folder"
   for columns in 40..=90 by 5 {
     for rows in 12..=24 {

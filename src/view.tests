@@ -1,21 +1,21 @@
 // Explores the whole interface with generated keys.
 import ./chain { Chain, Link }
-import ./driver { Driver }
+import ./driver { Driver, escape, new_word, recall, up }
 
 table Key   | text: Str {
   enter     | "\r"
   space     | " "
   tab       | "\t"
-  escape    | "\x1b"
-  backspace | "\x7f"
-  up        | "\x1b[A"
-  down      | "\x1b[B"
-  right     | "\x1b[C"
-  left      | "\x1b[D"
-  end       | "\x1b[F"
-  delete    | "\x1b[3~"
-  undo      | "\x1a"
-  recall    | "\x12"
+  escape    | driver.escape
+  backspace | driver.backspace
+  up        | driver.up
+  down      | driver.down
+  right     | driver.right
+  left      | driver.left
+  end       | driver.end
+  delete    | driver.delete
+  undo      | driver.undo
+  recall    | driver.recall
   words     | "w"
   digits    | "d"
   editor    | "e"
@@ -24,7 +24,7 @@ table Key   | text: Str {
   discard   | "x"
   yes       | "y"
   mine      | "m"
-  new_word  | "\x0e"
+  new_word  | driver.new_word
   own_word  | "ham\tm"
   number    | "314"
   mat       | "mat"
@@ -49,7 +49,9 @@ fn press(edit user: Driver, key: Key) {
 
 fn practiced_user() -> Driver {
   var user = Driver.new()
-  _ = user.press("31415926314\rmeter tulip notch motor \x12meter tulip notch motor d\t159 26 1 e")
+  _ = user.press(
+    "31415926314\rmeter tulip notch motor {recall}meter tulip notch motor d\t159 26 1 e"
+  )
   user
 }
 
@@ -97,7 +99,7 @@ test "one key never changes more than one link, or the number, unless it saves a
 
 test "a change alters no link, no other number and no word of mine" (typing: Keys, keys: Keys) {
   var user = practiced_user()
-  _ = user.press("\x1bn841\rfrodo\x0ef r d\r\x1b\x1b[Ac")
+  _ = user.press("{escape}n841\rfrodo{new_word}f r d\r{escape}{up}c")
   edits = typing.filter(key => key is :backspace | :left | :right | :delete | :number | :space)
   for key in edits + [Key.enter, Key.yes] + keys {
     (before, selected) = (copy user.app.notebook, user.app.selected)
@@ -116,8 +118,8 @@ test "a change alters no link, no other number and no word of mine" (typing: Key
 
 test "a word of mine is only lost by y in its dialog" (keys: Keys, starts_in_editor: Bool) {
   var user = practiced_user()
-  _ = user.press("\x1bmnfrodo\tf r d\rnmat\tm t\r")
-  if starts_in_editor { _ = user.press("\x1b\r") }
+  _ = user.press("{escape}mnfrodo\tf r d\rnmat\tm t\r")
+  if starts_in_editor { _ = user.press("{escape}\r") }
   for key in keys {
     before = user.my_words()
     is_deleting = user.app.screen is :confirm_delete_word and key is :yes
@@ -132,7 +134,7 @@ test "a word of mine is only lost by y in its dialog" (keys: Keys, starts_in_edi
 
 test "a dialog can still be answered after the program has been suspended" {
   var user = practiced_user()
-  _ = user.press("\x1bmnfrodo\tf r d\r")
+  _ = user.press("{escape}mnfrodo\tf r d\r")
   for key in [Key.discard, Key.undo, Key.yes] { press(edit user, key) }
   expect user.my_words().is_empty()
 }

@@ -1,4 +1,4 @@
-import ./driver { Driver, down, escape, left, listed, new_word, undo, unwrapped }
+import ./driver { Driver, backspace, down, escape, left, listed, new_word, recall, undo, unwrapped }
 
 test "a new word is placed, and is still mine after an undo and a restart" {
   var user = Driver.built_in()
@@ -39,7 +39,7 @@ test "a word that's refused stays in the form, and isn't added" {
   screen = unwrapped(user.press("841\r{new_word}{spelling}\t{heard}\r"))
   expect screen.contains("Not added. {reason}")
   expect screen.contains(unwrapped("Spelling: {spelling} Sounds: {heard}"))
-  expect not user.press("\x7f").contains("Not added.")
+  expect not user.press("{backspace}").contains("Not added.")
   expect user.press(escape).contains("Word:") and user.outline() == "841"
   expect user.my_words().is_empty()
 }
@@ -48,7 +48,7 @@ test "giving the word that's there again adds nothing, and keeps its history" {
   var user = Driver.built_in()
   screen = user.press("814\rFeather{new_word}f th r\r")
   expect screen.contains("Complete.") and listed(user.press("feather")) == ["feather mine"]
-  _ = user.press("\x12feather e")
+  _ = user.press("{recall}feather e")
   again = user.press("Feather{new_word}{each("f th r", "f dh r")}\r")
   expect again.contains("Recalled 1 of 1 time.") and user.my_words() == ["feather F TH R"]
 }
@@ -78,7 +78,7 @@ test "Esc returns to the editor as it was, with its typing, its choice and its u
   var user = Driver.new()
   _ = user.press("314314\rmeter m{down}")
   before = user.frame().runs()
-  _ = user.press("{new_word}m t\x12{each("", "\tore")}{escape}")
+  _ = user.press("{new_word}m t{recall}{each("", "\tore")}{escape}")
   expect user.frame().runs() == before
   _ = user.press(undo)
   expect user.outline() == "314314"
