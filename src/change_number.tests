@@ -191,21 +191,18 @@ test "from 40 by 12 up, the question has the count, both keys and the names that
   _ = user.press("{"314".repeat(count)}\r{"\r".repeat(count)}{escape}{change_to("77")}")
   has_warnings = each(false, true)
   if has_warnings {
-    user.app.newly_kept.push("notebook.kept-1")
-    user.save_problem = "Not saved: {"folder/".repeat(20)}notebook: it's full"
+    user.warn_of_kept_file()
+    user.warn_of_failed_save()
   }
 
-  for columns in 40..=90 {
-    for rows in 12..=24 {
-      user.session.resize((columns, rows))
-      screen = unwrapped(user.press(""))
-      (question, some(warnings)) = screen.cut_text("y change esc back") else panic("no keys")
-      expect question.contains("{count} words would be lost, with their practice: meter, meter")
-      expect question.contains("…") == (question.count("meter") < count)
-      expect has_warnings or question.count("meter") >= 30
-      expect ["kept-1", "Not saved"].all(text => warnings.contains(text) == has_warnings)
-    }
-  }
+  user.at_each_size(shown => {
+    screen = unwrapped(shown)
+    (question, some(warnings)) = screen.cut_text("y change esc back") else panic("no keys")
+    expect question.contains("{count} words would be lost, with their practice: meter, meter")
+    expect question.contains("…") == (question.count("meter") < count)
+    expect has_warnings or question.count("meter") >= 30
+    expect ["kept-1", "Not saved"].all(text => warnings.contains(text) == has_warnings)
+  })
 
   _ = user.press("y")
   expect user.outline() == "77"

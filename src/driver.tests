@@ -47,6 +47,23 @@ pub fn Driver.press(edit self, keys: Str) -> Text {
   @frame().text()
 }
 
+// Checks the screen at each size from 40 by 12 to 90 by 24.
+pub fn Driver.at_each_size(edit self, column_step: Size = 1, check: fn(Str)) {
+  for columns in 40..=90 by column_step {
+    for rows in 12..=24 {
+      @session.resize((columns, rows))
+      check(@press(""))
+    }
+  }
+}
+
+pub fn Driver.warn_of_kept_file(edit self) { @app.newly_kept.push("notebook.kept-1") }
+
+// The path is long enough to take several rows.
+pub fn Driver.warn_of_failed_save(edit self, depth: Size = 20, reason: Str = "it's full") {
+  @save_problem = "Not saved: {"folder/".repeat(depth)}notebook: {reason}"
+}
+
 pub fn Driver.outline(self) -> Text { samples.outline(@app.entry().chain) }
 
 pub fn Driver.titles(self) -> List<Text> { @app.notebook.entries.map(entry => entry.title()) }

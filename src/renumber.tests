@@ -70,7 +70,7 @@ fn links_missing(was: Chain, now: Chain) -> List<Link> {
   placed_links(was).map(each => each.link).filter(link => not now.pieces.has(:link(link)))
 }
 
-// The rule in the ticket's words, a word at a time.
+// Works out where each word goes, one at a time, by the rule in README.md and NOTES.md.
 fn model(was: Str, links: [Placed], now: Str) -> List<Placed> {
   shortest = min(was.size, now.size)
   var start = 0, end = 0

@@ -1,4 +1,4 @@
-// The editor and the rounds, in windows that are too small for all that they show.
+// The editor, the rounds and the dialogs, in windows that are too small for all that they show.
 import ./driver { Driver, down, escape, home, left, recall, right, unwrapped }
 
 fn typing_tulip(size: (Int, Int)) -> Text {
@@ -96,25 +96,19 @@ test "from 40 by 12 up, the essentials are shown, and the rest is given up in or
   (has_kept, has_failed) = (each(false, true), each(false, true))
   var user = Driver.new()
   _ = user.press(scene.keys)
-  if has_kept { user.app.newly_kept.push("notebook.kept-1") }
-  if has_failed {
-    user.save_problem = "Not saved: {"folder/".repeat(20)}notebook: it's full"
-  }
+  if has_kept { user.warn_of_kept_file() }
+  if has_failed { user.warn_of_failed_save() }
 
-  for columns in 40..=90 {
-    for rows in 12..=24 {
-      user.session.resize((columns, rows))
-      screen = user.press("")
-      expect_essentials(screen, scene)
-      expect screen.contains("notebook.kept-1") == has_kept
-      expect screen.contains("Not saved") == has_failed
+  user.at_each_size(screen => {
+    expect_essentials(screen, scene)
+    expect screen.contains("notebook.kept-1") == has_kept
+    expect screen.contains("Not saved") == has_failed
 
-      has_key = screen.contains("0 s,z") and screen.contains("p,b")
-      has_hints = unwrapped(screen).contains("esc back") or screen.contains("Cover every digit")
-      if scene.other is some(sounds) and screen.contains(sounds) { expect has_key }
-      if has_key { expect has_hints }
-    }
-  }
+    has_key = screen.contains("0 s,z") and screen.contains("p,b")
+    has_hints = unwrapped(screen).contains("esc back") or screen.contains("Cover every digit")
+    if scene.other is some(sounds) and screen.contains(sounds) { expect has_key }
+    if has_key { expect has_hints }
+  })
 }
 
 test "no more is given up than has to be" {
@@ -155,7 +149,7 @@ test "a link of up to 30 digits is whole in the middle of a chain, even with war
   (word, digits) = ("x".repeat(2 * count), "7".repeat(count))
   var user = Driver.new("meter M T R\n{word}{" K".repeat(count)}")
   user.session.resize((each(40, 80), 12))
-  user.save_problem = "Not saved: {"folder/".repeat(20)}notebook: it's full"
+  user.warn_of_failed_save()
   expect inside(user.press("314{digits}314\r\r"), "╎") == digits
   expect inside(user.press("\r\r{home}{right}"), "┃") == digits
   expect inside(user.press("{recall}meter "), "┃") == digits
@@ -173,12 +167,8 @@ test "no dialog hides that my work isn't saved" {
 
   var user = Driver.new()
   _ = user.press("314\r{escape}{keys}")
-  user.save_problem = "Not saved: {"folder/".repeat(each(8, 20))}notebook: no such file or folder"
-  for columns in 40..=90 by 5 {
-    for rows in 12..=24 {
-      user.session.resize((columns, rows))
-      screen = user.press("")
-      expect screen.contains("Not saved") and screen.contains(text)
-    }
-  }
+  user.warn_of_failed_save(depth: each(8, 20), reason: "no such file or folder")
+  user.at_each_size(column_step: 5, screen => {
+    expect screen.contains("Not saved") and screen.contains(text)
+  })
 }

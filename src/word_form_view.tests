@@ -103,17 +103,14 @@ test "from 40 by 12 up, only the key to the sounds gives way" {
   _ = user.press("26{"8".repeat(100)}\r{new_word}{keys}")
   has_warnings = each(false, true)
   if has_warnings {
-    user.app.newly_kept.push("notebook.kept-1")
-    user.save_problem = "Not saved: {"folder/".repeat(20)}notebook: it's full"
+    user.warn_of_kept_file()
+    user.warn_of_failed_save()
   }
 
-  for columns in 40..=90 {
-    for rows in 12..=24 {
-      user.session.resize((columns, rows))
-      screen = unwrapped(user.press(""))
-      expect screen.contains("Free: 26888") and texts.all(text => screen.contains(text))
-      expect ["kept-1", "Not saved"].all(text => screen.contains(text) == has_warnings)
-      expect has_warnings or screen.contains("9 p,b")
-    }
-  }
+  user.at_each_size(shown => {
+    screen = unwrapped(shown)
+    expect screen.contains("Free: 26888") and texts.all(text => screen.contains(text))
+    expect ["kept-1", "Not saved"].all(text => screen.contains(text) == has_warnings)
+    expect has_warnings or screen.contains("9 p,b")
+  })
 }
