@@ -33,25 +33,15 @@ fn press(program: HostProcess, keys: Str, expected: Str) {
   expect becomes_true(2s, () => screen(program).contains(expected))
 }
 
+fn expect_warning_to_go(program: HostProcess) {
+  expect becomes_true(2s, () => not screen(program).contains("Not saved"))
+}
+
 test "the last change is saved, however the program is ended" with scenarios {
   on_machine(() => {
     first = start()
     press(first, "007\rsauce ", "1 digit to cover")
-    match each("q", "Ctrl-C", "SIGTERM", "hangup") {
-      "q" => {
-        first.type_text("{escape}q")
-        expect first.wait_for_exit(5s) == 0
-      }
-      "Ctrl-C" => {
-        first.type_text("{interrupt}")
-        expect first.wait_for_exit(5s) == 130
-      }
-      name => {
-        first.signal(if name == "hangup" { :hup } else { :term })
-        expect first.wait_for_exit(5s) is not none
-      }
-    }
-
+    stop(first, each(Stop.all))
     press(start(), "\r", "sauce")
   })
 }
@@ -72,7 +62,7 @@ test "a full disk is shown, and the work is saved once there's room" with scenar
     set_disk_fault(:full)
     press(first, "007\rsauce ", "Not saved")
     set_disk_fault(:ok)
-    expect becomes_true(2s, () => not screen(first).contains("Not saved"))
+    expect_warning_to_go(first)
     power_loss()
     press(start(), "\r", "sauce")
   })
@@ -85,8 +75,9 @@ test "quitting with work that can't be saved is a failure, and keeps the earlier
     press(first, "007\rsauce ", "1 digit to cover")
     scenarios.wait(500ms)
     set_disk_fault(:full)
-    first.type_text("key {escape}q")
-    expect first.wait_for_exit(5s) == 1 and first.stderr().contains("weren't saved")
+    first.type_text("key ")
+    quit(first, exit_code: 1)
+    expect first.stderr().contains("weren't saved")
     set_disk_fault(:ok)
     press(start(), "", "1 digit to cover")
   })
@@ -103,8 +94,7 @@ test "an undo is saved after a save that failed too late to keep the old file" w
     press(first, "{remove}", "Not saved")
     press(first, "{undo}", "Complete.")
     set_disk_fault(:ok)
-    first.type_text("{escape}q")
-    expect first.wait_for_exit(5s) == 0
+    quit(first)
     press(start(), "\r", "Complete.")
   })
 }
@@ -134,17 +124,36 @@ fn backup() -> List<u8> {
   bytes.encode(Notebook { entries: [Entry { name: "", chain: chain_of("0014", []) }] })
 }
 
-// Returns a trainer that's open on 31415926, with "meter" placed and saved.
-fn start_on_pi() -> HostProcess {
+// Returns a trainer that's open on a number that begins with 314, with "meter" placed and saved.
+fn start_with_meter(number: Str) -> HostProcess {
   program = start()
-  press(program, "31415926\rmeter ", "5 digits to cover")
+  left = number.size - "314".size
+  press(program, "{number}\rmeter ", if left == 0 { "Complete." } else { "{left} digits to cover" })
   scenarios.wait(500ms)
   program
 }
 
-fn quit(program: HostProcess) {
+fn quit(program: HostProcess, exit_code: Int = 0) {
   program.type_text("{escape}q")
-  expect program.wait_for_exit(5s) == 0
+  expect program.wait_for_exit(5s) == exit_code
+}
+
+table Stop | exit_code: Int {
+  q        | 0
+  ctrl_c   | 130
+  sigterm  | 143
+  hangup   | 129
+}
+
+fn stop(program: HostProcess, way: Stop) {
+  match way {
+    :q => program.type_text("{escape}{escape}q")  // A question is two steps from the list.
+    :ctrl_c => program.type_text(interrupt)
+    :sigterm => program.signal(:term)
+    :hangup => program.signal(:hup)
+  }
+
+  expect program.wait_for_exit(5s) == way.exit_code
 }
 
 fn expect_only_the_backup() {
@@ -156,7 +165,7 @@ fn expect_only_the_backup() {
 test "a notebook that's restored while the trainer runs is kept, and can be gone back to"
     with scenarios {
   on_machine(() => {
-    first = start_on_pi()
+    first = start_with_meter("31415926")
     write_file(notebook_file, backup())
     press(first, "tulip ", "notebook.kept-1")
     expect screen(first).contains("had changed") and read_file_bytes(kept_file(1)) == backup()
@@ -175,7 +184,7 @@ test "a notebook that's restored while the trainer runs is kept, and can be gone
 
 test "a kept file is named until its screen is left" with scenarios {
   on_machine(() => {
-    first = start_on_pi()
+    first = start_with_meter("31415926")
     write_file(notebook_file, backup())
     press(first, "tulip ", "notebook.kept-1")
     press(first, "{recall}", "Cover every digit")
@@ -191,20 +200,18 @@ test "a kept file is named until its screen is left" with scenarios {
 
 test "a file that's kept by the last save is printed, however the program is ended" with scenarios {
   on_machine(() => {
-    first = start_on_pi()
+    first = start_with_meter("31415926")
     write_file(notebook_file, backup())
     first.type_text("tulip ")
     scenarios.wait(10ms)
-    (keys, code) = each(("{escape}q", 0), ("{interrupt}", 130), ("", 143))
-    if keys.is_empty() { first.signal(:term) } else { first.type_text(keys) }
-    expect first.wait_for_exit(5s) == code
+    stop(first, each(Stop.all))
     expect first.stderr().contains(kept_file(1)) and read_file_bytes(kept_file(1)) == backup()
   })
 }
 
 test "a signal in the middle of a save neither loses nor repeats the kept file" with scenarios {
   on_machine(() => {
-    first = start_on_pi()
+    first = start_with_meter("31415926")
     write_file(notebook_file, backup())
     set_disk_fault(:slow(100ms))
     first.type_text("tulip ")
@@ -219,20 +226,21 @@ test "a signal in the middle of a save neither loses nor repeats the kept file" 
 
 test "a kept file is printed even if the last save fails" with scenarios {
   on_machine(() => {
-    first = start_on_pi()
+    first = start_with_meter("31415926")
     write_file(notebook_file, backup())
 
     // The copy is made, and then either its name or the new notebook can't be synced.
     set_disk_fault(:error_after(each(1, 2)))
-    first.type_text("tulip {escape}q")
-    expect first.wait_for_exit(5s) == 1 and first.stderr().contains("weren't saved")
+    first.type_text("tulip ")
+    quit(first, exit_code: 1)
+    expect first.stderr().contains("weren't saved")
     expect first.stderr().contains(kept_file(1)) and read_file_bytes(kept_file(1)) == backup()
   })
 }
 
 test "what isn't a notebook is kept too, once, under the lowest free number" with scenarios {
   on_machine(() => {
-    first = start_on_pi()
+    first = start_with_meter("31415926")
     write_file(kept_file(1), "one")
     write_file(kept_file(4), "four")
     write_file(notebook_file, "hello")
@@ -247,7 +255,7 @@ test "what isn't a notebook is kept too, once, under the lowest free number" wit
 test "a notebook that's deleted, or replaced by its own copy, is simply saved again"
     with scenarios {
   on_machine(() => {
-    first = start_on_pi()
+    first = start_with_meter("31415926")
     contents = saved_contents()
     scenarios.remove_file(notebook_file)
     if each(true, false) { write_file(notebook_file, contents) }
@@ -262,7 +270,7 @@ test "a notebook that's deleted, or replaced by its own copy, is simply saved ag
 
 test "with nothing to save, a restored notebook is left alone" with scenarios {
   on_machine(() => {
-    first = start_on_pi()
+    first = start_with_meter("31415926")
     write_file(notebook_file, backup())
     scenarios.wait(500ms)
     quit(first)
@@ -273,12 +281,12 @@ test "with nothing to save, a restored notebook is left alone" with scenarios {
 
 test "a folder in the notebook's place stays, and the work is saved once it's gone" with scenarios {
   on_machine(() => {
-    first = start_on_pi()
+    first = start_with_meter("31415926")
     scenarios.remove_file(notebook_file)
     main_host().run_function(() => io.make_folders(notebook_file))
     press(first, "tulip ", "Not saved")
     expect main_host().run_function(() => io.remove_folder_if_empty(notebook_file))
-    expect becomes_true(2s, () => not screen(first).contains("Not saved"))
+    expect_warning_to_go(first)
     power_loss()
     expect read_file_bytes(kept_file(1)) is none
     press(start(), "", "2 digits to cover")
@@ -377,8 +385,7 @@ test "an imported list is used until the user goes back, and chains keep their w
     first = start()
     press(first, "007\rsauce", "isn't in the list")
     press(first, "{escape}seesaw ", "quay covers 7")
-    first.type_text("{escape}q")
-    expect first.wait_for_exit(5s) == 0
+    quit(first)
 
     expect run_command("built-in") == CommandResult { stdout: "Using the built-in words.\n" }
     second = start()
@@ -469,7 +476,7 @@ test "a bad line or a running trainer refuses all of a file's words" with scenar
     }
 
     expect add("eye AY1").exit_code == 1 and run_command("add missing.txt").exit_code == 1
-    program = start_on_pi()
+    program = start_with_meter("31415926")
     result = add("frodo F R D")
     expect result.exit_code == 1 and result.stderr.contains("already running")
     quit(program)
@@ -490,7 +497,7 @@ test "a damaged notebook is neither added to nor printed" with scenarios {
 
 test "added words and the trainer's chains leave each other alone" with scenarios {
   on_machine(() => {
-    quit(start_on_pi())
+    quit(start_with_meter("31415926"))
     expect add("frodo F R D").exit_code == 0
     program = start()
     press(program, "\rtulip ", "2 digits to cover")
@@ -593,10 +600,13 @@ const older_notebook_hex = """
   0b826583aecb828142c7fc456e6f74636862c03ddfc067c0a102d46790ae01c06583480301040105090206
   """
 
+fn older_notebook() -> List<u8> {
+  codec.from_hex(older_notebook_hex.replace("\n", "")) else panic("it's hex")
+}
+
 test "an older notebook keeps its histories when it gains a word of mine" with scenarios {
   on_machine(() => {
-    older = codec.from_hex(older_notebook_hex.replace("\n", "")) else panic("it's hex")
-    write_file(notebook_file, older)
+    write_file(notebook_file, older_notebook())
     first = start()
     press(first, "\r{right}{right}", "Recalled 1 of 1 time.")
     first.resize(40, 12)
@@ -625,7 +635,7 @@ test "a change to my words alone is saved, once the disk has room" with scenario
     (keys, lines) = each(("nfrodo\tf r d\r", "nudge N JH\nfrodo F R D\n"), ("xy", ""))
     press(program, keys, "Not saved")
     set_disk_fault(:ok)
-    expect becomes_true(2s, () => not screen(program).contains("Not saved"))
+    expect_warning_to_go(program)
     power_loss()
     expect_mine(lines)
   })
@@ -633,8 +643,7 @@ test "a change to my words alone is saved, once the disk has room" with scenario
 
 test "a change to an older notebook's number survives a power loss" with scenarios {
   on_machine(() => {
-    older = codec.from_hex(older_notebook_hex.replace("\n", "")) else panic("it's hex")
-    write_file(notebook_file, older)
+    write_file(notebook_file, older_notebook())
     (keys, listing) = each(
       ("\tpi", "pi 8 digits: 0 of 3 links recalled"),
       ("{home}00", "0031415926 10 2 digits to cover"),
@@ -652,14 +661,12 @@ test "a change to an older notebook's number survives a power loss" with scenari
 
 test "a change that I haven't agreed to isn't saved, however the program is ended" with scenarios {
   on_machine(() => {
-    older = codec.from_hex(older_notebook_hex.replace("\n", "")) else panic("it's hex")
-    write_file(notebook_file, older)
+    write_file(notebook_file, older_notebook())
     program = start()
     press(program, "c5{home}00\tpi\r\r", "3 words would be lost")
     scenarios.wait(500ms)
-    (keys, code) = each(("{escape}{escape}q", 0), ("{interrupt}", 130), ("", 143))
-    if keys.is_empty() { program.signal(:term) } else { program.type_text(keys) }
-    expect program.wait_for_exit(5s) == code and saved_contents() == older
+    stop(program, each(Stop.all))
+    expect saved_contents() == older_notebook()
   })
 }
 
@@ -690,19 +697,12 @@ fn expect_others_refused() {
   }
 }
 
-fn start_on_meter() -> HostProcess {
-  program = start()
-  press(program, "314\rmeter ", "Complete.")
-  scenarios.wait(500ms)
-  program
-}
-
 test "a folder that's moved away is made again, with the whole notebook and no list"
     with scenarios {
   on_machine(() => {
     write_file("list.txt", "meter M T R\nfort F R T")
     expect run_command("import list.txt").exit_code == 0
-    first = start_on_meter()
+    first = start_with_meter("314")
     before = saved_contents()
     move_folder("moved")
     press(first, "{escape}n841\rfort ", "━ fort ━")
@@ -718,7 +718,7 @@ test "a folder that's moved away is made again, with the whole notebook and no l
 test "a trainer that reaches a restored folder first holds up my save until it quits"
     with scenarios {
   on_machine(() => {
-    first = start_on_meter()
+    first = start_with_meter("314")
     before = saved_contents()
     move_folder("moved")
     restore_folder(before)
@@ -734,12 +734,12 @@ test "a trainer that reaches a restored folder first holds up my save until it q
 
 test "a folder that can't be made is a failed save, until it can" with scenarios {
   on_machine(() => {
-    first = start_on_meter()
+    first = start_with_meter("314")
     move_folder("moved")
     write_file("home/chain", "in the way")
     press(first, "{escape}n841\r", "Not saved")
     main_host().run_function(() => io.remove_tree("home"))
-    expect becomes_true(2s, () => not screen(first).contains("Not saved"))
+    expect_warning_to_go(first)
     power_loss()
     expect chains_in(notebook_file) == "meter, 841"
   })
@@ -747,19 +747,18 @@ test "a folder that can't be made is a failed save, until it can" with scenarios
 
 test "the last save makes the folder too, however the program is ended" with scenarios {
   on_machine(() => {
-    first = start_on_meter()
+    first = start_with_meter("314")
     move_folder("moved")
     first.type_text("{escape}n841\r")
     scenarios.wait(10ms)
-    (keys, code) = each(("{escape}q", 0), ("{interrupt}", 130), ("", 143))
-    if keys.is_empty() { first.signal(:term) } else { first.type_text(keys) }
-    expect first.wait_for_exit(5s) == code and chains_in(notebook_file) == "meter, 841"
+    stop(first, each(Stop.all))
+    expect chains_in(notebook_file) == "meter, 841"
   })
 }
 
 test "a folder that's restored in the middle of a save ends up saved to and locked" with scenarios {
   on_machine(() => {
-    first = start_on_meter()
+    first = start_with_meter("314")
     before = saved_contents()
     set_disk_fault(:slow(100ms))
     first.type_text("{escape}n841\r")
@@ -775,7 +774,7 @@ test "a folder that's restored in the middle of a save ends up saved to and lock
 
 test "a folder can be moved back after the trainer has saved to a new one" with scenarios {
   on_machine(() => {
-    first = start_on_meter()
+    first = start_with_meter("314")
     move_folder("moved")
     first.type_text("{escape}n841\r")
     scenarios.wait(500ms)
@@ -873,15 +872,14 @@ test "whatever happens to the folder, work is saved there by one copy at a time"
 ) with scenarios {
   set_time_limit(120s)
   on_machine(() => {
-    first = Trainer { program: start_on_meter(), folder: 0, chains: "meter" }
+    first = Trainer { program: start_with_meter("314"), folder: 0, chains: "meter" }
     var machine = Machine { trainers: [first, none], folder: 0 }
     for at, happening in happenings + [Happening.work(true), Happening.work(false)] {
       match happening {
         :moved | :deleted | :copied_back | :moved_back => machine.change_folder(happening)
         :work(who) => machine.work(Int(who), 1000 + at)
         :quitting(who) => if machine.trainers[Int(who)].take() is some(trainer) {
-          trainer.program.type_text("{escape}q")
-          expect trainer.program.wait_for_exit(5s) == if trainer.is_saved { 0 } else { 1 }
+          quit(trainer.program, exit_code: if trainer.is_saved { 0 } else { 1 })
         }
       }
 
