@@ -232,7 +232,7 @@ fn run(command: Command?) -> u8 {
   0
 }
 
-fn main() -> u8 {
+pub fn main() -> u8 {
   options = cli.read<Options>("chain") catch e { return cli.report(e) }
   with HeldLock = LockHolder.new() {
     run(options.command) catch e { io.report(1, "chain: {e}") }

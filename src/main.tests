@@ -1,40 +1,19 @@
 // These tests run the real main on a simulated machine, where waiting takes no time.
-import extra/tui
-import server/scenarios {
-  CommandResult, HostProcess, becomes_true, check_all_or_nothing, check_concurrent, power_loss,
-  main_host, read_file, read_file_bytes, run_command, set_disk_fault, start_command, write_file,
-}
 import bytes
-import codec
 import file_details
-import ./driver {
-  escape, home, interrupt, listed, new_word, recall, remove, right, undo, unwrapped,
+import io
+import server/scenarios {
+  CommandResult, HostProcess, check_all_or_nothing, check_concurrent, main_host, power_loss,
+  read_file, read_file_bytes, run_command, set_disk_fault, start_command, write_file,
 }
-import ./notebook { Entry }
+import ./driver { escape, home, listed, new_word, recall, remove, right, undo, unwrapped }
+import ./notebook { Entry, Notebook }
 import ./samples { chain_of, outline }
-
-const notebook_file = "home/chain/notebook"
-
-fn on_machine(scene: fn()) {
-  scenarios.run(main, autostart: false, settings: ["XDG_DATA_HOME=home"], scene)
-}
-
-fn start() -> HostProcess { start_command("", has_terminal: true) }
-
-fn screen(program: HostProcess) -> Text {
-  var pane = tui.Pane.new(80, 24, 0)
-  _ = pane.push(program.terminal_output().bytes)
-  pane.frame(0).text()
-}
-
-// Types the keys, and waits for the screen to show the text.
-fn press(program: HostProcess, keys: Str, expected: Str) {
-  program.type_text(keys)
-  expect becomes_true(2s, () => screen(program).contains(expected))
-}
-
-fn expect_warning_to_go(program: HostProcess) {
-  expect becomes_true(2s, () => not screen(program).contains("Not saved"))
+import ./sounds { Word }
+import ./end_to_end/harness {
+  Stop, add, backup, data_folder, expect_mine, expect_warning_to_go, kept_contents, kept_file,
+  notebook_file, older_notebook, on_machine, press, quit, saved_contents, screen, start,
+  start_with_meter, stop,
 }
 
 test "the last change is saved, however the program is ended" with scenarios {
@@ -116,44 +95,6 @@ test "a file that can't be read is left alone" with scenarios {
     expect result.exit_code == 1 and result.stderr.contains("is damaged")
     expect read_file(notebook_file) == contents
   })
-}
-
-fn kept_file(number: Int) -> Text { "{notebook_file}.kept-{number}" }
-
-fn backup() -> List<u8> {
-  bytes.encode(Notebook { entries: [Entry { name: "", chain: chain_of("0014", []) }] })
-}
-
-// Returns a trainer that's open on a number that begins with 314, with "meter" placed and saved.
-fn start_with_meter(number: Str) -> HostProcess {
-  program = start()
-  left = number.size - "314".size
-  press(program, "{number}\rmeter ", if left == 0 { "Complete." } else { "{left} digits to cover" })
-  scenarios.wait(500ms)
-  program
-}
-
-fn quit(program: HostProcess, exit_code: Int = 0) {
-  program.type_text("{escape}q")
-  expect program.wait_for_exit(5s) == exit_code
-}
-
-table Stop | exit_code: Int {
-  q        | 0
-  ctrl_c   | 130
-  sigterm  | 143
-  hangup   | 129
-}
-
-fn stop(program: HostProcess, way: Stop) {
-  match way {
-    :q => program.type_text("{escape}{escape}q")  // A question is two steps from the list.
-    :ctrl_c => program.type_text(interrupt)
-    :sigterm => program.signal(:term)
-    :hangup => program.signal(:hup)
-  }
-
-  expect program.wait_for_exit(5s) == way.exit_code
 }
 
 fn expect_only_the_backup() {
@@ -320,12 +261,6 @@ fn disk_fault(trouble: Trouble) -> scenarios.DiskFault {
   }
 }
 
-fn saved_contents() -> List<u8> { read_file_bytes(notebook_file) else panic("it was saved") }
-
-fn kept_contents() -> List<List<u8>> {
-  List.filled_by(20, at => kept_file(at + 1)).filter_map(file => read_file_bytes(file))
-}
-
 test "what others put in the file is kept exactly once, and the trainer's own work never is" (
   turns: Turns,
 ) with scenarios {
@@ -439,15 +374,6 @@ test "two changes of list at once act as if one came first" with scenarios {
     write_file("b.txt", "key K")
     check_concurrent("import a.txt", each("import b.txt", "built-in"))
   })
-}
-
-fn add(lines: Str) -> CommandResult {
-  write_file("words.txt", lines)
-  run_command("add words.txt")
-}
-
-fn expect_mine(lines: Str) {
-  expect run_command("mine") == CommandResult { stdout: lines }
 }
 
 test "only new words are added, and they're printed in order as lines that read back"
@@ -593,17 +519,6 @@ test "my words are suggested first, whichever list is in use" with scenarios {
   })
 }
 
-// The release before my words wrote this: 31415926 as meter, tulip and notch, each recalled once.
-const older_notebook_hex = """
-  81abeda102df3062c34082df30766b63c1b20b826583aecb828142c7fc456d6574657263c074c7c0afccc019b0a102d4
-  6790ae01c06583c1b20b826583aecb828142c7fc4574756c697063c0afccc007d8c0e3b6a102d46790ae01c06583c1b2
-  0b826583aecb828142c7fc456e6f74636862c03ddfc067c0a102d46790ae01c06583480301040105090206
-  """
-
-fn older_notebook() -> List<u8> {
-  codec.from_hex(older_notebook_hex.replace("\n", "")) else panic("it's hex")
-}
-
 test "an older notebook keeps its histories when it gains a word of mine" with scenarios {
   on_machine(() => {
     write_file(notebook_file, older_notebook())
@@ -669,8 +584,6 @@ test "a change that I haven't agreed to isn't saved, however the program is ende
     expect saved_contents() == older_notebook()
   })
 }
-
-const data_folder: Path = "home/chain"
 
 fn move_folder(to: Path) { main_host().run_function(() => io.rename(data_folder, to)) }
 
