@@ -5,13 +5,6 @@ import ./driver {
 }
 import ./notebook { Notebook }
 
-// On the list, with 31415926 as meter, tulip and notch, each recalled once.
-fn with_pi() -> Driver {
-  var user = Driver.built_in()
-  _ = user.press("31415926\rmeter tulip notch {recall}meter tulip notch {escape}")
-  user
-}
-
 fn change_to(digits: Str) -> Text { "c{clear}{digits}\r" }
 
 fn asking(count: Str, whose: Str, names: Str) -> Text {
@@ -33,14 +26,14 @@ fn expect_histories(edit user: Driver, lines: [Str]) {
 const once = "Recalled 1 of 1 time."
 
 test "the hints mention c, once there's a number to change" {
-  var user = with_pi()
+  var user = Driver.with_pi()
   user.session.resize(each((80, 24), (40, 12)))
   expect ["c change", "q quit"].all(hint => unwrapped(user.press("")).contains(hint))
   expect not user.press("xyc").lower_ascii().contains("change")
 }
 
 test "a renamed number keeps its words, its histories and its place" {
-  var user = with_pi()
+  var user = Driver.with_pi()
   form = unwrapped(user.press("n841\r{escape}{up}c"))
   expect form.contains("Change number") and form.contains("│ 31415926 │")
   expect form.contains("│ optional, and keeps")
@@ -56,7 +49,7 @@ test "a renamed number keeps its words, its histories and its place" {
 }
 
 test "digits that are added at the end are a gap, with nothing to undo" {
-  var user = with_pi()
+  var user = Driver.with_pi()
   screen = user.press(change_to("3.14159 26 53"))
   expect screen.contains("2 digits to cover") and user.outline() == "meter tulip notch 53"
   expect user.app.screen is :editor(editor) and editor.cursor == 3
@@ -69,7 +62,7 @@ test "digits that are added at the end are a gap, with nothing to undo" {
 }
 
 test "words move along with their histories when digits are added in front" {
-  var user = with_pi()
+  var user = Driver.with_pi()
   _ = user.press("wmeter table notch {escape}{change_to("0031415926")}")
   expect user.outline() == "00 meter tulip notch"
   screen = user.press("sauce\r")
@@ -114,7 +107,7 @@ test "a word stays at the start when its digits are repeated" {
 }
 
 test "refused digits stay in the form, and Esc changes nothing" {
-  var user = with_pi()
+  var user = Driver.with_pi()
   before = copy user.app.notebook
   screen = user.press("cx\r")
   expect screen.contains("\"x\" isn't a digit.") and screen.contains("31415926x")
@@ -122,19 +115,19 @@ test "refused digits stay in the form, and Esc changes nothing" {
   expect not user.press("271\te{escape}").contains("Change number")
   expect user.app.notebook == before
 
-  expect user.press("n") == with_pi().press("n")
+  expect user.press("n") == Driver.with_pi().press("n")
   _ = user.press("5\r")
   expect user.titles() == ["31415926", "5"] and user.app.notebook.entries[0] == before.entries[0]
 }
 
 test "a form that's opened again starts afresh, however fast the keys come" {
-  var user = with_pi()
+  var user = Driver.with_pi()
   _ = user.press("c5\te{escape}{each("c3", "n314159263")}\r")
   expect user.app.entry().title() == "314159263"
 }
 
 test "a word whose digits are corrected is dropped, and the rest are kept" {
-  var user = with_pi()
+  var user = Driver.with_pi()
   expect unwrapped(user.press(change_to("31415826"))) == asking("1 word", "its", "tulip")
   screen = user.press("y")
   expect screen.contains("3 digits to cover") and user.press(undo) == screen
@@ -144,7 +137,7 @@ test "a word whose digits are corrected is dropped, and the rest are kept" {
 }
 
 test "the other numbers and my words are left alone, even if a word of mine is dropped" {
-  var user = with_pi()
+  var user = Driver.with_pi()
   _ = user.press("n841\rfrodo{new_word}f r d\r{escape}n841\rfrodo\r{escape}{up}")
   before = copy user.app.notebook
   _ = user.press("c{clear}31415926\t twin {down}\ry")
@@ -155,7 +148,7 @@ test "the other numbers and my words are left alone, even if a word of mine is d
 }
 
 test "a change that would drop words asks first, and Esc returns to my typing" {
-  var user = with_pi()
+  var user = Driver.with_pi()
   before = copy user.app.notebook
   question = user.press("c{clear}00314159265\tpi\r")
   expect user.app.notebook == before
@@ -164,18 +157,28 @@ test "a change that would drop words asks first, and Esc returns to my typing" {
 
   form = unwrapped(user.press(escape))
   expect form.contains("│ 00314159265 │") and form.contains("│ pi │")
-  expect user.press(escape) == with_pi().press("") and user.app.notebook == before
+  expect user.press(escape) == Driver.with_pi().press("") and user.app.notebook == before
+}
+
+test "Esc returns from the question to the digits, whichever field I was in" {
+  var user = Driver.with_pi()
+  question = user.press("c{clear}77\tpi\r")
+  expect question.contains("3 words would be lost")
+  form = unwrapped(user.press("{escape}5"))
+  expect form.contains("│ 775 │") and form.contains("│ pi │")
+  expect user.press("\r") == question
+  expect user.press("y").contains("3 digits to cover") and user.titles() == ["pi"]
 }
 
 test "a word that doesn't move with its digits is asked about" {
-  var user = with_pi()
+  var user = Driver.with_pi()
   expect unwrapped(user.press(change_to("331415926"))) == asking("1 word", "its", "meter")
   _ = user.press("y")
   expect user.outline() == "3314 tulip notch"
 }
 
 test "only y and Esc answer the question, which goes by my latest typing" {
-  var user = with_pi()
+  var user = Driver.with_pi()
   question = user.press("n841\r{escape}{up}{change_to("77")}")
   expect user.press("{down}\t nxwdcmqY\r") == question
   again = user.press("{escape}{clear}31415927\r\r")

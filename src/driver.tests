@@ -35,6 +35,13 @@ pub fn Driver.built_in(notebook: Notebook = Notebook {}) -> Driver {
   Driver { app: App.new(list_file.built_in(), notebook), session: ui.Session.new((80, 24)) }
 }
 
+// On the list of numbers, with 31415926 as meter, tulip and notch, each recalled once.
+pub fn Driver.with_pi() -> Driver {
+  var user = Driver.built_in()
+  _ = user.press("31415926\rmeter tulip notch {recall}meter tulip notch {escape}")
+  user
+}
+
 pub fn Driver.frame(edit self) -> Frame {
   @session.render((edit provider) => with ui.View = edit provider {
     view.show(edit @app, @save_problem)

@@ -1,4 +1,4 @@
-import ./driver { Driver, delete, down, escape, home, left, listed, recall, right, undo }
+import ./driver { Driver, delete, down, end, escape, home, left, listed, recall, right, undo }
 import ./chain { Answer }
 import ./notebook { Entry, Notebook }
 import ./samples { chain_of }
@@ -62,6 +62,23 @@ test "Delete removes a word only when nothing is typed, and Ctrl-Z puts it back"
   expect user.outline() == "meter 159 notch"
   _ = user.press(undo)
   expect user.outline() == "meter tulip notch"
+}
+
+test "Tab goes round the gaps, and drops what's typed" {
+  var user = Driver.with_pi()
+  on_last_gap = user.press("\r{delete}{end}{delete}")
+  expect on_last_gap.contains("notch covers 26.")
+  expect user.press("\t").contains("meter covers 314.")
+  expect user.press("mo\t") == on_last_gap and user.outline() == "314 tulip 26"
+}
+
+test "a removed word's history is gone once the chain has been left" {
+  var user = Driver.with_pi()
+  reopened = user.press("\r{right}{delete}{escape}\r")
+  expect user.press(undo) == reopened and user.outline() == "meter 159 notch"
+  expect user.press("tulip\r").contains("Not practiced yet.")
+  expect user.press(home).contains("Recalled 1 of 1 time.")
+  expect user.press("{escape}d").contains("The digits come later, once you've recalled each word.")
 }
 
 test "replacing the weakest word keeps the history of the others" {

@@ -1,6 +1,6 @@
 // What the program needs in order to start. The other tests that run it are in end_to_end/.
-import server/scenarios { read_file, run_command, write_file }
-import ./end_to_end/harness { notebook_file, on_machine, start }
+import server/scenarios { CommandResult, read_file, run_command, write_file }
+import ./end_to_end/harness { mode_of, notebook_file, on_machine, start }
 
 test "of two copies that start together, only one runs" with scenarios {
   on_machine(() => {
@@ -25,5 +25,16 @@ test "it says so if there's no terminal" with scenarios {
   on_machine(() => {
     result = run_command("")
     expect result.exit_code == 1 and result.stderr.contains("can't use the terminal")
+  })
+}
+
+test "without XDG_DATA_HOME, the work is kept privately under HOME" with scenarios {
+  scenarios.run(main, autostart: false, scene: () => {
+    write_file("words.txt", "frodo F R D")
+    expect run_command("add words.txt")
+      == CommandResult { exit_code: 1, stderr: "chain: HOME: it isn't set\n" }
+    expect run_command("HOME=me add words.txt").exit_code == 0
+    expect mode_of("me/.local/share/chain") == 0o700
+    expect mode_of("me/.local/share/chain/notebook") == 0o600
   })
 }

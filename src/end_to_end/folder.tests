@@ -10,8 +10,8 @@ import /src/driver { escape }
 import /src/notebook { Notebook }
 import /src/samples { outline }
 import ./harness {
-  Stop, add, backup, data_folder, expect_mine, expect_warning_to_go, kept_file, notebook_file,
-  on_machine, press, quit, saved_contents, screen, start, start_with_meter, stop,
+  Stop, add, backup, data_folder, expect_mine, expect_warning_to_go, kept_file, mode_of,
+  notebook_file, on_machine, press, quit, saved_contents, screen, start, start_with_meter, stop,
 }
 
 fn move_folder(to: Path) { main_host().run_function(() => io.rename(data_folder, to)) }
@@ -22,9 +22,11 @@ fn restore_folder(contents: List<u8>) {
   write_file(notebook_file, contents)
 }
 
-fn is_folder_private() -> Bool {
+fn is_folder_private() -> Bool { mode_of(data_folder) == 0o700 }
+
+fn is_folder_a_link() -> Bool {
   details = main_host().run_function(() => file_details.metadata(data_folder, false))
-  details?.mode == 0o700
+  details?.kind == :link
 }
 
 // Returns the chains in a notebook's file, as in "meter, 841".
@@ -67,6 +69,30 @@ test "a folder that can't be made is a failed save, until it can" with scenarios
     expect_warning_to_go(first)
     power_loss()
     expect chains_in(notebook_file) == "meter, 841"
+  })
+}
+
+test "a link that leads nowhere stays, and the work is saved once it leads to a folder"
+    with scenarios {
+  on_machine(() => {
+    first = start_with_meter("31415926")
+    move_folder("moved")
+    main_host().run_function(() => file_details.make_symlink("elsewhere", data_folder))
+    press(first, "{escape}n841\r", "Not saved")
+    expect is_folder_a_link()
+    main_host().run_function(() => io.make_private_folders("home/elsewhere"))
+    expect_warning_to_go(first)
+    quit(first)
+    expect is_folder_a_link() and chains_in("home/elsewhere/notebook") == "meter 15926, 841"
+  })
+}
+
+test "with nothing to save, quitting doesn't put a deleted folder back" with scenarios {
+  on_machine(() => {
+    first = start_with_meter("31415926")
+    main_host().run_function(() => io.remove_tree(data_folder))
+    quit(first)
+    expect not main_host().run_function(() => io.exists(data_folder))
   })
 }
 

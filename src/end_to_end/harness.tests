@@ -1,9 +1,11 @@
 // Runs the real main on a simulated machine, where waiting takes no time.
 import bytes
 import codec
+import file_details
 import extra/tui
 import server/scenarios {
-  CommandResult, HostProcess, becomes_true, read_file_bytes, run_command, start_command, write_file,
+  CommandResult, HostProcess, becomes_true, main_host, read_file_bytes, run_command, start_command,
+  write_file,
 }
 import /src/driver { escape, interrupt }
 import /src/main
@@ -11,7 +13,6 @@ import /src/notebook { Entry, Notebook }
 import /src/samples { chain_of }
 
 pub const data_folder: Path = "home/chain"
-
 pub const notebook_file = "home/chain/notebook"
 
 pub fn on_machine(scene: fn()) {
@@ -59,7 +60,7 @@ pub table Stop | exit_code: Int {
 
 pub fn stop(program: HostProcess, way: Stop) {
   match way {
-    :q => program.type_text("{escape}{escape}q")  // A question is two steps from the list.
+    :q => program.type_text("{escape}{escape}q")  // The list may be two steps away.
     :ctrl_c => program.type_text(interrupt)
     :sigterm => program.signal(:term)
     :hangup => program.signal(:hup)
@@ -75,6 +76,10 @@ pub fn add(lines: Str) -> CommandResult {
 
 pub fn expect_mine(lines: Str) {
   expect run_command("mine") == CommandResult { stdout: lines }
+}
+
+pub fn mode_of(path: Path) -> Int? {
+  main_host().run_function(() => file_details.metadata(path, false))?.mode
 }
 
 pub fn saved_contents() -> List<u8> { read_file_bytes(notebook_file) else panic("it was saved") }

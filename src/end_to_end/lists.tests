@@ -4,11 +4,11 @@ import server/scenarios {
   CommandResult, check_all_or_nothing, check_concurrent, read_file, read_file_bytes, run_command,
   write_file,
 }
-import /src/driver { escape, recall }
+import /src/driver { escape, listed, recall }
 import /src/notebook { Entry, Notebook }
 import /src/samples { chain_of }
 import /src/sounds { Word }
-import ./harness { add, expect_mine, notebook_file, on_machine, press, quit, start }
+import ./harness { add, expect_mine, notebook_file, on_machine, press, quit, screen, start, stop }
 
 test "an imported list is used until the user goes back, and chains keep their words"
     with scenarios {
@@ -26,6 +26,23 @@ test "an imported list is used until the user goes back, and chains keep their w
     second = start()
     press(second, "\r", "seesaw")
     press(second, "key ", "Complete.")
+  })
+}
+
+test "a list that's imported while the trainer runs is used from the next start" with scenarios {
+  on_machine(() => {
+    first = start()
+    press(first, "71\r", "2 digits to cover")
+    write_file("list.txt", "zzz K T")
+    expect run_command("import list.txt") == CommandResult { stdout: "Imported 1 word.\n" }
+    press(first, "zzz", "\"zzz\" isn't in the list")
+    press(first, "{escape}{escape}", "Chain a Number Together")
+    press(first, "\rzzz", "\"zzz\" isn't in the list")
+    stop(first, :q)
+
+    second = start()
+    press(second, "\r", "Word:")
+    expect listed(screen(second)) == ["zzz"]
   })
 }
 

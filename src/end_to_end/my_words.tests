@@ -30,6 +30,17 @@ test "only new words are added, and they're printed in order as lines that read 
   })
 }
 
+test "a word ends at its first space, and nowhere else" with scenarios {
+  on_machine(() => {
+    expect add("vitamin d V T M N D\ncat;K AE1 T") == CommandResult { stdout: "Added 2 words.\n" }
+    expect_mine("vitamin D V T M N D\ncat;k T\n")
+    expect add("ice cream S K R M") == CommandResult {
+      exit_code: 1,
+      stderr: "chain: can't add words.txt: line 1 has an unknown sound, cream\n",
+    }
+  })
+}
+
 test "a bad line or a running trainer refuses all of a file's words" with scenarios {
   on_machine(() => {
     expect add("frodo F R D\nyoda Q") == CommandResult {
