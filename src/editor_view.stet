@@ -20,11 +20,16 @@ import ./word_form { WordForm }
 const key_hints = "↵ place  ←→ move  del remove  esc back  ctrl-n new  ctrl-z undo  ctrl-r recall"
 
 pub fn show(edit app: App, columns: Size, rows: Size) {
-  ui.intercept_keys(event => handle_key(edit app, event))
+  ui.column(padding: (1, 0), () => {
+    ui.intercept_keys(event => handle_key(edit app, event))
 
-  :editor(editor) = app.screen else return
-  actions = draw(app.list.value, app.entry(), editor, app.notice, columns, rows)
-  for action in actions { app.edit_chain(action) }
+    :editor(editor) = app.screen else return
+    actions = draw(app.list.value, app.entry(), editor, app.notice, max(columns - 2, 0), rows)
+    for action in actions { app.edit_chain(action) }
+  })
+
+  if ui.is_pressed(:char('r'), mods: :ctrl) { app.start_round(:word) }
+  if ui.is_pressed(:escape) { app.go_home() }
 }
 
 // Returns what the user did with the input and the list of choices.

@@ -1,6 +1,7 @@
 // The screen of a recall round, and its summary.
 import extra/term_ui as ui
 import ./app { App }
+import ./bars
 import ./chain { Chain }
 import ./practice
 import ./round { Action, Round, word_at }
@@ -8,8 +9,34 @@ import ./sounds { Word, digits_text }
 import ./strip { LinkTile, Tile }
 import ./theme
 
+pub fn show(edit app: App, round: Round) {
+  if round.is_over(app.entry().chain) {
+    summary_screen(edit app, round)
+  } else {
+    question_screen(edit app)
+  }
+}
+
+fn question_screen(edit app: App) {
+  ui.column(padding: (1, 0), () => {
+    if app.screen is :round(round) {
+      entry = app.entry()
+
+      // An unnamed number's title would give its digits away.
+      task = if round.question is :word { "Recall the words" } else { "Recall the digits" }
+      title = if entry.name.is_empty() { "{task}" } else { "{task}: {entry.name}" }
+      bars.heading(title, "link {round.results.size + 1} of {entry.chain.pieces.size}")
+    }
+
+    ask(edit app)
+    bars.footer(app.notice, "enter answer  tab show me  esc stop")
+  })
+
+  if ui.is_pressed(:escape) { app.go_home() }
+}
+
 // Shows the story so far, and asks for the next link.
-pub fn ask(edit app: App) {
+fn ask(edit app: App) {
   :round(round) = app.screen else return
   actions = draw_question(app.entry().chain, round)
   for action in actions { app.play_round(action) }
@@ -50,7 +77,20 @@ fn draw_question(chain: Chain, round: Round) -> List<Action> {
   actions
 }
 
-pub fn summary(chain: Chain, round: Round) {
+fn summary_screen(edit app: App, round: Round) {
+  ui.column(padding: (1, 0), () => {
+    bars.heading(app.entry().title(), app.entry().progress())
+    draw_summary(app.entry().chain, round)
+    bars.footer(app.notice, "w recall words  d recall digits  e edit the chain  esc back")
+  })
+
+  if ui.is_pressed(:char('w')) { app.start_round(:word) }
+  if ui.is_pressed(:char('d')) { app.start_round(:digits) }
+  if ui.is_pressed(:char('e')) { app.open_editor() }
+  if ui.is_pressed(:escape) { app.go_home() }
+}
+
+fn draw_summary(chain: Chain, round: Round) {
   weakest = practice.weakest(chain)
   ui.canvas((edit frame) => {
     var tiles = answered_tiles(chain, round)

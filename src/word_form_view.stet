@@ -17,6 +17,10 @@ const fixed_rows = 5
 const longest_quote = 12
 
 pub fn show(edit app: App, columns: Size, rows: Size) {
+  ui.column(padding: (1, 0), () => contents(edit app, max(columns - 2, 0), rows))
+}
+
+fn contents(edit app: App, columns: Size, rows: Size) {
   shown = app.word_form else return
   var form = copy shown
   ui.label("New word", style: theme.strong)
