@@ -1,6 +1,6 @@
-// Explores the whole interface with generated keys.
+// Goes from screen to screen through the whole interface, mostly with generated keys.
 import ./chain { Chain, Link }
-import ./driver { Driver, escape, new_word, recall, up }
+import ./driver { Driver, backspace, escape, new_word, recall, up }
 
 table Key   | text: Str {
   enter     | "\r"
@@ -137,4 +137,37 @@ test "a dialog can still be answered after the program has been suspended" {
   _ = user.press("{escape}mnfrodo\tf r d\r")
   for key in [Key.discard, Key.undo, Key.yes] { press(edit user, key) }
   expect user.my_words().is_empty()
+}
+
+fn is_kept_file_named_after(first_keys: Str, last_keys: Str) -> Bool {
+  var user = Driver.with_pi()
+  _ = user.press(first_keys)
+  user.warn_of_kept_file()
+  user.press(last_keys).contains("kept-1")
+}
+
+test "a kept file is no longer named once another screen opens" {
+  (first_keys, last_keys) = each(
+    ("", "\r"),
+    ("", "w"),
+    ("", "m"),
+    ("n7", "\r"),
+    ("c5", "\r"),
+    ("c{backspace}\r", "y"),
+    ("\r", escape),
+    ("\r", recall),
+    ("w", escape),
+    ("w\t\t\t", "w"),
+    ("w\t\t\t", "e"),
+    ("m", escape),
+  )
+  expect not is_kept_file_named_after(first_keys, last_keys)
+}
+
+test "a kept file is still named in a dialog or a summary, and after a dialog closes" {
+  for opening in ["n", "c", "c{backspace}\r", "c{backspace}\r{escape}", "x"] {
+    expect is_kept_file_named_after("", opening) and is_kept_file_named_after(opening, escape)
+  }
+
+  expect is_kept_file_named_after("x", "y") and is_kept_file_named_after("w\t\t", "\t")
 }
