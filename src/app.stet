@@ -31,8 +31,14 @@ fn NumberForm.read_digits(edit self) -> Digits? {
   }
 }
 
-// A change that's waiting for a yes. `number` is the form's digits.
+// A change that hasn't been made yet. It has to wait for a yes if it would drop any links.
 pub data NumberChange { form: NumberForm, number: Digits, dropped: List<Link> }
+
+// `number` is the form's digits, and `dropped` is what this chain would lose by them.
+spec fn NumberChange.is_about(self, chain: Chain) -> Bool {
+  @number == sounds.digits_in(@form.number.char_list())
+    and @dropped == chain.links_without_place(@number)
+}
 
 pub type Screen =
   | home
@@ -62,9 +68,8 @@ pub type App {
   claim @list.mine.in_order == @notebook.my_words.value
   // The question, editor or round that's open is about the selected chain as it is now.
   claim match @screen {
-    :confirm_change(asked) => @selected < @notebook.entries.size
-      and asked.number == sounds.digits_in(asked.form.number.char_list())
-      and asked.dropped == @notebook.entries[@selected].chain.links_without_place(asked.number)
+    :confirm_change(asked) =>
+      @selected < @notebook.entries.size and asked.is_about(@notebook.entries[@selected].chain)
     :editor(open) => @selected < @notebook.entries.size
       and open.is_about(@list.value, @notebook.entries[@selected].chain)
     :round(open) =>
@@ -79,14 +84,14 @@ pub type App {
       }
   }
   // Nothing else changes a number's name or its digits.
-  claim every method except [delete_selected, change_number, confirm_change] {
+  claim every method except [delete_selected, change_number, confirm_change, make_change] {
     every at, was in (old @notebook).entries {
       now = @notebook.entries[at]
       now.name == was.name and now.chain.number == was.chain.number
     }
   }
   // Outside the editor and the rounds, only answering a question can lose a word or its history.
-  claim every method except [delete_selected, confirm_change] {
+  claim every method except [delete_selected, confirm_change, make_change] {
     old @screen is :editor(_) | :round(_) or every at, was in (old @notebook).entries {
       @notebook.entries[at].chain.has_all_but(was.chain, [])
     }
@@ -122,7 +127,7 @@ pub fn App.go_home(edit self) {
   @screen = :home
 }
 
-pub fn App.show_form(edit self, form: NumberForm) { @screen = :number_form(form) }
+pub fn App.show_number_form(edit self, form: NumberForm) { @screen = :number_form(form) }
 
 pub fn App.ask_to_delete(edit self) { @screen = :confirm_delete }
 
@@ -144,9 +149,9 @@ pub fn App.add_number(edit self) {
   }
 }
 
-pub fn App.ask_to_change(edit self) {
+pub fn App.open_change_form(edit self) {
   entry = @entry()
-  @show_form(NumberForm {
+  @show_number_form(NumberForm {
     number: digits_text(entry.chain.number),
     name: entry.name,
     is_change: true,
@@ -178,10 +183,8 @@ pub fn App.change_number(edit self) {
   if edit @screen is :number_form(form) {
     number = form.read_digits() else return
     dropped = @notebook.entries[@selected].chain.links_dropped_by(number)
-    @screen = :confirm_change(NumberChange { form, number, dropped })
-
-    // With nothing to lose, there's nothing to ask.
-    if dropped.is_empty() { @confirm_change() }
+    change = NumberChange { form, number, dropped }
+    if dropped.is_empty() { @make_change(change) } else { @screen = :confirm_change(change) }
   }
 }
 
@@ -196,8 +199,16 @@ pub fn App.confirm_change(edit self) {
     @notebook == old @notebook
   }
 
-  :confirm_change(change) = copy @screen else return
-  @screen = :home  // The question is about the old chain, so it closes first.
+  if @screen is :confirm_change(change) { @make_change(change) }
+}
+
+fn App.make_change(edit self, change: NumberChange) {
+  proved require change.is_about(@entry().chain)
+  claim @selected == old @selected and @notebook.entries.size == (old @notebook).entries.size
+  claim @has_changed((old self).entry(), change.form)
+  claim @entry().chain.has_all_but((old self).entry().chain, change.dropped)
+
+  @screen = :home  // Any question is about the old chain, so it closes first.
   chain = @entry().chain.with_number(change.number)
   @notebook.entries[@selected] = Entry { name: unicode.trim(change.form.name), chain }
   @open_editor()

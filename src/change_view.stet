@@ -20,5 +20,5 @@ pub fn show(edit app: App, change: NumberChange, cells: Size) {
   })
 
   if ui.is_pressed(:char('y')) { app.confirm_change() }
-  if ui.is_pressed(:escape) { app.show_form(change.form) }
+  if ui.is_pressed(:escape) { app.show_number_form(change.form) }
 }

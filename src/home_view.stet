@@ -27,7 +27,7 @@ pub fn show(edit app: App, width: Size) {
     ui.key_help()
   })
 
-  if ui.is_pressed(:char('n'), help: "new") { app.show_form(NumberForm {}) }
+  if ui.is_pressed(:char('n'), help: "new") { app.show_number_form(NumberForm {}) }
   if ui.is_pressed(:char('m'), help: "mine") { app.open_my_words() }
   if ui.is_pressed(:char('q'), help: "quit") { ui.quit() }
   if app.screen is :number_form(form) { number_dialog(edit app, form.is_change) }
@@ -53,7 +53,7 @@ fn number_list(edit app: App, width: Size) {
   if ui.is_pressed(:enter, help: "open") { app.open_editor() }
   if ui.is_pressed(:char('w'), help: "recall words") { app.start_round(:word) }
   if ui.is_pressed(:char('d'), help: "recall digits") { app.start_round(:digits) }
-  if ui.is_pressed(:char('c'), help: "change") { app.ask_to_change() }
+  if ui.is_pressed(:char('c'), help: "change") { app.open_change_form() }
   if ui.is_pressed(:char('x'), help: "delete") { app.ask_to_delete() }
 }
 
@@ -84,7 +84,7 @@ fn number_dialog(edit app: App, is_change: Bool) {
       ui.label("")
       ui.label("Enter {verb}  Tab next field  Esc cancel", style: theme.muted)
       if ui.has_changed("number", form.number) { form.problem.clear() }
-      app.show_form(form)
+      app.show_number_form(form)
       if on_number or on_name {
         if is_change { app.change_number() } else { app.add_number() }
       }
