@@ -50,6 +50,16 @@ pub type Screen =
   | my_words
   | confirm_delete_word
 
+// A question, an editor or a round is about the selected chain as it is now.
+spec fn Screen.is_about(self, list: Vocabulary, entries: [Entry], selected: Size) -> Bool {
+  match self {
+    :confirm_change(asked) => selected < entries.size and asked.is_about(entries[selected].chain)
+    :editor(open) => selected < entries.size and open.is_about(list, entries[selected].chain)
+    :round(open) => selected < entries.size and open.is_about(entries[selected].chain)
+    :home | :number_form(_) | :confirm_delete | :my_words | :confirm_delete_word => true
+  }
+}
+
 // `selected` is the entry that's highlighted on the home screen, and that the editor and the rounds
 // are about. `selected_word` is the one among my words. `word_form` covers the screen while it's
 // open. `notice` says why a round didn't start. `newly_kept` names the files in which a changed
@@ -66,16 +76,7 @@ pub type App {
 }
   // The words of mine that count are those in the notebook as it is now.
   claim @list.mine.in_order == @notebook.my_words.value
-  // The question, editor or round that's open is about the selected chain as it is now.
-  claim match @screen {
-    :confirm_change(asked) =>
-      @selected < @notebook.entries.size and asked.is_about(@notebook.entries[@selected].chain)
-    :editor(open) => @selected < @notebook.entries.size
-      and open.is_about(@list.value, @notebook.entries[@selected].chain)
-    :round(open) =>
-      @selected < @notebook.entries.size and open.is_about(@notebook.entries[@selected].chain)
-    :home | :number_form(_) | :confirm_delete | :my_words | :confirm_delete_word => true
-  }
+  claim @screen.is_about(@list.value, @notebook.entries, @selected)
   // Only deleting loses a number, and only the selected one can change.
   claim every method except [delete_selected] {
     @notebook.entries.size >= (old @notebook).entries.size
@@ -121,10 +122,20 @@ pub fn App.select(edit self, at: Size) {
   @selected = at
 }
 
-pub fn App.go_home(edit self) {
-  // The dialogs are part of the home screen.
-  if @screen is :editor(_) | :round(_) | :my_words { @newly_kept.clear() }
-  @screen = :home
+// Leaves this screen for another. A kept file is named until then. Dialogs, forms and questions are
+// part of the screen that they're on, so they come and go without this.
+fn App.go_to(edit self, take screen: Screen) {
+  proved require screen.is_about(@list.value, @notebook.entries, @selected)
+  claim @screen == screen
+
+  @newly_kept.clear()
+  @screen = screen
+}
+
+pub fn App.go_home(edit self) { @go_to(:home) }
+
+pub fn App.close_dialog(edit self) {
+  @screen = if @screen is :confirm_delete_word { :my_words } else { :home }
 }
 
 pub fn App.show_number_form(edit self, form: NumberForm) { @screen = :number_form(form) }
@@ -225,10 +236,7 @@ spec fn App.has_changed(self, was: Entry, form: NumberForm) -> Bool {
     and open.has_no_undo()
 }
 
-pub fn App.open_editor(edit self) {
-  @newly_kept.clear()
-  @screen = :editor(Editor.new(@list.value, @entry().chain))
-}
+pub fn App.open_editor(edit self) { @go_to(:editor(Editor.new(@list.value, @entry().chain))) }
 
 pub fn App.edit_chain(edit self, action: editor.Action) {
   claim if old @screen is :editor(open) and action is not :undo {
@@ -301,11 +309,7 @@ fn App.add_word(edit self, word: Word) {
   }
 }
 
-pub fn App.open_my_words(edit self) {
-  // The dialog is part of this screen.
-  if @screen is not :confirm_delete_word { @newly_kept.clear() }
-  @screen = :my_words
-}
+pub fn App.open_my_words(edit self) { @go_to(:my_words) }
 
 pub fn App.ask_to_delete_word(edit self) { @screen = :confirm_delete_word }
 
@@ -337,8 +341,7 @@ pub fn App.start_round(edit self, question: Question) {
     return
   }
 
-  @newly_kept.clear()
-  @screen = :round(started)
+  @go_to(:round(started))
 }
 
 pub fn App.play_round(edit self, action: round.Action) {

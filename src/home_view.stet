@@ -90,7 +90,7 @@ fn number_dialog(edit app: App, is_change: Bool) {
       }
     }
 
-    if ui.is_pressed(:escape) { app.go_home() }
+    if ui.is_pressed(:escape) { app.close_dialog() }
   })
 }
 
@@ -99,6 +99,6 @@ fn delete_dialog(edit app: App) {
     ui.text("Its words and its practice history will be lost.")
     ui.key_help()
     if ui.is_pressed(:char('y'), help: "delete") { app.delete_selected() }
-    if ui.is_pressed(:escape, help: "keep") { app.go_home() }
+    if ui.is_pressed(:escape, help: "keep") { app.close_dialog() }
   })
 }

@@ -41,6 +41,6 @@ fn delete_dialog(edit app: App, word: Word) {
     ui.text("Its sounds are {word.sounds_text()}. Chains that use it will keep it.")
     ui.key_help()
     if ui.is_pressed(:char('y'), help: "delete") { app.delete_word() }
-    if ui.is_pressed(:escape, help: "keep") { app.open_my_words() }
+    if ui.is_pressed(:escape, help: "keep") { app.close_dialog() }
   })
 }
