@@ -105,14 +105,9 @@ fn lock(folder: Path) {
   }
 }
 
-fn damaged(folder: Path) -> Failure {
-  path = storage.notebook_path(folder)
-  Failure { message: "{path} is damaged or from a newer version. Move it away to start afresh" }
-}
-
 fn train(folder: Path) -> ui.Ending {
   lock(folder)
-  (notebook, file) = storage.load_notebook(folder) catch storage.Damaged(_) { fail damaged(folder) }
+  (notebook, file) = storage.load_notebook(folder)
   list = storage.load_list(folder) catch list_file.ListError(problem) {
     fail Failure {
       message: "the imported list is damaged: {problem}. Import it again, or run `chain built-in`",
@@ -183,7 +178,7 @@ fn add_words(folder: Path, source: Path) {
   }
 
   lock(folder)
-  (notebook, file) = storage.load_notebook(folder) catch storage.Damaged(_) { fail damaged(folder) }
+  (notebook, file) = storage.load_notebook(folder)
   var mine = MyWords.new(notebook.my_words.value)
   for word in words { _ = mine.add(word) }
   added = mine.in_order.size - notebook.my_words.value.size
@@ -212,7 +207,7 @@ fn save_with_retries(folder: Path, take file: NotebookFile, notebook: Notebook) 
 }
 
 fn print_my_words(folder: Path) {
-  words = storage.load_my_words(folder) catch storage.Damaged(_) { fail damaged(folder) }
+  words = storage.load_my_words(folder)
   for word in words { Console.print(list_file.line_of(word)) }
 }
 

@@ -16,7 +16,8 @@ test "a file that can't be read is left alone" with scenarios {
     contents = each("", "shopping list")
     write_file(notebook_file, contents)
     result = run_command("", has_terminal: true)
-    expect result.exit_code == 1 and result.stderr.contains("is damaged")
+    problem = "is damaged or from a newer version. Move it away to start afresh"
+    expect result.exit_code == 1 and result.stderr == "chain: \"{notebook_file}\" {problem}\n"
     expect read_file(notebook_file) == contents
   })
 }

@@ -9,7 +9,13 @@ import ./notebook { Notebook }
 import ./sounds { Word }
 import ./word_list { WordList }
 
-pub data Damaged {}
+pub type Damaged { path: Path }
+
+pub Damaged is Shown {
+  fn text(self) -> LogLine {
+    "{@path} is damaged or from a newer version. Move it away to start afresh"
+  }
+}
 
 pub fn open_folder() -> Path {
   folder = settings.path("XDG_DATA_HOME/chain")
@@ -63,7 +69,7 @@ pub fn load_notebook(folder: Path) -> (Notebook, NotebookFile) {
     return (Notebook {}, NotebookFile {})
   }
 
-  notebook = bytes.try_decode<Notebook>(contents) else fail Damaged {}
+  notebook = bytes.try_decode<Notebook>(contents) else fail Damaged { path: notebook_path(folder) }
   (notebook, NotebookFile { known: [Frozen.of(contents)] })
 }
 
@@ -77,7 +83,7 @@ pub fn load_my_words(folder: Path) -> List<Word> {
   }
 
   contents = io.read(notebook_path(folder)) catch io.Error { reason: :missing, .. } { return [] }
-  notebook = bytes.try_decode<Notebook>(contents) else fail Damaged {}
+  notebook = bytes.try_decode<Notebook>(contents) else fail Damaged { path: notebook_path(folder) }
   notebook.my_words.value
 }
 
