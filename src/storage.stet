@@ -25,7 +25,7 @@ pub fn open_folder() -> Path {
   folder
 }
 
-pub fn notebook_path(folder: Path) -> Path { "{folder}/notebook" }
+fn notebook_path(folder: Path) -> Path { "{folder}/notebook" }
 
 // What this run knows about the notebook's file, which something else may change at any time.
 pub type NotebookFile {
@@ -65,11 +65,7 @@ pub fn load_notebook(folder: Path) -> (Notebook, NotebookFile) {
     }
   }
 
-  contents = io.read(notebook_path(folder)) catch io.Error { reason: :missing, .. } {
-    return (Notebook {}, NotebookFile {})
-  }
-
-  notebook = bytes.try_decode<Notebook>(contents) else fail Damaged { path: notebook_path(folder) }
+  (notebook, contents) = read_notebook(folder) else return (Notebook {}, NotebookFile {})
   (notebook, NotebookFile { known: [Frozen.of(contents)] })
 }
 
@@ -82,9 +78,16 @@ pub fn load_my_words(folder: Path) -> List<Word> {
     }
   }
 
-  contents = io.read(notebook_path(folder)) catch io.Error { reason: :missing, .. } { return [] }
-  notebook = bytes.try_decode<Notebook>(contents) else fail Damaged { path: notebook_path(folder) }
+  (notebook, _) = read_notebook(folder) else return []
   notebook.my_words.value
+}
+
+// Returns the notebook and the bytes that it was read from, or none if the file is missing.
+fn read_notebook(folder: Path) -> (Notebook, List<u8>)? {
+  path = notebook_path(folder)
+  contents = io.read(path) catch io.Error { reason: :missing, .. } { return none }
+  notebook = bytes.try_decode<Notebook>(contents) else fail Damaged { path }
+  (notebook, contents)
 }
 
 // A number that's worth remembering may well be a secret, so only its owner can read the file.
