@@ -93,9 +93,8 @@ fn autosave(folder: Path, edit state: State) {
   if state.is_saved() { return }
   if ui.every("save", save_delay) {
     state.save_problem.clear()
-    earlier = state.file.kept.size
     save(folder, edit state) catch e { state.save_problem = "Not saved: {e}" }
-    state.app.newly_kept.extend(state.file.kept[earlier..])
+    state.app.newly_kept.extend(state.file.take_newly_kept())
   }
 }
 
@@ -115,13 +114,12 @@ fn train(folder: Path) -> ui.Ending {
   }
 
   var state = State { app: App.new(list, notebook), file, saved: Frozen.of(notebook) }
-  ending = run_and_save(folder, edit state) catch e {
-    report_kept(folder, state.file.kept)
-    fail e
-  }
-
+  outcome = run_and_save(folder, edit state)
   report_kept(folder, state.file.kept)
-  ending
+  match outcome {
+    :ended(ending) => ending
+    :failed(message) => fail Failure { message }
+  }
 }
 
 fn report_kept(folder: Path, names: [Text]) {
@@ -132,23 +130,23 @@ fn report_kept(folder: Path, names: [Text]) {
   }
 }
 
-fn run_and_save(folder: Path, edit state: State) -> ui.Ending {
+type Outcome = ended(ui.Ending) | failed(message: LogLine)
+
+fn run_and_save(folder: Path, edit state: State) -> Outcome {
   (ending, received) = terminal.full_screen(time_to_stop, screen => with ScreenIo = screen.io() {
     ui.run(edit state, screen_options, (edit draft, edit provider) => with ui.View = edit provider {
       view.show(edit draft.app, draft.save_problem)
       autosave(folder, edit draft)
     })
   }) catch e {
-    fail Failure { message: "can't use the terminal: {e}" }
+    return :failed("can't use the terminal: {e}")
   }
 
   // If a signal stopped the program, it exits by that signal once main has returned.
   if received is some(signal) { Signals.exit_with_signal(signal) }
-  save(folder, edit state) catch e {
-    fail Failure { message: "your latest changes weren't saved: {e}" }
-  }
+  save(folder, edit state) catch e { return :failed("your latest changes weren't saved: {e}") }
 
-  ending
+  :ended(ending)
 }
 
 fn import_list(folder: Path, file: Path) {
@@ -195,14 +193,14 @@ fn save_with_retries(folder: Path, take file: NotebookFile, notebook: Notebook) 
 
   var retries = backoff.Backoff.new(save_attempts, save_delay, max_delay: save_delay)
   loop {
-    earlier = file.kept.size
+    var problem: LogLine? = none
     storage.save_notebook(folder, edit file, notebook) catch e {
-      report_kept(folder, file.kept[earlier..])
-      if retries.wait() { continue }
-      fail Failure { message: "the words weren't saved: {e}" }
+      problem = "the words weren't saved: {e}"
     }
 
-    return report_kept(folder, file.kept[earlier..])
+    report_kept(folder, file.take_newly_kept())
+    message = problem else return
+    if not retries.wait() { fail Failure { message } }
   }
 }
 

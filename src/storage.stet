@@ -34,12 +34,20 @@ pub type NotebookFile {
   known: List<Frozen<List<u8>>> = [],
   // The names of the files in which anything else has been kept, the earliest first.
   pub readonly kept: List<Text> = [],
-  // The last of those, if the disk failed before its name was safe from a power loss.
+  // How many of those `take_newly_kept` has returned.
+  taken: Size = 0,
+  // The last kept file, if the disk failed before its name was safe from a power loss.
   unsynced: Text? = none,
 }
 
 fn NotebookFile.knows(self, contents: List<u8>) -> Bool {
   @known.any(version => version.value == contents)
+}
+
+// Returns the names of the files that have been kept since it was last called.
+pub fn NotebookFile.take_newly_kept(edit self) -> List<Text> {
+  earlier = replace(edit @taken, @kept.size)
+  @kept[earlier..]
 }
 
 pub fn load_notebook(folder: Path) -> (Notebook, NotebookFile) {
