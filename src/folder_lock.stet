@@ -2,6 +2,7 @@
 // work.
 import file_details
 import io
+import ./report { Failure }
 
 // The lock has a port of its own, because the interface copies its state and a lock can't be
 // copied.
@@ -27,6 +28,12 @@ pub fn lock(folder: Path) {
   taken = io.lock("{folder}/", 0s) catch io.Error { reason: :busy, .. } { fail InUse {} }
   details = file_details.metadata_of(taken.file)
   HeldLock.hold(FolderLock { lock: taken, folder: (details.device, details.inode) })
+}
+
+pub fn lock_at_start(folder: Path) {
+  lock(folder) catch InUse(_) {
+    fail Failure { message: "it's already running, so close that copy first" }
+  }
 }
 
 // A lock goes with its folder when that's moved, so it may no longer be on the one with this name.

@@ -1,18 +1,17 @@
 // chain [import FILE | built-in | add FILE | mine]
 //
 // A trainer for remembering long numbers as chains of words.
-import backoff
 import cli
 import io
 import screen_io { ScreenIo }
 import terminal
 import extra/term_ui as ui
 import ./app { App }
+import ./commands
 import ./folder_lock { HeldLock, LockHolder }
 import ./list_file
-import ./my_words { MyWords }
 import ./notebook { Notebook }
-import ./sounds { Word }
+import ./report { Failure, report_kept }
 import ./storage { NotebookFile }
 import ./view
 
@@ -45,18 +44,9 @@ const time_to_stop = 5s
 
 const save_delay = 200ms
 
-// Nobody quits `chain add`, so it gives up on a save by itself, after about three seconds.
-const save_attempts = 20
-
 // No key uses Alt, so a key that quickly follows Esc is a key of its own. With the mouse off, a
 // number can be selected and copied as usual.
 const screen_options = ui.Options { uses_alt: false, uses_mouse: false }
-
-type Failure { message: LogLine }
-
-Failure is Shown {
-  fn text(self) -> LogLine { @message }
-}
 
 // `saved` is the notebook as it was loaded or last saved. It's none after a save has failed, since
 // one can fail before or after it replaces the file.
@@ -98,14 +88,8 @@ fn autosave(folder: Path, edit state: State) {
   }
 }
 
-fn lock(folder: Path) {
-  folder_lock.lock(folder) catch folder_lock.InUse(_) {
-    fail Failure { message: "it's already running, so close that copy first" }
-  }
-}
-
 fn train(folder: Path) -> ui.Ending {
-  lock(folder)
+  folder_lock.lock_at_start(folder)
   (notebook, file) = storage.load_notebook(folder)
   list = storage.load_list(folder) catch list_file.ListError(problem) {
     fail Failure {
@@ -119,14 +103,6 @@ fn train(folder: Path) -> ui.Ending {
   match outcome {
     :ended(ending) => ending
     :failed(message) => fail Failure { message }
-  }
-}
-
-fn report_kept(folder: Path, names: [Text]) {
-  for name in names {
-    io.print_error(
-      "chain: the notebook had changed on disk, and was kept as {folder.display()}/{name}"
-    )
   }
 }
 
@@ -149,77 +125,14 @@ fn run_and_save(folder: Path, edit state: State) -> Outcome {
   :ended(ending)
 }
 
-fn import_list(folder: Path, file: Path) {
-  list = storage.import_list(folder, io.read(file)) catch list_file.ListError(problem) {
-    fail Failure { message: "can't import {file}: {problem}" }
-  }
-
-  Console.print("Imported {list.size().with_noun("word", "words")}.")
-}
-
-fn add_words(folder: Path, source: Path) {
-  // It only adds words after those that I have, and leaves the chains alone.
-  claim before storage.save_notebook(_, _, written) {
-    any storage.load_notebook(_) returned loaded {
-      written.entries == loaded.0.entries
-        and written.my_words.value.starts_with(loaded.0.my_words.value)
-    }
-  }
-
-  // A pipe can take any time to read, so the lock comes afterwards.
-  var words = List<Word>()
-  list_file.each_word(
-    io.read(source),
-    word => words.push(word),
-  ) catch list_file.ListError(problem) {
-    fail Failure { message: "can't add {source}: {problem}" }
-  }
-
-  lock(folder)
-  (notebook, file) = storage.load_notebook(folder)
-  var mine = MyWords.new(notebook.my_words.value)
-  for word in words { _ = mine.add(word) }
-  added = mine.in_order.size - notebook.my_words.value.size
-
-  // It saves even if nothing is new, in case the run that added them failed before its last sync.
-  save_with_retries(folder, file, Notebook { ..notebook, my_words: Frozen.of(mine.in_order) })
-  Console.print("Added {added.with_noun("word", "words")}.")
-}
-
-fn save_with_retries(folder: Path, take file: NotebookFile, notebook: Notebook) {
-  claim if succeeds {
-    any storage.save_notebook(_, _, written) returned _ { written == notebook }
-  }
-
-  var retries = backoff.Backoff.new(save_attempts, save_delay, max_delay: save_delay)
-  loop {
-    var problem: LogLine? = none
-    storage.save_notebook(folder, edit file, notebook) catch e {
-      problem = "the words weren't saved: {e}"
-    }
-
-    report_kept(folder, file.take_newly_kept())
-    message = problem else return
-    if not retries.wait() { fail Failure { message } }
-  }
-}
-
-fn print_my_words(folder: Path) {
-  words = storage.load_my_words(folder)
-  for word in words { Console.print(list_file.line_of(word)) }
-}
-
 fn run(command: Command?) -> u8 {
   folder = storage.open_folder()
   match command {
     none => if train(folder) is :interrupted { return 130 }  // as a shell reports Ctrl-C
-    some(:import(file)) => import_list(folder, file.path())
-    some(:built_in) => {
-      storage.forget_list(folder)
-      Console.print("Using the built-in words.")
-    }
-    some(:add(file)) => add_words(folder, file.path())
-    some(:mine) => print_my_words(folder)
+    some(:import(file)) => commands.import_list(folder, file.path())
+    some(:built_in) => commands.use_built_in_list(folder)
+    some(:add(file)) => commands.add_words(folder, file.path())
+    some(:mine) => commands.print_my_words(folder)
   }
 
   0
