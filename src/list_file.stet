@@ -39,25 +39,26 @@ pub fn built_in() -> WordList {
   parse(built_in_file) catch e { panic("the built-in list is damaged: {e}") }
 }
 
-pub fn parse(contents: [u8]) -> WordList {
-  var list = WordList.new()
-  each_word(contents, word => list.add(word))
-  list
-}
+// Whether a word may have a comma after its first character. Earlier releases imported such words,
+// and those lists still have to load.
+pub type Commas = refused | allowed
 
-// Earlier releases imported words with commas, and those lists still have to load.
-pub fn parse_imported(contents: [u8]) -> WordList {
+pub fn parse(contents: [u8], commas: Commas = :refused) -> WordList {
   var list = WordList.new()
-  each_word(contents, allows_commas: true, word => list.add(word))
+  each_word(contents, commas, word => list.add(word))
   list
 }
 
 // Goes through the words in the file's order. It may fail after it has handled some.
-pub fn each_word(contents: [u8], allows_commas: Bool = false, handle: fn(Word)) {
+pub fn each_word(contents: [u8], commas: Commas = :refused, handle: fn(Word)) {
   var has_words = false
   for index, bytes in contents.split('\n').list() {
-    line = bytes.utf8() else fail ListError.not_utf8(index + 1)
-    if parse_line(sounds.without_invisible(line), index + 1, allows_commas) is some(word) {
+    line_number = index + 1
+    line = sounds.without_invisible(bytes.utf8() else fail ListError.not_utf8(line_number))
+    fields = fields_of(line)
+    heading = fields.first() else continue
+    if commas is :refused and has_late_comma(heading) { fail ListError.comma(line_number) }
+    if parse_word(heading, fields[1..], line_number) is some(word) {
       handle(word)
       has_words = true
     }
@@ -86,15 +87,15 @@ pub fn can_hold(spelling: Str) -> Bool {
 // In "cat,K AE1 T", the comma hides a sound. A dictionary's ",COMMA" begins with one on purpose.
 pub fn has_late_comma(spelling: Str) -> Bool { spelling.find_last(',') is some(at) and at > 0 }
 
-// Returns none for a comment, a blank line, or a word such as "eye" that covers no digits.
-fn parse_line(line: Str, line_number: Int, allows_commas: Bool) -> Word? {
-  if line.starts_with(comment_start) { return none }
-  fields = unicode.words(line.cut('#').0)
-  heading = try fields.first()
-  if has_late_comma(heading) and not allows_commas { fail ListError.comma(line_number) }
-  if fields.size == 1 { fail ListError.no_sounds(line_number) }
+// A comment or a blank line has none.
+fn fields_of(line: Str) -> List<Str> {
+  if line.starts_with(comment_start) { [] } else { unicode.words(line.cut('#').0) }
+}
 
-  heard = parse_sounds(fields[1..]) catch e { fail ListError.unknown_sound(line_number, e.name) }
+// Returns none for a word such as "eye", which covers no digits.
+fn parse_word(heading: Str, sound_names: [Str], line_number: Int) -> Word? {
+  if sound_names.is_empty() { fail ListError.no_sounds(line_number) }
+  heard = parse_sounds(sound_names) catch e { fail ListError.unknown_sound(line_number, e.name) }
   if heard.is_empty() { return none }
   Word { spelling: sounds.normal_spelling(without_variant(heading)), sounds: heard }
 }

@@ -207,12 +207,15 @@ pub fn load_list(folder: Path) -> WordList {
     return list_file.built_in()
   }
 
-  list_file.parse_imported(contents)
+  list_file.parse(contents, commas: :allowed)
 }
 
 // Keeps a copy of a list for later runs, unless it has a mistake in it.
 pub fn import_list(folder: Path, contents: [u8]) -> WordList {
-  claim before io.save(path, _, _) { path == list_path(folder) and list_file.parse returned _ }
+  claim before io.save(path, _, _) {
+    path == list_path(folder) and list_file.parse(commas: :refused) returned _
+  }
+
   claim never uses files except [io.save]
 
   list = list_file.parse(contents)
