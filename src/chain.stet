@@ -45,7 +45,7 @@ pub fn Chain.link(self, at: Size) -> read Link? {
 }
 
 // Whether the word at this piece counts as the same as this one.
-pub fn Chain.has_word(self, at: Size, word: Word) -> Bool {
+pub fn Chain.has_same_word(self, at: Size, word: Word) -> Bool {
   @link(at) is some(link) and link.word.is_same_as(word)
 }
 
@@ -120,11 +120,13 @@ pub fn Chain.place(edit self, at: Size, word: Word) {
   claim @number == old @number
   claim succeeds == (old self).room(at).starts_with(word.digits())
   claim if fails { @pieces == old @pieces }
-  claim if succeeds { @link(at)?.word == word or (old self).has_word(at, word) }
+  claim if succeeds {
+    @link(at)?.word == word or (old self).has_same_word(at, word)
+  }
 
   // The word that's already there keeps its history. Any other starts with none.
-  claim if (old self).has_word(at, word) { succeeds and self == old self }
-  claim if succeeds and not (old self).has_word(at, word) {
+  claim if (old self).has_same_word(at, word) { succeeds and self == old self }
+  claim if succeeds and not (old self).has_same_word(at, word) {
     @link(at) == Link { word, history: [] } and @pieces == (old self).pieces_with(at, word)
   }
 
@@ -142,7 +144,7 @@ pub fn Chain.place(edit self, at: Size, word: Word) {
   room = @room(at)
   if not room.starts_with(word.digits()) { fail DoesNotFit {} }
   proof piece_begins_at_its_start(@pieces, at)
-  if @has_word(at, word) { return }
+  if @has_same_word(at, word) { return }
 
   var placed: List<Piece> = [:link(Link { word })]
   if word.sounds.size < room.size { placed.push(:gap(copy room[word.sounds.size..])) }

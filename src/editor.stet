@@ -61,7 +61,7 @@ pub spec fn Choice.is_true(self, list: Vocabulary, chain: Chain, at: Size) -> Bo
   after = chain.pieces_with(at, @word)
   at < chain.pieces.size
     and list.holds(@word)
-    and not chain.has_word(at, @word)
+    and not chain.has_same_word(at, @word)
     and chain.room(at).starts_with(@word.digits())
     and (@outlook is :suggested(_)) == can_finish_all(list, after)
     and (@outlook is :suggested(0)) == has_no_gap(after)
@@ -117,11 +117,12 @@ pub spec fn Editor.are_its_choices(
   list: Vocabulary,
   chain: Chain,
 ) -> Bool {
-  every choice in choices { choice.is_true(list, chain, @cursor) }
-    and every word: Word { has_word(choices, word) == @should_list(list, chain, word) }
+  every choice in choices { choice.is_true(list, chain, @cursor) } and every word: Word {
+    has_exact_word(choices, word) == @should_list(list, chain, word)
+  }
 }
 
-pub spec fn has_word(choices: [Choice], word: Word) -> Bool {
+pub spec fn has_exact_word(choices: [Choice], word: Word) -> Bool {
   choices.any(choice => choice.word == word)
 }
 
@@ -136,7 +137,7 @@ pub spec fn Editor.should_list(self, list: Vocabulary, chain: Chain, word: Word)
     and begins_with(word, key)
     and (chain.link(@cursor)?.word == word
       or (list.holds(word)
-        and not chain.has_word(@cursor, word)
+        and not chain.has_same_word(@cursor, word)
         and chain.room(@cursor).starts_with(word.digits())
         and (is_typed_in_full or can_finish_all(list, chain.pieces_with(@cursor, word)))))
 }
@@ -164,13 +165,13 @@ pub fn Editor.choices(self, list: Vocabulary, chain: Chain) -> List<Choice> {
   for at, offered in @suggested {
     invariant every choice in choices { choice.is_true(list, chain, @cursor) }
     invariant every word: Word {
-      has_word(choices, word)
+      has_exact_word(choices, word)
         == (begins_with(word, key)
           and (current == word
-            or (suggest.offers(@suggested[..at], word) and not chain.has_word(@cursor, word))))
+            or (suggest.offers(@suggested[..at], word) and not chain.has_same_word(@cursor, word))))
     }
 
-    if offered.word.key().starts_with(key) and not chain.has_word(@cursor, offered.word) {
+    if offered.word.key().starts_with(key) and not chain.has_same_word(@cursor, offered.word) {
       choices.push(Choice { word: offered.word, outlook: :suggested(offered.words_left) })
     }
   }
@@ -181,15 +182,15 @@ pub fn Editor.choices(self, list: Vocabulary, chain: Chain) -> List<Choice> {
   for at, word in spelled {
     invariant every choice in choices { choice.is_true(list, chain, @cursor) }
     invariant every other: Word {
-      has_word(choices, other)
-        == (has_word(earlier, other)
+      has_exact_word(choices, other)
+        == (has_exact_word(earlier, other)
           or (spelled[..at].has(other)
-            and not chain.has_word(@cursor, other)
+            and not chain.has_same_word(@cursor, other)
             and chain.room(@cursor).starts_with(other.digits())))
     }
 
     fits = chain.room(@cursor).starts_with(word.digits())
-    is_listed = chain.has_word(@cursor, word) or choices.any(choice => choice.word == word)
+    is_listed = chain.has_same_word(@cursor, word) or choices.any(choice => choice.word == word)
     if fits and not is_listed { choices.push(Choice { word, outlook: :dead_end }) }
   }
 
@@ -228,7 +229,7 @@ pub fn Editor.place_word(edit self, list: Vocabulary, edit chain: Chain, word: W
   claim chain.keeps_others(old chain, old @cursor)
   claim is_placed(word, old @cursor, old chain, chain)
 
-  if not chain.has_word(@cursor, word) { @previous = Frozen.of((chain, @cursor)) }
+  if not chain.has_same_word(@cursor, word) { @previous = Frozen.of((chain, @cursor)) }
   chain.place(@cursor, word) catch _ { panic("only a word that fits is placed") }
   @move_to_next_gap(list, chain)
 }
@@ -306,7 +307,7 @@ pub spec fn Editor.leads_to(
 
 // The word is new at this piece, unless it counts as the one that was there.
 pub spec fn is_placed(word: Word, at: Size, was: Chain, now: Chain) -> Bool {
-  if was.has_word(at, word) { now == was } else { now.pieces == was.pieces_with(at, word) }
+  if was.has_same_word(at, word) { now == was } else { now.pieces == was.pieces_with(at, word) }
 }
 
 // If the chain has changed, undo leads to what it was. Otherwise undo leads where it did.
