@@ -51,10 +51,10 @@ pub type Screen =
   | confirm_delete_word
 
 // A question, an editor or a round is about the selected chain as it is now.
-spec fn Screen.is_about(self, list: Vocabulary, entries: [Entry], selected: Size) -> Bool {
+spec fn Screen.is_about(self, vocabulary: Vocabulary, entries: [Entry], selected: Size) -> Bool {
   match self {
     :confirm_change(asked) => selected < entries.size and asked.is_about(entries[selected].chain)
-    :editor(open) => selected < entries.size and open.is_about(list, entries[selected].chain)
+    :editor(open) => selected < entries.size and open.is_about(vocabulary, entries[selected].chain)
     :round(open) => selected < entries.size and open.is_about(entries[selected].chain)
     :home | :number_form(_) | :confirm_delete | :my_words | :confirm_delete_word => true
   }
@@ -65,7 +65,7 @@ spec fn Screen.is_about(self, list: Vocabulary, entries: [Entry], selected: Size
 // open. `notice` says why a round didn't start. `newly_kept` names the files in which a changed
 // notebook has been kept since this screen was opened.
 pub type App {
-  pub readonly list: Frozen<Vocabulary>,
+  pub readonly vocabulary: Frozen<Vocabulary>,
   pub readonly notebook: Notebook,
   pub readonly selected: Size = 0,
   pub selected_word: Size = 0,
@@ -75,8 +75,8 @@ pub type App {
   pub newly_kept: List<Text> = [],
 }
   // The words of mine that count are those in the notebook as it is now.
-  claim @list.mine.in_order == @notebook.my_words.value
-  claim @screen.is_about(@list.value, @notebook.entries, @selected)
+  claim @vocabulary.mine.in_order == @notebook.my_words.value
+  claim @screen.is_about(@vocabulary.value, @notebook.entries, @selected)
   // Only deleting loses a number, and only the selected one can change.
   claim every method except [delete_selected] {
     @notebook.entries.size >= (old @notebook).entries.size
@@ -101,14 +101,14 @@ pub type App {
   claim every method except [submit_word, add_word, delete_word] {
     @notebook.my_words.value == (old @notebook).my_words.value
   }
-  claim every method { identical(@list.listed, (old @list).listed) }
+  claim every method { identical(@vocabulary.listed, (old @vocabulary).listed) }
 
 // With no numbers yet, there's nothing to do but enter one.
 pub fn App.new(take list: WordList, notebook: Notebook) -> App {
   claim result.notebook == notebook
 
   App {
-    list: Frozen.of(Vocabulary.new(list, notebook.my_words.value)),
+    vocabulary: Frozen.of(Vocabulary.new(list, notebook.my_words.value)),
     notebook,
     screen: if notebook.entries.is_empty() { :number_form(NumberForm {}) } else { :home },
   }
@@ -125,7 +125,7 @@ pub fn App.select(edit self, at: Size) {
 // Leaves this screen for another. A kept file is named until then. Dialogs, forms and questions are
 // part of the screen that they're on, so they come and go without this.
 fn App.go_to(edit self, take screen: Screen) {
-  proved require screen.is_about(@list.value, @notebook.entries, @selected)
+  proved require screen.is_about(@vocabulary.value, @notebook.entries, @selected)
   claim @screen == screen
 
   @newly_kept.clear()
@@ -226,7 +226,7 @@ fn App.make_change(edit self, change: NumberChange) {
 }
 
 // The chain is for exactly the digits that were typed, and the editor has opened as it does from
-// the list.
+// the home screen.
 spec fn App.has_changed(self, was: Entry, form: NumberForm) -> Bool {
   @notebook.entries.get(@selected) is some(now)
     and now.chain.number == sounds.digits_in(form.number.char_list())
@@ -236,7 +236,9 @@ spec fn App.has_changed(self, was: Entry, form: NumberForm) -> Bool {
     and open.has_no_undo()
 }
 
-pub fn App.open_editor(edit self) { @go_to(:editor(Editor.new(@list.value, @entry().chain))) }
+pub fn App.open_editor(edit self) {
+  @go_to(:editor(Editor.new(@vocabulary.value, @entry().chain)))
+}
 
 pub fn App.edit_chain(edit self, action: editor.Action) {
   claim if old @screen is :editor(open) and action is not :undo {
@@ -244,11 +246,11 @@ pub fn App.edit_chain(edit self, action: editor.Action) {
   }
 
   claim if old @screen is :editor(open) {
-    open.leads_to(@list.value, (old self).entry().chain, action, @entry().chain)
+    open.leads_to(@vocabulary.value, (old self).entry().chain, action, @entry().chain)
   }
 
   if edit @screen is :editor(open) {
-    open.apply(@list.value, edit @notebook.entries[@selected].chain, action)
+    open.apply(@vocabulary.value, edit @notebook.entries[@selected].chain, action)
   }
 }
 
@@ -292,18 +294,18 @@ fn App.add_word(edit self, word: Word) {
   claim if old @screen is :editor(open) {
     (was, now) = ((old self).entry().chain, @entry().chain)
     now.keeps_others(was, open.cursor)
-      and editor.is_placed((old @list).value.adding(word).1, open.cursor, was, now)
+      and editor.is_placed((old @vocabulary).value.adding(word).1, open.cursor, was, now)
       and @screen is :editor(next)
       and next.can_go_back(open, was, now)
   } else {
     @notebook.entries == (old @notebook).entries
   }
 
-  (list, kept) = @list.value.adding(word)
-  @notebook.my_words = Frozen.of(list.mine.in_order)
-  @list = Frozen.of(list)
+  (vocabulary, kept) = @vocabulary.value.adding(word)
+  @notebook.my_words = Frozen.of(vocabulary.mine.in_order)
+  @vocabulary = Frozen.of(vocabulary)
   if edit @screen is :editor(open) {
-    open.place_word(@list.value, edit @notebook.entries[@selected].chain, kept)
+    open.place_word(@vocabulary.value, edit @notebook.entries[@selected].chain, kept)
   } else {
     @selected_word = @notebook.my_words.value.find(kept) else panic("it's mine now")
   }
@@ -319,7 +321,7 @@ pub fn App.delete_word(edit self) {
 
   var words = copy @notebook.my_words.value
   _ = words.remove(@selected_word)
-  @list = Frozen.of(Vocabulary { listed: @list.listed, mine: MyWords.new(words) })
+  @vocabulary = Frozen.of(Vocabulary { listed: @vocabulary.listed, mine: MyWords.new(words) })
   @notebook.my_words = Frozen.of(words)
   @screen = :my_words
 }

@@ -3,7 +3,7 @@ import ./chain { Chain }
 import ./practice
 import ./sounds { Word }
 import ./suggest { Suggestion, can_finish, can_finish_all, has_no_gap }
-import ./vocabulary { Vocabulary }
+import ./vocabulary { Vocabulary, a_word_has_one_spelling }
 
 pub type Outlook =
   // The word is already at the cursor.
@@ -31,18 +31,20 @@ pub type Editor {
   // A position in `choices`.
   pub highlighted: Size = 0,
   suggested: List<Suggestion>,
-  // For each piece, whether it's a gap that the list can't cover.
+  // For each piece, whether it's a gap that the vocabulary can't cover.
   pub readonly is_stuck: List<Bool>,
   // The chain and the cursor before the last change.
   previous: Frozen<(Chain, Size)>? = none,
 }
 
-// What's been worked out is true of this list and this chain. Every method needs that and keeps it,
-// so no run of changes can leave the screen out of date.
-pub spec fn Editor.is_about(self, list: Vocabulary, chain: Chain) -> Bool {
-  suggest.are_right(@suggested, list, chain, @cursor)
+// What's been worked out is true of this vocabulary and this chain. Every method needs that and
+// keeps it, so no run of changes can leave the screen out of date.
+pub spec fn Editor.is_about(self, vocabulary: Vocabulary, chain: Chain) -> Bool {
+  suggest.are_right(@suggested, vocabulary, chain, @cursor)
     and @is_stuck.size == chain.pieces.size
-    and every at in 0..chain.pieces.size { @is_stuck[at] == not can_finish(list, chain.pieces[at]) }
+    and every at in 0..chain.pieces.size {
+      @is_stuck[at] == not can_finish(vocabulary, chain.pieces[at])
+    }
     and @can_undo_on(chain)
 }
 
@@ -54,34 +56,34 @@ pub spec fn Editor.has_no_undo(self) -> Bool { @previous is none }
 
 // The word is the one at this piece, or else it's a different word that fits there, and its outlook
 // is true of the chain that placing it would give.
-pub spec fn Choice.is_true(self, list: Vocabulary, chain: Chain, at: Size) -> Bool {
+pub spec fn Choice.is_true(self, vocabulary: Vocabulary, chain: Chain, at: Size) -> Bool {
   is_current = chain.link(at)?.word == @word
   if @outlook is :current or is_current { return @outlook is :current and is_current }
 
   after = chain.pieces_with(at, @word)
   at < chain.pieces.size
-    and list.holds(@word)
+    and vocabulary.holds(@word)
     and not chain.has_same_word(at, @word)
     and chain.room(at).starts_with(@word.digits())
-    and (@outlook is :suggested(_)) == can_finish_all(list, after)
+    and (@outlook is :suggested(_)) == can_finish_all(vocabulary, after)
     and (@outlook is :suggested(0)) == has_no_gap(after)
-    and if @outlook is :suggested(left) { left == suggest.words_to_finish_all(list, after) }
+    and if @outlook is :suggested(left) { left == suggest.words_to_finish_all(vocabulary, after) }
 }
 
 // Starts where there's work to do, which is the first gap or else the weakest link.
-pub fn Editor.new(list: Vocabulary, chain: Chain) -> Editor {
-  claim result.is_about(list, chain) and result.has_no_undo()
+pub fn Editor.new(vocabulary: Vocabulary, chain: Chain) -> Editor {
+  claim result.is_about(vocabulary, chain) and result.has_no_undo()
 
-  Editor.at(list, chain, next_gap(chain, 0) else practice.weakest(chain) else 0)
+  Editor.at(vocabulary, chain, next_gap(chain, 0) else practice.weakest(chain) else 0)
 }
 
-pub fn Editor.at(list: Vocabulary, chain: Chain, cursor: Size) -> Editor {
-  claim result.is_about(list, chain) and result.cursor == cursor and result.previous is none
+pub fn Editor.at(vocabulary: Vocabulary, chain: Chain, cursor: Size) -> Editor {
+  claim result.is_about(vocabulary, chain) and result.cursor == cursor and result.previous is none
 
   Editor {
     cursor,
-    suggested: suggest.suggestions(list, chain, cursor),
-    is_stuck: chain.pieces.map(piece => suggest.words_needed(list, piece) is none),
+    suggested: suggest.suggestions(vocabulary, chain, cursor),
+    is_stuck: chain.pieces.map(piece => suggest.words_needed(vocabulary, piece) is none),
   }
 }
 
@@ -93,32 +95,32 @@ fn next_gap(chain: Chain, start: Size) -> Size? {
 }
 
 // A move past either end stops there.
-fn Editor.move_to(edit self, list: Vocabulary, chain: Chain, at: Int) {
+fn Editor.move_to(edit self, vocabulary: Vocabulary, chain: Chain, at: Int) {
   proved require @can_undo_on(chain)
-  claim @is_about(list, chain) and @previous == old @previous
+  claim @is_about(vocabulary, chain) and @previous == old @previous
 
   self = Editor {
-    ..Editor.at(list, chain, at.clamp(0, chain.pieces.size - 1)),
+    ..Editor.at(vocabulary, chain, at.clamp(0, chain.pieces.size - 1)),
     previous: @previous,
   }
 }
 
-fn Editor.move_to_next_gap(edit self, list: Vocabulary, chain: Chain) {
+fn Editor.move_to_next_gap(edit self, vocabulary: Vocabulary, chain: Chain) {
   proved require @can_undo_on(chain)
-  claim @is_about(list, chain) and @previous == old @previous
+  claim @is_about(vocabulary, chain) and @previous == old @previous
 
-  @move_to(list, chain, next_gap(chain, @cursor + 1) else @cursor)
+  @move_to(vocabulary, chain, next_gap(chain, @cursor + 1) else @cursor)
 }
 
 // Exactly the words that should be listed are, and what's said of each is true.
 pub spec fn Editor.are_its_choices(
   self,
   choices: [Choice],
-  list: Vocabulary,
+  vocabulary: Vocabulary,
   chain: Chain,
 ) -> Bool {
-  every choice in choices { choice.is_true(list, chain, @cursor) } and every word: Word {
-    has_exact_word(choices, word) == @should_list(list, chain, word)
+  every choice in choices { choice.is_true(vocabulary, chain, @cursor) } and every word: Word {
+    has_exact_word(choices, word) == @should_list(vocabulary, chain, word)
   }
 }
 
@@ -129,30 +131,30 @@ pub spec fn has_exact_word(choices: [Choice], word: Word) -> Bool {
 spec fn begins_with(word: Word, key: Str) -> Bool { word.key().starts_with(key) }
 
 // A word is listed if it starts with what's typed, and is either at the cursor or a different one
-// from the list that fits there. One that's a dead end has to be typed in full.
-pub spec fn Editor.should_list(self, list: Vocabulary, chain: Chain, word: Word) -> Bool {
+// from the vocabulary that fits there. One that's a dead end has to be typed in full.
+pub spec fn Editor.should_list(self, vocabulary: Vocabulary, chain: Chain, word: Word) -> Bool {
   key = sounds.spelling_key(@typed)
   is_typed_in_full = not key.is_empty() and word.key() == key
   @cursor < chain.pieces.size
     and begins_with(word, key)
     and (chain.link(@cursor)?.word == word
-      or (list.holds(word)
+      or (vocabulary.holds(word)
         and not chain.has_same_word(@cursor, word)
         and chain.room(@cursor).starts_with(word.digits())
-        and (is_typed_in_full or can_finish_all(list, chain.pieces_with(@cursor, word)))))
+        and (is_typed_in_full or can_finish_all(vocabulary, chain.pieces_with(@cursor, word)))))
 }
 
 // Returns the words that Enter could place. The first is the one that's typed in full, or with
 // nothing typed the one at the cursor, so that a stray Enter doesn't replace it.
-pub fn Editor.choices(self, list: Vocabulary, chain: Chain) -> List<Choice> {
-  proved require @is_about(list, chain)
-  claim @are_its_choices(result, list, chain)
+pub fn Editor.choices(self, vocabulary: Vocabulary, chain: Chain) -> List<Choice> {
+  proved require @is_about(vocabulary, chain)
+  claim @are_its_choices(result, vocabulary, chain)
 
   // No word is listed in two spellings.
   claim every one in result, other in result {
     if one.word.is_same_as(other.word) { one.word == other.word }
   } by {
-    vocabulary.a_word_has_one_spelling(list, one.word, other.word)
+    a_word_has_one_spelling(vocabulary, one.word, other.word)
   }
 
   key = sounds.spelling_key(@typed)
@@ -163,7 +165,7 @@ pub fn Editor.choices(self, list: Vocabulary, chain: Chain) -> List<Choice> {
   }
 
   for at, offered in @suggested {
-    invariant every choice in choices { choice.is_true(list, chain, @cursor) }
+    invariant every choice in choices { choice.is_true(vocabulary, chain, @cursor) }
     invariant every word: Word {
       has_exact_word(choices, word)
         == (begins_with(word, key)
@@ -178,9 +180,9 @@ pub fn Editor.choices(self, list: Vocabulary, chain: Chain) -> List<Choice> {
 
   if key.is_empty() { return choices }
   spec earlier = choices
-  spelled = list.words_spelled(@typed)
+  spelled = vocabulary.words_spelled(@typed)
   for at, word in spelled {
-    invariant every choice in choices { choice.is_true(list, chain, @cursor) }
+    invariant every choice in choices { choice.is_true(vocabulary, chain, @cursor) }
     invariant every other: Word {
       has_exact_word(choices, other)
         == (has_exact_word(earlier, other)
@@ -199,7 +201,7 @@ pub fn Editor.choices(self, list: Vocabulary, chain: Chain) -> List<Choice> {
 }
 
 // Returns the choice that's shown in the chain, and that Enter places. The highlight may be left
-// over from a longer list.
+// over from when there were more.
 pub fn Editor.chosen(self, choices: [Choice]) -> Choice? {
   claim (result is none) == choices.is_empty()
   claim if result is some(choice) { choices.has(choice) }
@@ -208,61 +210,61 @@ pub fn Editor.chosen(self, choices: [Choice]) -> Choice? {
 }
 
 // Places the highlighted choice, if there is one, and goes on to the next gap.
-fn Editor.place(edit self, list: Vocabulary, edit chain: Chain) {
-  proved require @is_about(list, chain)
-  claim @is_about(list, chain) and chain.number == old chain.number
+fn Editor.place(edit self, vocabulary: Vocabulary, edit chain: Chain) {
+  proved require @is_about(vocabulary, chain)
+  claim @is_about(vocabulary, chain) and chain.number == old chain.number
   claim @can_go_back(old self, old chain, chain)
   claim chain.keeps_others(old chain, old @cursor)
-  claim (old self).leads_to(list, old chain, :place, chain)
+  claim (old self).leads_to(vocabulary, old chain, :place, chain)
 
-  choices = @choices(list, chain)
+  choices = @choices(vocabulary, chain)
   choice = @chosen(choices) else return
-  @place_word(list, edit chain, choice.word)
+  @place_word(vocabulary, edit chain, choice.word)
 }
 
-// This works everything out afresh, so the list may have gained the word since the last move.
-pub fn Editor.place_word(edit self, list: Vocabulary, edit chain: Chain, word: Word) {
+// This works everything out afresh, so the vocabulary may have gained the word since the last move.
+pub fn Editor.place_word(edit self, vocabulary: Vocabulary, edit chain: Chain, word: Word) {
   require @cursor < chain.pieces.size
   proved require @can_undo_on(chain)
-  claim @is_about(list, chain) and chain.number == old chain.number
+  claim @is_about(vocabulary, chain) and chain.number == old chain.number
   claim @can_go_back(old self, old chain, chain)
   claim chain.keeps_others(old chain, old @cursor)
   claim is_placed(word, old @cursor, old chain, chain)
 
   if not chain.has_same_word(@cursor, word) { @previous = Frozen.of((chain, @cursor)) }
   chain.place(@cursor, word) catch _ { panic("only a word that fits is placed") }
-  @move_to_next_gap(list, chain)
+  @move_to_next_gap(vocabulary, chain)
 }
 
-fn Editor.remove(edit self, list: Vocabulary, edit chain: Chain) {
-  proved require @is_about(list, chain)
-  claim @is_about(list, chain) and chain.number == old chain.number
+fn Editor.remove(edit self, vocabulary: Vocabulary, edit chain: Chain) {
+  proved require @is_about(vocabulary, chain)
+  claim @is_about(vocabulary, chain) and chain.number == old chain.number
   claim @can_go_back(old self, old chain, chain)
   claim chain.keeps_others(old chain, old @cursor)
-  claim (old self).leads_to(list, old chain, :remove, chain)
+  claim (old self).leads_to(vocabulary, old chain, :remove, chain)
 
   if chain.link(@cursor) is none { return }
   @previous = Frozen.of((chain, @cursor))
   gap = chain.remove(@cursor)
-  @move_to(list, chain, gap)
+  @move_to(vocabulary, chain, gap)
 }
 
 // Takes back the last change, which also brings back the history of a word that it dropped.
-fn Editor.undo(edit self, list: Vocabulary, edit chain: Chain) {
-  proved require @is_about(list, chain)
-  claim @is_about(list, chain) and chain.number == old chain.number
+fn Editor.undo(edit self, vocabulary: Vocabulary, edit chain: Chain) {
+  proved require @is_about(vocabulary, chain)
+  claim @is_about(vocabulary, chain) and chain.number == old chain.number
   claim @previous is none
-  claim (old self).leads_to(list, old chain, :undo, chain)
+  claim (old self).leads_to(vocabulary, old chain, :undo, chain)
 
   previous = @previous.take() else return
   chain = previous.value.0
-  @move_to(list, chain, previous.value.1)
+  @move_to(vocabulary, chain, previous.value.1)
 }
 
-pub fn Editor.apply(edit self, list: Vocabulary, edit chain: Chain, action: Action) {
-  proved require @is_about(list, chain)
-  claim @is_about(list, chain) and chain.number == old chain.number
-  claim (old self).leads_to(list, old chain, action, chain)
+pub fn Editor.apply(edit self, vocabulary: Vocabulary, edit chain: Chain, action: Action) {
+  proved require @is_about(vocabulary, chain)
+  claim @is_about(vocabulary, chain) and chain.number == old chain.number
+  claim (old self).leads_to(vocabulary, old chain, action, chain)
 
   // Apart from undo, nothing touches any link but the one at the cursor.
   claim if action is not :undo { chain.keeps_others(old chain, old @cursor) }
@@ -273,24 +275,24 @@ pub fn Editor.apply(edit self, list: Vocabulary, edit chain: Chain, action: Acti
   match action {
     :set_typed(typed) => @typed = typed
     :highlight(at) => @highlighted = at
-    :move_to(at) => @move_to(list, chain, at)
-    :move_to_next_gap => @move_to_next_gap(list, chain)
-    :place => @place(list, edit chain)
-    :remove => @remove(list, edit chain)
-    :undo => @undo(list, edit chain)
+    :move_to(at) => @move_to(vocabulary, chain, at)
+    :move_to_next_gap => @move_to_next_gap(vocabulary, chain)
+    :place => @place(vocabulary, edit chain)
+    :remove => @remove(vocabulary, edit chain)
+    :undo => @undo(vocabulary, edit chain)
   }
 }
 
 // What each action does to the chain.
 pub spec fn Editor.leads_to(
   self,
-  list: Vocabulary,
+  vocabulary: Vocabulary,
   was: Chain,
   action: Action,
   now: Chain,
 ) -> Bool {
   match action {
-    :place => @is_about(list, was) and match @chosen(@choices(list, was)) {
+    :place => @is_about(vocabulary, was) and match @chosen(@choices(vocabulary, was)) {
       some(choice) if choice.outlook is not :current =>
         now.pieces == was.pieces_with(@cursor, choice.word)
       else => now == was

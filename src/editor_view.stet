@@ -24,7 +24,7 @@ pub fn show(edit app: App, columns: Size, rows: Size) {
     ui.intercept_keys(event => handle_key(edit app, event))
 
     :editor(editor) = app.screen else return
-    actions = draw(app.list.value, app.entry(), editor, app.notice, max(columns - 2, 0), rows)
+    actions = draw(app.vocabulary.value, app.entry(), editor, app.notice, max(columns - 2, 0), rows)
     for action in actions { app.edit_chain(action) }
   })
 
@@ -34,19 +34,19 @@ pub fn show(edit app: App, columns: Size, rows: Size) {
 
 // Returns what the user did with the input and the list of choices.
 fn draw(
-  list: Vocabulary,
+  vocabulary: Vocabulary,
   entry: Entry,
   editor: Editor,
   notice: Str,
   columns: Size,
   rows: Size,
 ) -> List<Action> {
-  proved require editor.is_about(list, entry.chain)
+  proved require editor.is_about(vocabulary, entry.chain)
 
   chain = entry.chain
-  choices = editor.choices(list, chain)
+  choices = editor.choices(vocabulary, chain)
   choice = editor.chosen(choices)
-  (message, style) = worded(status(list, chain, editor, choices))
+  (message, style) = worded(status(vocabulary, chain, editor, choices))
   key = bars.sound_key()
 
   // A notice takes the place of the hints, and the key has a separator above it.
@@ -60,7 +60,7 @@ fn draw(
 
   if shown.has_heading { bars.heading(entry.title(), entry.progress()) }
   ui.canvas(
-    (edit frame) => strip.draw(edit frame, tiles(list, chain, editor, choice), editor.cursor)
+    (edit frame) => strip.draw(edit frame, tiles(vocabulary, chain, editor, choice), editor.cursor)
   )
   ui.column(height: :fixed(shown.message_rows), () => ui.text(message, style: style))
   if shown.has_history {
@@ -84,7 +84,7 @@ fn draw(
     editor.highlighted,
     takes_focus: false,
     height: :fixed(shown.choice_rows),
-    at => choice_row(choices[at], list.is_mine(choices[at].word)),
+    at => choice_row(choices[at], vocabulary.is_mine(choices[at].word)),
   )
 
   if shown.has_key {
@@ -126,22 +126,23 @@ fn handle_key(edit app: App, event: tui.Event) -> Bool {
 }
 
 // Shows the chain as it would be with the highlighted choice in it.
-fn tiles(list: Vocabulary, chain: Chain, editor: Editor, choice: Choice?) -> List<Tile> {
-  proved require editor.is_about(list, chain)
-  proved require if choice is some(chosen) { chosen.is_true(list, chain, editor.cursor) }
+fn tiles(vocabulary: Vocabulary, chain: Chain, editor: Editor, choice: Choice?) -> List<Tile> {
+  proved require editor.is_about(vocabulary, chain)
+  proved require if choice is some(chosen) { chosen.is_true(vocabulary, chain, editor.cursor) }
   claim if choice is some(chosen) and chosen.outlook is not :current {
     after = chain.pieces_with(editor.cursor, chosen.word)
-    show_pieces(result, list, after)
+    show_pieces(result, vocabulary, after)
       and result[editor.cursor] is :link(tile)
       and tile.caption == chosen.word.spelling
-      and tile.style == if suggest.can_finish_all(list, after) { theme.good } else { theme.bad }
+      and tile.style
+        == if suggest.can_finish_all(vocabulary, after) { theme.good } else { theme.bad }
   } else {
-    show_pieces(result, list, chain.pieces)
+    show_pieces(result, vocabulary, chain.pieces)
   }
 
   var shown = List<Tile>()
   for at, piece in chain.pieces {
-    invariant show_pieces(shown, list, chain.pieces[..at])
+    invariant show_pieces(shown, vocabulary, chain.pieces[..at])
 
     shown.push(piece_tile(piece, at, at == editor.cursor, editor.is_stuck[at]))
   }
@@ -156,27 +157,29 @@ fn tiles(list: Vocabulary, chain: Chain, editor: Editor, choice: Choice?) -> Lis
   room = chain.room(editor.cursor)
   rest = room[proposal.word.sounds.size..]
   if not rest.is_empty() {
-    is_stuck = proposal.outlook is :dead_end and suggest.words_needed(list, :gap(rest)) is none
+    is_stuck =
+      proposal.outlook is :dead_end and suggest.words_needed(vocabulary, :gap(rest)) is none
     proposed.push(:gap(GapTile { digits: digits_text(rest), is_stuck }))
   }
 
   shown[..editor.cursor] + proposed + shown[chain.room_end(editor.cursor)..]
 }
 
-// Each piece has a tile with its digits, and a gap is marked × exactly when the list can't cover
-// it.
-spec fn show_pieces(shown: [Tile], list: Vocabulary, pieces: [Piece]) -> Bool {
-  shown.size == pieces.size and every at in 0..pieces.size { shows(shown[at], list, pieces[at]) }
+// Each piece has a tile with its digits, and a gap is marked × exactly when the vocabulary can't
+// cover it.
+spec fn show_pieces(shown: [Tile], vocabulary: Vocabulary, pieces: [Piece]) -> Bool {
+  shown.size == pieces.size
+    and every at in 0..pieces.size { shows(shown[at], vocabulary, pieces[at]) }
 }
 
-spec fn shows(tile: Tile, list: Vocabulary, piece: Piece) -> Bool {
+spec fn shows(tile: Tile, vocabulary: Vocabulary, piece: Piece) -> Bool {
   match piece {
     :link(link) => tile is :link(drawn)
       and drawn.sounds == link.word.sounds
       and drawn.digits == digits_text(link.word.digits())
     :gap(digits) => tile is :gap(drawn)
       and drawn.digits == digits_text(digits)
-      and drawn.is_stuck == not suggest.can_cover(list, digits, 0)
+      and drawn.is_stuck == not suggest.can_cover(vocabulary, digits, 0)
   }
 }
 
@@ -204,7 +207,7 @@ fn worded(news: Status) -> (Text, Style) {
       ("{covers(word)}. The rest can be finished in {left.with_noun("word", "words")}.", theme.good)
     :dead_end(word) =>
       ("{covers(word)}, but then the rest can't be finished with this list.", theme.bad)
-    :not_in_list(spelling) => (
+    :unknown_word(spelling) => (
       "\"{spelling}\" isn't in the list, and no suggestion starts that way. Ctrl-N adds it.",
       theme.bad,
     )

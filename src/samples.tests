@@ -21,7 +21,7 @@ pub fn chain_of(number: Str, words: [Word]) -> Chain {
   made
 }
 
-pub fn list_of(lines: Str, mine: [Word] = []) -> Vocabulary {
+pub fn vocabulary_of(lines: Str, mine: [Word] = []) -> Vocabulary {
   Vocabulary.new(list_file.parse(lines), mine)
 }
 

@@ -3,7 +3,7 @@
 import ./chain { Answer, Chain }
 import ./editor { Editor }
 import ./round { Round }
-import ./samples { chain_of, list_of }
+import ./samples { chain_of, vocabulary_of }
 import ./sounds { Sound, Word }
 import ./status { status }
 import ./vocabulary { Vocabulary }
@@ -58,29 +58,32 @@ fn in_capitals(spelling: Str) -> Text {
   spelling.replace("λ", "Λ").replace("σ", "Σ").replace("ς", "Σ").replace("i\u{307}", "İ")
 }
 
-fn typing(list: Vocabulary, chain: Chain, typed: Str) -> Editor {
-  var editor = Editor.new(list, chain)
+fn typing(vocabulary: Vocabulary, chain: Chain, typed: Str) -> Editor {
+  var editor = Editor.new(vocabulary, chain)
   editor.typed = typed
   editor
 }
 
 test "a list has one word for lines that count as the same, and it's the first" {
   for pair in pairs() {
-    list = list_of("{pair.first} L\n{pair.second} L\n{pair.second} L L")
+    vocabulary = vocabulary_of("{pair.first} L\n{pair.second} L\n{pair.second} L L")
     var expected: List<Word> = [word(pair.first)]
     if not pair.is_same { expected.push(word(pair.second)) }
-    expect list.words_for([5]) == expected and list.words_for([5, 5])[0].spelling == pair.second
+    expect vocabulary.words_for([5]) == expected
+      and vocabulary.words_for([5, 5])[0].spelling == pair.second
   }
 }
 
 test "a word is offered exactly when what's typed counts as its start" {
   made = chain_of("5", [])
   for pair in pairs() {
-    list = list_of("{pair.first}|end L")
+    vocabulary = vocabulary_of("{pair.first}|end L")
     for typed in [pair.second, in_capitals(pair.second)] {
-      expect typing(list, made, "{typed}|").choices(list, made).size == Int(pair.is_same)
+      expect typing(vocabulary, made, "{typed}|").choices(vocabulary, made).size
+        == Int(pair.is_same)
       if pair.is_same {
-        expect typing(list, made, typed).choices(list, made)[0].word == word("{pair.first}|end")
+        expect typing(vocabulary, made, typed).choices(vocabulary, made)[0].word
+          == word("{pair.first}|end")
       }
     }
   }
@@ -89,19 +92,22 @@ test "a word is offered exactly when what's typed counts as its start" {
 test "a word is typed in full exactly when the spellings count as the same" {
   (dead_end, elsewhere) = (chain_of("57", []), chain_of("7", []))
   for pair in pairs() {
-    list = list_of("{pair.first} L")
+    vocabulary = vocabulary_of("{pair.first} L")
     typed = in_capitals(pair.second)
-    expect typing(list, dead_end, typed).choices(list, dead_end).size == Int(pair.is_same)
-    news = status(list, elsewhere, typing(list, elsewhere, typed), [])
-    expect (news is :not_in_list(_)) == not pair.is_same
+    expect typing(vocabulary, dead_end, typed).choices(vocabulary, dead_end).size
+      == Int(pair.is_same)
+    news = status(vocabulary, elsewhere, typing(vocabulary, elsewhere, typed), [])
+    expect (news is :unknown_word(_)) == not pair.is_same
   }
 }
 
 test "a word that's typed in full comes before a longer one" {
   made = chain_of("5", [])
   for pair in pairs().filter(pair => pair.is_same) {
-    list = list_of("{pair.second}x L\n{pair.first} L")
-    expect typing(list, made, pair.second).choices(list, made).map(choice => choice.word)
+    vocabulary = vocabulary_of("{pair.second}x L\n{pair.first} L")
+    expect typing(vocabulary, made, pair.second)
+        .choices(vocabulary, made)
+        .map(choice => choice.word)
       == [word(pair.first), word("{pair.second}x")]
   }
 }
@@ -122,7 +128,7 @@ test "a link keeps its history exactly when the chosen word counts as the one th
     // An earlier release may have saved it with something invisible in it.
     for saved in [pair.first, "\u{feff}{pair.first}\u{ad}"] {
       for heard in [Sound.t, Sound.d] {
-        list = list_of("{pair.second} {heard.name}")
+        vocabulary = vocabulary_of("{pair.second} {heard.name}")
         is_same = pair.is_same and heard is :t
 
         // On 17 the list's word is a dead end.
@@ -130,12 +136,12 @@ test "a link keeps its history exactly when the chosen word counts as the one th
           var made = chain_of(number, [Word { spelling: saved, sounds: [:t] }])
           made.record(0, Answer { question: :word, is_right: true })
           before = made
-          var editor = Editor.at(list, made, 0)
+          var editor = Editor.at(vocabulary, made, 0)
           editor.typed = pair.second
-          choices = editor.choices(list, made)
+          choices = editor.choices(vocabulary, made)
           expect choices.any(choice => choice.outlook is not :current) == not is_same
           editor.highlighted = choices.find_where(choice => choice.outlook is not :current) else 0
-          editor.apply(list, edit made, :place)
+          editor.apply(vocabulary, edit made, :place)
           expect if is_same { made == before } else { made.link(0)?.history.size == 0 }
         }
       }

@@ -15,53 +15,61 @@ pub type Status =
   | suggested(Word, words_left: Int)
   | dead_end(Word)
   // These say why what's typed leaves nothing to choose.
-  | not_in_list(spelling: Text)
+  | unknown_word(spelling: Text)
   | other_digits(Word, digits_here: List<Digit>)
   | runs_past_end(Word)
   | runs_into(Word, next: Word)
 
 // What each status means to someone whose cursor is at this piece, and who has typed this spelling.
 // A word is only said not to match if none of its pronunciations does.
-spec fn Status.is_true(self, list: Vocabulary, chain: Chain, at: Size, spelling: Str) -> Bool {
+spec fn Status.is_true(
+  self,
+  vocabulary: Vocabulary,
+  chain: Chain,
+  at: Size,
+  spelling: Str,
+) -> Bool {
   if at >= chain.pieces.size { return false }
   rest = chain.digits_from(at)
   match self {
     :complete => has_no_gap(chain.pieces)
     :on_track(word) => chain.link(at)?.word == word
-      and can_finish_all(list, chain.pieces)
+      and can_finish_all(vocabulary, chain.pieces)
       and not has_no_gap(chain.pieces)
-    :stuck => not can_finish_all(list, chain.pieces)
-    :number_impossible => not can_cover(list, chain.number, 0)
-    :suggested(word, left) => Choice { word, outlook: :suggested(left) }.is_true(list, chain, at)
-    :dead_end(word) => Choice { word, outlook: :dead_end }.is_true(list, chain, at)
-    :not_in_list(missing) => missing == sounds.normal_spelling(spelling)
-      and every word: Word { not is_listed_as(list, word, spelling) }
-    :other_digits(word, here) => is_listed_as(list, word, spelling)
+    :stuck => not can_finish_all(vocabulary, chain.pieces)
+    :number_impossible => not can_cover(vocabulary, chain.number, 0)
+    :suggested(word, left) =>
+      Choice { word, outlook: :suggested(left) }.is_true(vocabulary, chain, at)
+    :dead_end(word) => Choice { word, outlook: :dead_end }.is_true(vocabulary, chain, at)
+    :unknown_word(missing) => missing == sounds.normal_spelling(spelling)
+      and every word: Word { not is_spelled_as(vocabulary, word, spelling) }
+    :other_digits(word, here) => is_spelled_as(vocabulary, word, spelling)
       and here == rest[..min(word.sounds.size, rest.size)]
       and every way: Word {
-        if is_listed_as(list, way, spelling) {
+        if is_spelled_as(vocabulary, way, spelling) {
           not rest.starts_with(way.digits()) and not way.digits().starts_with(rest)
         }
       }
-    :runs_past_end(word) => is_listed_as(list, word, spelling)
+    :runs_past_end(word) => is_spelled_as(vocabulary, word, spelling)
       and word.digits().starts_with(rest)
       and every way: Word {
-        if is_listed_as(list, way, spelling) { not rest.starts_with(way.digits()) }
+        if is_spelled_as(vocabulary, way, spelling) { not rest.starts_with(way.digits()) }
       }
-    :runs_into(word, next) => is_listed_as(list, word, spelling)
+    :runs_into(word, next) => is_spelled_as(vocabulary, word, spelling)
       and rest.starts_with(word.digits())
       and word.sounds.size > chain.room(at).size
       and chain.link(chain.room_end(at))?.word == next
   }
 }
 
-spec fn is_listed_as(list: Vocabulary, word: Word, spelling: Str) -> Bool {
-  list.holds(word) and word.key() == sounds.spelling_key(spelling)
+spec fn is_spelled_as(vocabulary: Vocabulary, word: Word, spelling: Str) -> Bool {
+  vocabulary.holds(word) and word.key() == sounds.spelling_key(spelling)
 }
 
-pub fn status(list: Vocabulary, chain: Chain, editor: Editor, choices: [Choice]) -> Status {
-  proved require editor.is_about(list, chain) and editor.are_its_choices(choices, list, chain)
-  claim result.is_true(list, chain, editor.cursor, editor.typed)
+pub fn status(vocabulary: Vocabulary, chain: Chain, editor: Editor, choices: [Choice]) -> Status {
+  proved require editor.is_about(vocabulary, chain)
+    and editor.are_its_choices(choices, vocabulary, chain)
+  claim result.is_true(vocabulary, chain, editor.cursor, editor.typed)
 
   // It's about the word that Enter would place, whenever that's a new one.
   claim if editor.chosen(choices) is some(choice) and choice.outlook is not :current {
@@ -77,10 +85,10 @@ pub fn status(list: Vocabulary, chain: Chain, editor: Editor, choices: [Choice])
 
   chosen = editor.chosen(choices) else {
     if not sounds.spelling_key(editor.typed).is_empty() {
-      return why_unusable(list, chain, editor.cursor, editor.typed)
+      return why_unusable(vocabulary, chain, editor.cursor, editor.typed)
     }
 
-    proof suggest.a_gap_that_can_be_finished_has_a_word(list, chain, editor.cursor)
+    proof suggest.a_gap_that_can_be_finished_has_a_word(vocabulary, chain, editor.cursor)
     return if chain.pieces.size == 1 { :number_impossible } else { :stuck }
   }
 
@@ -93,16 +101,16 @@ pub fn status(list: Vocabulary, chain: Chain, editor: Editor, choices: [Choice])
   }
 }
 
-fn why_unusable(list: Vocabulary, chain: Chain, at: Size, spelling: Str) -> Status {
+fn why_unusable(vocabulary: Vocabulary, chain: Chain, at: Size, spelling: Str) -> Status {
   require at < chain.pieces.size
   proved require every word: Word {
-    if is_listed_as(list, word, spelling) { not chain.room(at).starts_with(word.digits()) }
+    if is_spelled_as(vocabulary, word, spelling) { not chain.room(at).starts_with(word.digits()) }
   }
 
-  claim result.is_true(list, chain, at, spelling)
+  claim result.is_true(vocabulary, chain, at, spelling)
 
-  spelled = list.words_spelled(spelling)
-  first = spelled.first() else return :not_in_list(sounds.normal_spelling(spelling))
+  spelled = vocabulary.words_spelled(spelling)
+  first = spelled.first() else return :unknown_word(sounds.normal_spelling(spelling))
 
   // It's only worth removing the next word if this one matches the digits under that too.
   rest = chain.digits_from(at)

@@ -1,40 +1,43 @@
-import ./samples { chain_of, list_of, mat, meter, motor, notch, tulip }
+import ./samples { chain_of, vocabulary_of, mat, meter, motor, notch, tulip }
 import ./sounds { Sound }
 import ./word_list { WordList }
 
-fn offered(list: Vocabulary, chain: Chain, at: Size) -> Text {
-  suggestions(list, chain, at).map(each => "{each.word.spelling} {each.words_left}").join(", ")
+fn offered(vocabulary: Vocabulary, chain: Chain, at: Size) -> Text {
+  suggestions(vocabulary, chain, at)
+    .map(each => "{each.word.spelling} {each.words_left}")
+    .join(", ")
 }
 
 test "the longest word isn't suggested if it leads to a dead end" {
-  list = list_of("meter M T R\nmat M T\nrat R T")
-  expect offered(list, chain_of("3141", []), 0) == "mat 1"
-  expect offered(list, chain_of("314", []), 0) == "meter 0"
-  expect offered(list, chain_of("3145", []), 0) == ""
+  vocabulary = vocabulary_of("meter M T R\nmat M T\nrat R T")
+  expect offered(vocabulary, chain_of("3141", []), 0) == "mat 1"
+  expect offered(vocabulary, chain_of("314", []), 0) == "meter 0"
+  expect offered(vocabulary, chain_of("3145", []), 0) == ""
 }
 
 test "the words that finish soonest come first" {
-  list = list_of("ham M\nmeter M T R\nmat M T\ntea T\nowl L\nrattle R T L")
-  expect offered(list, chain_of("31415", []), 0) == "mat 1, meter 2, ham 2"
+  vocabulary = vocabulary_of("ham M\nmeter M T R\nmat M T\ntea T\nowl L\nrattle R T L")
+  expect offered(vocabulary, chain_of("31415", []), 0) == "mat 1, meter 2, ham 2"
 }
 
 test "a replacement has to leave a remainder that can be covered before the next word" {
-  list = list_of("motor M T R\nmat M T\nham M\ntree T R\nrattle R T L")
-  expect offered(list, chain_of("314159", [meter, tulip]), 0) == "motor 0, ham 1"
+  vocabulary = vocabulary_of("motor M T R\nmat M T\nham M\ntree T R\nrattle R T L")
+  expect offered(vocabulary, chain_of("314159", [meter, tulip]), 0) == "motor 0, ham 1"
 }
 
 test "nothing is suggested while another gap can't be covered" {
   var pi = chain_of("31415926", [meter, tulip, notch])
   _ = pi.remove(2)
-  expect offered(list_of("motor M T R"), pi, 0) == ""
-  expect offered(list_of("motor M T R\nhinge N JH"), pi, 0) == "motor 1"
+  expect offered(vocabulary_of("motor M T R"), pi, 0) == ""
+  expect offered(vocabulary_of("motor M T R\nhinge N JH"), pi, 0) == "motor 1"
 }
 
 test "my words come first only among those that finish as soon and are as long" {
   madeira = Word { spelling: "madeira", sounds: [:m, :d, :r] }
   home = Word { spelling: "home", sounds: [:m] }
-  list = list_of("meter M T R\nmotor M T R\nmud M D\near R\ntree T R", [home, mat, motor, madeira])
-  expect offered(list, chain_of("314", []), 0)
+  vocabulary =
+    vocabulary_of("meter M T R\nmotor M T R\nmud M D\near R\ntree T R", [home, mat, motor, madeira])
+  expect offered(vocabulary, chain_of("314", []), 0)
     == "motor 0, madeira 0, meter 0, mat 1, mud 1, home 1"
 }
 

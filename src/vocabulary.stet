@@ -63,9 +63,11 @@ pub fn Vocabulary.words_spelled(self, spelling: Str) -> List<Word> {
   @mine.index.words_spelled(spelling) + listed.filter(word => not @is_mine(word))
 }
 
-pub proof fn a_word_has_one_spelling(list: Vocabulary, one: Word, other: Word) {
-  claim if list.holds(one) and list.holds(other) and one.is_same_as(other) { one == other }
+pub proof fn a_word_has_one_spelling(vocabulary: Vocabulary, one: Word, other: Word) {
+  claim if vocabulary.holds(one) and vocabulary.holds(other) and one.is_same_as(other) {
+    one == other
+  }
 
-  word_list.a_word_has_one_spelling(list.mine.index, one, other)
-  word_list.a_word_has_one_spelling(list.listed.value, one, other)
+  word_list.a_word_has_one_spelling(vocabulary.mine.index, one, other)
+  word_list.a_word_has_one_spelling(vocabulary.listed.value, one, other)
 }

@@ -62,11 +62,13 @@ pub fn misfit(word: Word, room: [Digit]) -> Refusal? {
 
 // Whether the chain could be finished once this word is mine and has been placed. The rest of the
 // chain may use it too.
-pub fn can_finish_with(list: Vocabulary, chain: Chain, at: Size, word: Word) -> Bool {
+pub fn can_finish_with(vocabulary: Vocabulary, chain: Chain, at: Size, word: Word) -> Bool {
   require at < chain.pieces.size and chain.room(at).starts_with(word.digits())
-  claim result
-    == suggest.can_finish_all(list.adding(word).0, chain.pieces_with(at, list.adding(word).1))
+  claim result == suggest.can_finish_all(
+    vocabulary.adding(word).0,
+    chain.pieces_with(at, vocabulary.adding(word).1),
+  )
 
-  (larger, kept) = list.adding(word)
+  (larger, kept) = vocabulary.adding(word)
   suggest.suggestions(larger, chain, at).any(offered => offered.word == kept)
 }

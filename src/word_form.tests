@@ -1,4 +1,4 @@
-import ./samples { chain_of, frodo, list_of }
+import ./samples { chain_of, frodo, vocabulary_of }
 import ./sounds { Sounds }
 
 test "sounds are written as the key or a list has them" {
@@ -45,7 +45,7 @@ test "that goes for comments, commas and variants too" {
 }
 
 test "the new word counts towards finishing the chain" {
-  list = list_of("cat K T")
-  expect can_finish_with(list, chain_of("84171841", []), 0, frodo)
-  expect not can_finish_with(list, chain_of("84171843", []), 0, frodo)
+  vocabulary = vocabulary_of("cat K T")
+  expect can_finish_with(vocabulary, chain_of("84171841", []), 0, frodo)
+  expect not can_finish_with(vocabulary, chain_of("84171843", []), 0, frodo)
 }

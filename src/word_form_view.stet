@@ -72,7 +72,7 @@ fn outlook(app: App, form: WordForm) -> (Text, Style) {
   chain = app.entry().chain
   if word_form.misfit(word, chain.room(editor.cursor)) is some(refusal) {
     (worded(refusal), theme.bad)
-  } else if word_form.can_finish_with(app.list.value, chain, editor.cursor, word) {
+  } else if word_form.can_finish_with(app.vocabulary.value, chain, editor.cursor, word) {
     ("It fits, and the chain can then be finished.", theme.good)
   } else {
     ("It fits, but then the chain can't be finished.", theme.bad)
