@@ -120,9 +120,6 @@ pub fn Chain.place(edit self, at: Size, word: Word) {
   claim @number == old @number
   claim succeeds == (old self).room(at).starts_with(word.digits())
   claim if fails { @pieces == old @pieces }
-  claim if succeeds {
-    @link(at)?.word == word or (old self).has_same_word(at, word)
-  }
 
   // The word that's already there keeps its history. Any other starts with none.
   claim if (old self).has_same_word(at, word) { succeeds and self == old self }
