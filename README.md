@@ -1,6 +1,6 @@
 # Chain a Number Together
 
-A full-screen terminal trainer for long numbers. Each digit has a consonant sound, you cover the number with words that have those sounds, and you picture the words as a story. Recall rounds then ask for the words, and later the digits, and find your weakest link.
+This is a full-screen terminal program that helps you to remember long numbers. Each digit has a consonant sound, you cover the number with words that have those sounds, and you picture the words as a story. Recall rounds then ask for the words, and later the digits, and find your weakest link.
 
     ╭─ meter ─╮ ╭─ tulip ─╮ ╭ notch ╮
     │ 3  1  4 │═│ 1  5  9 │═╎ 2  6  ╎═5 3 5
@@ -13,32 +13,40 @@ A full-screen terminal trainer for long numbers. Each digit has a consonant soun
 Vowels, h, w and y are free, and it's the sound that counts, so "knight" is 21.
 
 ## Running it
+Build it, and start it in a terminal of 40 columns by 12 rows or more. It looks best from 80 by 24.
 
     stet release -o out/chain
     out/chain
 
-It needs a terminal of 40 columns by 12 rows or more, and looks best from 80 by 24. Type `31415926` and Enter, and then `meter tulip notch` and Enter. Ctrl-R starts a round. The word that you're choosing is green if the rest can be finished and red if it can't, and digits that no words can cover are marked ×.
+### Your first number
+The first screen asks for a number. If you already have some, press `n` to get there.
 
+1. Type `31415926` and press Enter. The chain opens, and suggests words for its first digits.
+2. Type `meter tulip notch` and press Enter. The chain is complete, so picture each word doing something to the next.
+3. Press Ctrl-R for a word round, which shows each link's digits and asks for its word. Type `meter tulip notch` and press Enter.
+4. Press `d` for a digit round, which shows only how many digits each link has. Type `314 195 26`, with that slip in the middle, and press Enter.
+
+The summary shows where you went wrong:
+
+    You recalled 2 of 3.
+    The weakest link is tulip (159), after meter. Picture it anew, or replace it.
+
+Press `e` to replace that word, or Esc and then `q` to quit. Your work is saved as you go.
+
+While you build a chain, the word that you're choosing is green if the rest can be finished and red if it can't, and digits that no words can cover are marked ×. A round needs a complete chain, and a digit round opens once you've recalled each of its words.
+
+### Keys
 | Screen | Keys |
 |-|-|
 | Your numbers | Enter opens one, `w` recalls its words, `d` recalls its digits, `n` adds one, `c` changes its digits or name, `x` deletes one, `m` opens your own words, `q` quits |
-| A chain | Type a word or choose one with ↑ ↓, and place it with Enter. Once you've typed something, Space places it too. ← → Home End move along the chain, where a new word replaces the old one. Tab goes to the next gap, Delete or Ctrl-D removes a word, Ctrl-Z undoes the last change, Ctrl-N adds a word of your own, Esc goes back |
-| Your words | `n` adds one, `x` deletes one, Esc goes back |
-| A new word | Tab changes fields, Enter adds it, Esc cancels |
+| A chain | Type a word or choose one with ↑ ↓, and place it with Enter. Once you've typed something, Space places it too. ← → Home End move along the chain, where a new word replaces the old one. Tab goes to the next gap, Delete or Ctrl-D removes a word, Ctrl-Z undoes the last change, Ctrl-N adds a word of your own, Ctrl-R starts a word round, Esc clears your typing or else goes back |
 | A round | Enter or Space answers, Tab shows the answer and counts as a miss, Esc stops |
-
-Your work is saved as you go, in `$XDG_DATA_HOME/chain` or else `~/.local/share/chain`. If that folder goes missing, the next save makes it again with the whole notebook, though not an imported list. Only one copy can use it at a time. If another trainer reaches a new or restored folder first, yours says "Not saved" and keeps trying until that one quits.
-
-If something else changes the `notebook` there while the trainer is running, as a restored backup or a sync tool does, the next save first keeps what it finds as `notebook.kept-1`, or under the lowest number that's free. The two are never merged. The screen names the kept file, and its path is printed on the way out. Only you can read it, and the trainer never overwrites it. To go back to it, quit and copy it over the notebook:
-
-    cd ~/.local/share/chain
-    cp notebook notebook.mine       # if you may want today's work again
-    cp notebook.kept-1 notebook
-
-The trainer looks just before it writes, so a change that lands between the look and the write can be missed.
+| A round's summary | `w` recalls the words, `d` recalls the digits, `e` opens the chain, Esc goes back to your numbers |
+| Your words | `n` adds one, `x` deletes one, Esc goes back |
+| The form for a number or a word | Tab changes fields, Enter accepts it, Esc cancels |
 
 ## Changing a number
-On the list, `c` opens the selected number's digits and name. Enter saves them and opens the chain, and Esc changes nothing. Your words keep their histories, and new digits are gaps to fill. A word in the end that the old and new digits share moves along with it, and the others stay as far from the first digit as they were. With 31415926 as meter, tulip and notch:
+On the list of numbers, `c` opens the selected number's digits and name. Enter saves them and opens the chain, and Esc changes nothing. Your words keep their histories, and new digits are gaps to fill. A word in the end that the old and new digits share moves along with it, and the others stay as far from the first digit as they were. Here is what happens to 31415926 as meter, tulip and notch:
 
 | The new digits | The chain |
 |-|-|
@@ -69,58 +77,43 @@ The built-in list has about 1,500 words. To use another instead, write a word an
     out/chain import list.txt
     out/chain built-in          # goes back
 
-The sounds are ARPAbet's, as in the CMU Pronouncing Dictionary: S Z T D TH DH N NG M R ER L JH CH SH ZH K G F V P B. Vowels can be left out, and TH and DH count as the same. Give a word two lines if it has two pronunciations. `#` begins a comment. Spaces separate a word from its sounds, so `import`, `add` and the form refuse a word with a comma after its first character, as in `cat,K AE1 T`.
+The sounds are ARPAbet's, as in the CMU Pronouncing Dictionary: S Z T D TH DH N NG M R ER L JH CH SH ZH K G F V P B. Vowels can be left out, and TH and DH count as the same. Give a word two lines if it has two pronunciations. `#` begins a comment.
 
-You can type a word in any capitals, and with any of the apostrophes `' ‘ ’ ʼ`, any of the hyphens `- ‐ ‑`, and σ or ς. It's still shown with the one that your list gave it. Accents, ß and İ count, so "cafe" isn't "café", "strasse" isn't "straße" and "istanbul" isn't "İstanbul".
+A word ends at its first space, so a phrase needs hyphens, as in `vitamin-d`. Only spaces separate a word from its sounds. Otherwise a word can get the wrong digits with no warning: `vitamin d V T M N D` is read as "vitamin" with an extra D in front, and `cat;K AE1 T` as "cat;k" with only a T. `import`, `add` and the form do refuse a word with a comma after its first character, as in `cat,K AE1 T`.
+
+You can type a word in any capitals, and with any of the apostrophes `' ‘ ’ ʼ`, any of the hyphens `- ‐ ‑`, and σ or ς. It's still shown with the one that your list gave it. Accents, ß, İ and ı count, so "cafe" isn't "café", "strasse" isn't "straße", "istanbul" isn't "İstanbul" and "ILIK" isn't "ılık".
+
+## Your saved work
+Your numbers, their histories and your own words are in the file `notebook`, in `$XDG_DATA_HOME/chain` or else `~/.local/share/chain`. Only one copy of the program can use that folder at a time.
+
+If the folder goes missing, the next save makes it again with the whole notebook, though not an imported list. If another trainer reaches a new or restored folder first, yours says "Not saved" and keeps trying until that one quits. With nothing new to save, quitting doesn't put back a deleted folder or notebook, since you may have deleted a secret number on purpose.
+
+### Recovering a notebook
+If something else changes the notebook while the trainer is running, as a restored backup or a sync tool does, the next save first keeps what it finds as `notebook.kept-1`, or under the lowest number that's free. The two are never merged. The screen names the kept file, and its path is printed on the way out. Only you can read it, and the trainer never overwrites it. To go back to it, quit and copy it over the notebook:
+
+    cd ~/.local/share/chain
+    cp notebook notebook.mine       # if you may want today's work again
+    cp notebook.kept-1 notebook
+
+The trainer looks just before it writes, so a change that lands between the look and the write can be missed.
 
 ## What's proved
-Each proof covers every input, for the calls that return. None rules out a panic.
+These hold for every input, though no proof rules out a crash. They stop short of reading the keys and drawing the screen.
 
-**Numbers and chains**
-- A new chain is for exactly the digits that were typed, including leading zeros, and the sounds of a completed chain's words decode to exactly those digits. That goes by the sounds that the list gives.
-- Placing, replacing or removing a word leaves every other word on its own digits, with its history. A new word starts with no history, and choosing the word that's already there changes nothing, in any spelling that counts as the same.
-- In the editor, undo brings back the chain as it was before you last placed or removed a word.
-- Nothing that's done to one number changes another.
-- Changing a number gives it exactly the digits and the name in the form, apart from spaces around the name. It keeps its place on the list, and opens with nothing to undo. Digits that are refused change nothing, and your typing is kept.
-- After that change, each word that's wholly in the shared end has moved with it. Any other word stays where it was if it matches the digits there and no moved word is on them, and is otherwise dropped. Every word that's kept has the history that it had.
-- A change that would drop a word leaves the notebook alone and asks, and any other is made at once. The question holds the words that would be dropped, in the chain's order, and agreeing drops exactly those. That only `y` agrees, and how the question is drawn, are only tested.
-- No word is dropped if the digits stay the same, as when you rename a number, or if you only add digits at the end. That the form starts with the old digits is only tested.
+- **Chains.** A completed chain decodes to exactly the digits that you typed, including leading zeros, going by the sounds that its words were given. Placing, replacing or removing a word leaves the others on their digits with their histories, and undo brings back the chain as it was.
+- **Suggestions.** Every suggested word leaves a remainder that the list and your own words can cover, and no such word is left out if it starts with what you've typed. The counts of words left, the × marks, the preview's color and the kind of message are true of the chain, and so are the checks on a new word's fit.
+- **Changing a number.** No word is dropped without a question, agreeing drops exactly the words in that question, and the rest keep their histories. Nothing that's done to one number changes another.
+- **Your own words.** In the trainer, only adding and deleting change them, and neither changes any link but the one where you place a word. `chain add` keeps the chains and words that it loaded.
+- **Rounds.** An answer counts only for the link that's being asked for, and is right exactly when it's that link's word or digits. A weakest link is named whenever some link has a miss among its last five answers, and it's one of those links.
+- **Saving.** A notebook reads back as it was saved if the file is intact, and work only counts as saved once its write has succeeded. A notebook that can't be read at the start is never overwritten. A save checks the folder's lock first, and keeps a copy of any outside change that it finds. Noticing that the folder was replaced, and reading the file for that comparison, are only tested.
 
-**Your own words**
-- In the trainer, only adding and deleting change them. A new word goes at the end, unless it counts as one that you have, and deleting removes just the selected one. A word that's refused changes nothing in the notebook, and your typing is kept.
-- Adding a word in the editor places it at the cursor and changes no other link. Adding one elsewhere, or deleting one, changes no chain or history.
-- The form's checks are exact: whether the sounds fit, and whether the chain could then be finished, counting the new word. Which message it shows for them is only tested.
-- Whatever `chain add` saves has the chains that it loaded, and all the words that you had, in their order. That it adds the file's words is only tested.
-
-**What the editor shows,** of the chain as it now is, after any run of placing, removing, undoing, adding and deleting. Here "the list" is your words as they now are, and the words of the list in use that don't count as one of them.
-- The choices are exactly the words that start with what's typed and are either at the cursor, or are other words from the list that fit and give a chain that the list can finish. A word that fits but doesn't give one is listed only when it's typed in full, and exactly those are called dead ends. No word is listed in two spellings that count as the same.
-- The count beside a suggestion is the fewest words that finish the chain after it.
-- A gap is marked × exactly when no run of the list's words covers it, in a word's preview too. The preview is green exactly when the chain could then be finished, and placing the chosen word gives the chain that was previewed.
-- The message that's picked is true: that the chain is complete, that it can or can't be finished, or why the typed word can't be placed, however it's pronounced.
-
-These proofs stop at the choices, tiles and kind of message that are handed on to be drawn.
-
-**Rounds**
-- A round can start exactly when the chain is complete and, for digits, each word has been recalled.
-- An answer is added to the history of the link that's being asked for, and no other.
-- A digit answer is right exactly when its digits are that link's, leading zeros and all. A word answer is right exactly when it's that link's spelling, apart from the differences that are ignored, such as capitals.
-- The link that's named weakest has a miss among its last five answers, and one is named whenever any link has. The earliest wins a tie.
-
-**Saving**
-- Any notebook reads back as it was saved, if the file still holds what was written. Work only counts as saved if the latest write was of that work, and succeeded.
-- Nothing is saved to the notebook unless it was loaded first, and only a missing file loads as an empty notebook in place of its contents. So one that can't be read at the start is never overwritten.
-- A save writes nothing until it has found that it still holds the folder's lock, or has taken it again. That it can tell a new or restored folder from the one that it locked is only tested.
-- A save looks at the file first, and doesn't overwrite what it finds until it has kept a copy. It only skips the copy for what this run last loaded or saved, or has since copied or tried to save. That the look reads the file correctly is only tested.
+Each saved chain is also checked against its number every time that it's loaded, and a notebook with one that doesn't match is refused. Damage to a name, a spelling or a history may go unnoticed.
 
 ## What's only tested
-- Which key does what, what the form for a change starts with, that Esc leaves it without saving, the wording of the messages, and the drawing. The editor's screen is compared with a plain model after each of many generated edits, which also add and delete words. The editor, the form for a new word and the question about a change are tried at each size from 40 by 12 to 90 by 24. The list of numbers and the links are tried with generated titles and words at those widths, and a round's question at 40 and 80. The other screens aren't.
-- The digit that each sound stands for, which punctuation a number may have, which differences in a spelling or its sounds are ignored, reading a word list or the form's fields, and that what `chain mine` prints reads back.
-- The order of the choices, where the cursor goes, and how misses are weighed.
-- That a save happens soon after each change and at exit, with a full disk, a power loss and two copies at once, that `chain add` retries for about three seconds, and that notebooks from earlier releases still load.
-- That a missing folder is made again, and that one copy at a time saves there. That's compared with a plain model, as two trainers work and the folder is moved, deleted and restored.
-- The name and mode of a kept file, that it's kept only once, and the messages about it. Those and the look before a save are tried with generated runs of outside changes and disk faults, and with a power loss at each step.
-- The built-in pronunciations, which were written by hand. Every word's digits are compared with what spelling rules give, and 39 irregular words are respelled for that. They haven't been compared with a dictionary, so a word that's wrong in just the way that its spelling suggests would pass.
-- The built program with 136,000 listed words, as many of your own, and 100,000 digits.
+- The keys, the wording and the drawing are tested, along with the order of the suggestions, where the cursor goes and how misses are weighed. Only the editor, the form for a new word and the question about a change are tried at every size from 40 by 12 to 90 by 24.
+- So are the digit for each sound, a number's punctuation, which spellings count as the same, and reading, adding and printing lists of words.
+- When saves happen, and what becomes of the folder and kept files, are tested with full disks, power losses, moved folders, two copies at once and older notebooks.
+- The built-in pronunciations were written by hand. They're compared with spelling rules and not with a dictionary, so a wrong one could pass.
+- The built program is run with 136,000 listed words, as many of your own, and 100,000 digits.
 
-## What's checked as it runs
-Each saved chain is checked against its number as it's loaded, and a notebook with one that doesn't match is refused. Damage to a name, a spelling or a history may go unnoticed.
+`stet prove --thorough` checks the proofs, and `stet test --thorough --scripts` runs the tests. `stet prove --list-claims` prints exactly what's claimed.

@@ -34,6 +34,17 @@ test "the summary locates the weakest link, and the editor opens there" {
   expect user.app.screen is :editor(editor) and editor.cursor == 1
 }
 
+test "the README's example ends at the weakest link" {
+  var user = Driver.built_in()
+  expect user.press("31415926\rmeter tulip notch\r").contains("Complete.")
+  expect user.press("{recall}meter tulip notch\r").contains("You recalled 3 of 3.")
+  summary = user.press("d314 195 26\r")
+  expect summary.contains("You recalled 2 of 3.")
+  expect summary.contains(
+    "The weakest link is tulip (159), after meter. Picture it anew, or replace it."
+  )
+}
+
 test "Tab shows the answer and counts as a miss, even if the round is left" {
   var user = with_chain()
   expect user.press("{recall}\t").contains("It was meter (314)")
@@ -73,4 +84,10 @@ test "either sigma will do, but an accent counts" {
   expect user.press("301078\rΜΑΣ").contains("μαστός covers 3010")
   expect user.press("\r\r{recall}ΜΑΣΤΌΣ\r").contains("Right: μαστός")
   expect user.press("cafe\r").contains("It was café")
+}
+
+test "a dotless i counts" {
+  var user = Driver.new("ılık L K")
+  expect user.press("57\r\r{recall}ILIK\r").contains("It was ılık")
+  expect user.press("wıLıK\r").contains("Right: ılık")
 }
